@@ -1,0 +1,57 @@
+# Notes
+
+## Open questions
+The brief leaves these open. Each has the answer that the app gives today.
+
+- **Can a classmate choose words after the reveal?** No. They couldn't count, and by then the sealed words are on the screen. A latecomer can still join the discussion.
+- **What if nobody chose words?** Half of nobody is nobody, so the brief's rule alone would let every intention come across. Here none does, and the page says that there's nothing to compare.
+- **Is the tutor a classmate?** No. A tutor joins the discussion, but doesn't choose words and isn't counted.
+- **Does "nobody else" include the tutor?** Yes, and the admin too.
+- **Is there more than one class?** No. One server is one studio, with one word list.
+
+## Rules that always hold
+
+### Who may see and do what
+| Person | Sees | Does |
+|-|-|-|
+| A visitor, or someone waiting to be let in | Nothing of the studio | Creates an account, and signs in |
+| A student, as the painter | Their thread, its discussion, their own seal and their own notebook | Opens the thread, reads in silence, and replies once it has ended |
+| A student, as a classmate | Every thread and discussion, who has chosen words, and their own words | Chooses three words, and discusses |
+| A tutor | What a classmate sees, and everyone's email address | Keeps the word list, lets students in, discusses, ends a silence, and removes a comment or a thread |
+| An admin | What a tutor sees | What a tutor does, and gives out roles |
+
+Once a silence has ended, the whole studio sees that thread's seal and everyone's words.
+
+### The seal
+- A thread is opened by a student, in their own name, with a statement and three different words from the tutor's list.
+- Nobody but the painter sees the statement or the words until the silence ends.
+- Nobody changes a statement or its words, during the silence or after it.
+
+### The silence
+- The painter can't post in their thread during the silence, or change its label or its photo.
+- Only a tutor ends a silence, and never on a painting of their own.
+- A silence that has ended never starts again.
+- Once a classmate or a tutor has responded, the painter can't withdraw the thread, so can't start again with better words.
+
+### Classmates' words
+- A classmate chooses three different words from the list that the painter chose from, and counts once.
+- Nobody chooses words for their own painting, or for someone else.
+- Nobody else sees a classmate's words until the silence ends.
+- Nobody's words are added, changed or taken away after the reveal, unless the whole thread is removed.
+
+### The comparison
+- An intention came across if at least half of the classmates who chose words picked it, and at least one did. Otherwise it was missed.
+- Every other word that a classmate picked was seen unprompted.
+
+### The rest
+- Nobody posts in someone else's name, and nobody rewrites a comment. Only its author or a tutor removes one.
+- Nobody but the painter ever sees their notebook.
+- Only a tutor changes the word list, or a name that has been given.
+
+## Other rules that you'd notice
+- A thread keeps the word list as it was when it opened. Later changes to the list are for later threads.
+- A thread can't be opened until the list has six words, or the sealed three would be too easy to guess. The list holds up to 60.
+- A classmate can change their words until the silence ends, and the last three count.
+- Words that were chosen still count if their chooser later leaves or becomes a tutor.
+- A painter who becomes a tutor is still only the painter in their own threads.
+- Until a classmate has chosen words, the page folds the discussion away, so that their first impression is their own. They can unfold it.
