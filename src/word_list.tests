@@ -1,0 +1,46 @@
+import test_tabs { css }
+import server/scenarios
+import ./account { joined, signed_in }
+import ./main { play }
+
+test "the tutor adds, explains and removes words, and a student only reads them"
+    with scenarios, test_tabs {
+  play(() => {
+    tab = signed_in("admin").open_tab("/words")
+    for word in [" Tender ", "restless", "loud"] {
+      tab.type("Word", word)
+      tab.click("Add word")
+    }
+
+    tab.click("Edit restless")
+    tab.type("Meaning of restless", "Never settles")
+    tab.click("Save")
+    tab.click("Remove loud")
+
+    student = joined("ann").open_tab("/words")
+    expect student.texts(css(".terms strong")) == ["restless", "tender"]
+    expect student.is_visible("Never settles")
+    expect student.count(css("main button")) == 0
+  })
+}
+
+test "a word is listed once, however it's typed" with scenarios {
+  play(() => {
+    tutor = signed_in("admin")
+    tutor.send(Server.word_list.add("naïve", ""))
+    expect tutor.send(
+      Server.word_list.add(each("NAÏVE", " naïve\u{a0}", "nai\u{308}ve"), "")
+    ) fails e and e.message == "“naïve” is already on the list."
+  })
+}
+
+test "the suggested words start an empty list, which then fills up at 60" with scenarios {
+  play(() => {
+    tutor = signed_in("admin")
+    tutor.send(Server.word_list.add_suggested())
+    expect tutor.send(Server.word_list.list()).size == 24
+    expect tutor.send(Server.word_list.add_suggested()) fails e and e.kind is :invalid
+    for number in 25..=60 { tutor.send(Server.word_list.add("word {number}", "")) }
+    expect tutor.send(Server.word_list.add("more", "")) fails e and e.message.contains("is full")
+  })
+}
