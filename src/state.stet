@@ -44,7 +44,7 @@ pub const store_options: saved_state.Options = saved_state.Options {
 pub State is saved_state.Stored {
   keeps_members = true
   keeps_jobs = true
-  staff_role = Role.staff.rank()  // The lowest rank for an export that takes `Staff`.
+  staff_role = Role.tutor.rank()  // The lowest rank for an export that takes `Staff`.
 
   // This runs after every change, whichever mutation, job or sign-up made it. If a rule is broken,
   // nothing is saved. To add a rule, copy one of these, and test it in state.tests.
@@ -52,16 +52,16 @@ pub State is saved_state.Stored {
     // A new table won't compile until it's listed here. Give it a rule, or write `name: _`.
     State { names, word_list } = after
 
-    only_own_name = names.all_changes(before.names, (member_id, _, _) => member_id == tx.user_id)
-    tx.guard_rule(
-      "only staff can set someone else's name",
-      only_own_name or tx.role >= Role.staff.rank(),
-    )
+    is_first_name = names.all_changes(before.names, (id, old_name, _) => {
+      id == tx.user_id and old_name is none
+    })
+
+    tx.guard_rule("only a tutor changes a name", is_first_name or roles.is_tutor(tx.role))
 
     is_list_unchanged = word_list.all_changes(before.word_list, (_, _, _) => false)
     kept_word_list = tx.keeps_rule(
       "only a tutor changes the word list",
-      is_list_unchanged or tx.role >= Role.staff.rank(),
+      is_list_unchanged or roles.is_tutor(tx.role),
     )
     proved require kept_word_list
   }

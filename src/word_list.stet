@@ -3,14 +3,14 @@ import calls { Edit }
 import unicode
 import server/backend { Staff, User }
 import ../share/limits { most_listed_words }
+import ./access
 import ./state { State }
 
 pub type Word = state.Word
 pub type Meaning = state.Meaning
 pub type Term = state.Term
 
-// The terms are in alphabetical order.
-export query list(_user: User, db: State) -> List<Term> { db.word_list.all().values() }
+export query list(user: User, db: State) -> List<Term> { access.word_list(db, user) }
 
 export mutation add(_: Staff, edit db: State, word: Word, meaning: Meaning) {
   listed = as_listed(word)

@@ -1,7 +1,8 @@
 import test_tabs { css }
 import server/scenarios
-import ./account { joined, signed_in }
+import ./account { signed_in }
 import ./main { play }
+import ./studio { student }
 
 test "the tutor adds, explains and removes words, and a student only reads them"
     with scenarios, test_tabs {
@@ -17,10 +18,10 @@ test "the tutor adds, explains and removes words, and a student only reads them"
     tab.click("Save")
     tab.click("Remove loud")
 
-    student = joined("ann").open_tab("/words")
-    expect student.texts(css(".terms strong")) == ["restless", "tender"]
-    expect student.is_visible("Never settles")
-    expect student.count(css("main button")) == 0
+    anns = student("ann").open_tab("/words")
+    expect anns.texts(css(".terms strong")) == ["restless", "tender"]
+    expect anns.is_visible("Never settles")
+    expect anns.count(css("main button")) == 0
   })
 }
 

@@ -1,11 +1,13 @@
 // The page. Each screen is a view with an address, in one of the files that's imported here.
 import calls { CallError }
 import site
+import ../../share/codes { waiting_code }
 import ./account_screen
 import ./layout { Layout }
 import ./people_screen
 import ./reset_screens
 import ./sign_in { Welcome }
+import ./waiting_room { WaitingRoom }
 import ./wall_screen
 import ./words_screen
 
@@ -18,6 +20,8 @@ view ErrorPage(error: CallError) at else in Layout {
   // If a session has just ended, the layout is already offering a sign-in.
   if error.kind is :signed_out and not Server.session_ended {
     <Welcome/>
+  } else if error.code == waiting_code {
+    <WaitingRoom/>
   } else {
     <main class="flow narrow dead-end">
       <h1>{error.message}</h1>

@@ -31,8 +31,7 @@ pub view Doorway(children: view()) in Layout {
 
 // Goes around the screens that need an account.
 pub view Shell(children: view()) in Layout {
-  live name = await Server.account.my_name()
-  live is_tutor = await Server.account.is_staff()
+  live me = await Server.account.me()
   live section: Text = router.segments().first() else ""
 
   task live { await Server.follow_changes() }
@@ -44,13 +43,13 @@ pub view Shell(children: view()) in Layout {
         <NavLink href="/words" is_current={@section == "words"}>
           <Icon name={icons.book_open}/>"Word list"
         </NavLink>
-        if @is_tutor {
+        if @me.is_tutor {
           <NavLink href="/people" is_current={@section == "people"}>
             <Icon name={icons.users}/>"People"
           </NavLink>
         }
       </nav>
-      <AccountMenu name={@name}/>
+      <AccountMenu name={@me.name}/>
     </header>
     <main class="flow">children()</main>
   </div>

@@ -8,7 +8,7 @@ import ./layout { Field, Shell }
 
 view WordsScreen() at "/words" in Shell {
   live terms = await Server.word_list.list()
-  live is_tutor = await Server.account.is_staff()
+  live me = await Server.account.me()
 
   <title>"The word list"</title>
   <header>
@@ -19,12 +19,12 @@ view WordsScreen() at "/words" in Shell {
       </p>
     </hgroup>
   </header>
-  if @is_tutor { <NewWordForm/> }
+  if @me.is_tutor { <NewWordForm/> }
   if @terms.is_empty() {
     <div class="empty">
       <Icon name={icons.book_open}/>
       <p>"There are no words yet. Threads can open once there are {fewest_listed_words}."</p>
-      if @is_tutor {
+      if @me.is_tutor {
         <button on.click={await Server.word_list.add_suggested()}>
           "Start with suggested words"
         </button>
@@ -32,7 +32,7 @@ view WordsScreen() at "/words" in Shell {
     </div>
   }
   <ul class="terms">
-    for term in @terms { <TermRow term={term} may_edit={@is_tutor}/> }
+    for term in @terms { <TermRow term={term} may_edit={@me.is_tutor}/> }
   </ul>
 }
 
