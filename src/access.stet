@@ -2,9 +2,10 @@
 // test the user themselves.
 import calls
 import server/backend { User }
+import server/private_rows
 import ../share/codes { waiting_code }
 import ./roles
-import ./state { State, Term }
+import ./state { Seal, State, Term, Thread }
 
 fn check_let_in(user: User) {
   claim succeeds == roles.is_let_in(user.role)
@@ -18,4 +19,70 @@ fn check_let_in(user: User) {
 pub fn word_list(db: State, user: User) -> List<Term> {
   check_let_in(user)
   db.word_list.all().values()
+}
+
+// ## Threads
+
+pub fn may_open_thread(user: User) -> Bool { roles.is_student(user.role) }
+
+pub fn check_may_open_thread(user: User) {
+  check_let_in(user)
+  if not may_open_thread(user) { fail calls.forbidden("Only a student can open a thread.") }
+}
+
+// The part that someone plays in one thread.
+pub type Seat = painter | classmate | tutor
+
+// A painter who has become a tutor is still just the painter here.
+pub fn seat(user: User, saved: Thread) -> Seat {
+  if saved.painter_id == user.id { return :painter }
+  if roles.is_tutor(user.role) { :tutor } else { :classmate }
+}
+
+pub type Action = read | end_silence
+
+// Says why an action isn't allowed, or none if it is. The first row that matches wins.
+table refusal(action: Action, place: Seat, is_silent: Bool) -> Str? {
+  :read        | _          | _     => none
+  :end_silence | :tutor     | true  => none
+  :end_silence | :tutor     | false => "The silence has already been ended."
+  :end_silence | :painter   | _     => "You can't end the silence on your own painting."
+  :end_silence | :classmate | _     => "Only a tutor can end the silence."
+}
+
+// The page offers just these, so it never shows a button that the server would refuse.
+pub fn allowed(user: User, saved: Thread) -> List<Action> {
+  Action.all.filter(action => refusal(action, seat(user, saved), saved.is_silent()) is none)
+}
+
+// Returns the thread if `user` may do `action` in it. Otherwise the page shows why they may not.
+pub fn thread(db: State, user: User, id: Str, action: Action) -> Thread {
+  check_let_in(user)
+  saved = db.threads.get(id) else fail calls.not_found("That thread has been taken down.")
+  if refusal(action, seat(user, saved), saved.is_silent()) is some(reason) {
+    fail calls.forbidden(reason)
+  }
+
+  saved
+}
+
+// ## Secrets
+
+// Returns none while the seal is someone else's secret.
+pub fn seal(db: State, user: User, thread_id: Str) -> Seal? {
+  claim if result is not none {
+    roles.is_let_in(user.role)
+      and (db.seals.row(thread_id)?.owner == user.id
+        or db.threads.row(thread_id)?.revealed_at is not none)
+  }
+
+  stored = try db.seals.get(thread_id)
+  if not may_see_secret(db, user, thread_id, stored.owner) { return none }
+  stored.read(private_rows.read_as(stored.owner))
+}
+
+// Whatever is hidden in a thread is its owner's alone, until the silence ends.
+fn may_see_secret(db: State, user: User, thread_id: Str, owner_id: Str) -> Bool {
+  saved = db.threads.get(thread_id) else return false
+  roles.is_let_in(user.role) and (owner_id == user.id or not saved.is_silent())
 }

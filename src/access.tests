@@ -4,17 +4,20 @@ import server/two_worlds
 import ./account { joined, signed_in }
 import ./main { play }
 import ./people { invited }
-import ./studio { student }
+import ./studio { Studio, opening, student }
+import ./word_list
+import ./threads
 
 // This fails if a user can see or change what's another's, or use what's only for staff. It finds
 // each export by itself, so keep it when you replace the example. If the app is meant to share
 // something, list that here.
 test "each route keeps users apart" with scenarios {
   set_time_limit(5m)
-  access_test.run(play, set_up_users, [
+  access_test.run(play_with_words, set_up_users, [
     :shared("/_calls/account/join"),
     :shared("/_calls/reset/*"),
     :shared("/_calls/word_list/list"),
+    :shared("/_calls/threads/one"),
   ])
 }
 
@@ -34,6 +37,27 @@ test "only a tutor can tell what a member's email address is" with scenarios {
   })
 }
 
+test "nobody can tell what a painter has sealed, not even a tutor" with scenarios {
+  set_time_limit(5m)
+  two_worlds.run(
+    play,
+    worlds => {
+      Studio { tess, ann, bo, .. } = Studio()
+      _ = worlds.secretly_either(
+        owner: ann,
+        outsiders: [copy tess, copy bo, anonymous()],
+        () => ann.post_call(opening("Field", words: ["airy", "bold", "warm"], text: "It's June.")),
+        () => ann.post_call(
+          opening("Field", words: ["heavy", "raw", "tense"], text: "It's a grave.")
+        ),
+      )
+      _ = bo.send(opening("Window"))
+      tess.send(Server.word_list.remove("airy"))
+    },
+    except: ["POST /_calls/threads/end_silence"],
+  )
+}
+
 // List what a lower role may use after `except`, so that a route that's added later is refused too.
 const only_for_admins = """
   /_calls/people/* except /_calls/people/list /_calls/people/invite /_calls/people/withdraw
@@ -44,6 +68,13 @@ const only_once_let_in = """
   /_calls/* except /_calls/account/* /_calls/reset/* /_calls/session /_calls/sign_out
   """
 
+fn play_with_words(scene: fn()) {
+  play(() => {
+    signed_in("admin").send(Server.word_list.add_suggested())
+    scene()
+  })
+}
+
 // This is called for each of two users, on one server. If the test can't make an export work, it
 // prints a line to add here, and a release waits for that.
 fn set_up_users(name: Str) -> Customer {
@@ -51,10 +82,16 @@ fn set_up_users(name: Str) -> Customer {
   expect signed_out.post("/_calls/sign_out", "").status() == 204
   ((clerk, _), (leaver, leaver_id)) =
     (invited("clerk-{name}", :tutor), invited("left-{name}", :tutor))
+  _ = user.send(opening("Harbor by {name}"))
+  clerk.send(Server.threads.end_silence(user.send(opening("Field by {name}"))))
   Customer {
     people: [user],
     staff: [copy admin, copy clerk],  // They may see every user's data.
-    staff_only: ["/_calls/people/*", "/_calls/word_list/* except /_calls/word_list/list"],
+    staff_only: [
+      "/_calls/people/*",
+      "/_calls/threads/end_silence",
+      "/_calls/word_list/* except /_calls/word_list/list",
+    ],
     refused: [
       (signed_out, "/_calls/account/me"),
       (joined("new-{name}"), only_once_let_in),

@@ -2,9 +2,11 @@
 // synced to a log on disk before the reply is sent.
 import json { Json }
 import server/members
+import server/private_rows { Private }
 import server/saved_state
 import server/store
 import ./roles { Role }
+import ./rules { Author }
 
 // A form shows the message that follows each `where`.
 pub type UserName = Text
@@ -20,10 +22,55 @@ pub data Term { key word: Word, meaning: Meaning }
 
 pub Term is Json
 
+pub type ThreeWords = List<Word>
+  where it.size == 3 and it[0] != it[1] and it[0] != it[2] and it[1] != it[2],
+    "Choose three different words."
+
+pub type Title = Text
+  where not it.is_blank() and it.char_count() <= 100, "Enter a title of up to 100 characters."
+
+pub type Detail = Text where it.char_count() <= 100, "Keep this to 100 characters."
+
+pub type Statement = Text
+  where not it.is_blank() and it.char_count() <= 2_000,
+    "Write a statement of up to 2,000 characters."
+
+// The card beside a painting. `place` says where in the studio it hangs.
+pub data Label { title: Title, medium: Detail, place: Detail }
+
+pub Label is Json
+
+// A thread has its own copy of the word list, so that everyone in it chooses from the same words.
+pub data Thread {
+  painter_id: Text,
+  label: Label,
+  terms: List<Term>,
+  opened_at: Moment,
+  revealed_at: Moment? = none,
+}
+
+pub fn Thread.is_silent(self) -> Bool { @revealed_at is none }
+
+pub fn Thread.offers(self, word: Str) -> Bool { @terms.any(term => term.word == word) }
+
+pub data ThreadIndexes { silent: store.Index<Moment>, revealed: store.Index<Moment> }
+
+pub ThreadIndexes is store.Indexes<Text, Thread> {
+  fn add_keys(edit self, _id: Text, thread: Thread) {
+    if thread.revealed_at is some(at) { @revealed.add(at) } else { @silent.add(thread.opened_at) }
+  }
+}
+
+// What the painter meant.
+pub data Seal { statement: Statement, words: ThreeWords }
+
+// Only access.stet and the rules can look inside a private row (see main.stet).
 pub type State {
   // By user id. Show these to others, and not email addresses.
   pub names: store.Table<Text, UserName> = store.Table(),
   pub word_list: store.Table<Text, Term> = store.Table(),  // by word
+  pub threads: store.Table<Text, Thread, store.InMemory, ThreadIndexes> = store.Table(),  // by id
+  pub seals: store.Table<Text, Private<Seal>> = store.Table(),  // by thread id
 }
 
 pub State is store.Tables
@@ -47,22 +94,35 @@ pub State is saved_state.Stored {
   staff_role = Role.tutor.rank()  // The lowest rank for an export that takes `Staff`.
 
   // This runs after every change, whichever mutation, job or sign-up made it. If a rule is broken,
-  // nothing is saved. To add a rule, copy one of these, and test it in state.tests.
+  // nothing is saved. `stet prove` shows that no mutation breaks one that has a `proved require`.
   fn rules(before: State, after: State, edit tx: saved_state.Tx) {
-    // A new table won't compile until it's listed here. Give it a rule, or write `name: _`.
-    State { names, word_list } = after
+    // A new table won't compile until it's listed here. Give it a rule too.
+    State { names: _, word_list: _, threads: _, seals: _ } = after
+    by = Author { id: tx.user_id, rank: tx.role }
 
-    is_first_name = names.all_changes(before.names, (id, old_name, _) => {
-      id == tx.user_id and old_name is none
-    })
+    tx.guard_rule("only a tutor changes a name", rules.names(before, after, by))
 
-    tx.guard_rule("only a tutor changes a name", is_first_name or roles.is_tutor(tx.role))
+    word_list =
+      tx.keeps_rule("only a tutor changes the word list", rules.word_list(before, after, by))
+    proved require word_list
 
-    is_list_unchanged = word_list.all_changes(before.word_list, (_, _, _) => false)
-    kept_word_list = tx.keeps_rule(
-      "only a tutor changes the word list",
-      is_list_unchanged or roles.is_tutor(tx.role),
+    opening = tx.keeps_rule(
+      "a student opens a thread in their own name, silent and sealed",
+      rules.opening(before, after, by),
     )
-    proved require kept_word_list
+    proved require opening
+
+    ending = tx.keeps_rule(
+      "all that changes in a thread is that a tutor who didn't paint it ends its silence",
+      rules.ending(before, after, by),
+    )
+    proved require ending
+
+    sealing = tx.keeps_rule("a seal never changes", rules.sealing(before, after))
+    proved require sealing
+
+    sealed_words =
+      tx.keeps_rule("sealed words come from the thread's list", rules.sealed_words(before, after))
+    proved require sealed_words
   }
 }

@@ -1,0 +1,67 @@
+// The rules that every change has to follow. `State.rules` gives each one its name, and passes it
+// the State as it was before and after the change. They don't use access.stet, so a mistake there
+// can't also be a mistake here.
+import server/private_rows
+import ./roles
+import ./state { State, Thread }
+
+// Whoever is making the change.
+pub data Author { id: Text, rank: Int }
+
+fn Author.is_tutor_of(self, thread: Thread) -> Bool {
+  roles.is_tutor(@rank) and @id != thread.painter_id
+}
+
+// Someone who joins gives their own name, once.
+pub fn names(before: State, after: State, by: Author) -> Bool {
+  roles.is_tutor(by.rank)
+    or after.names.all_changes(before.names, (id, old_name, _) => id == by.id and old_name is none)
+}
+
+pub fn word_list(before: State, after: State, by: Author) -> Bool {
+  roles.is_tutor(by.rank) or after.word_list.all_changes(before.word_list, (_, _, _) => false)
+}
+
+// ## Threads
+
+pub fn opening(before: State, after: State, by: Author) -> Bool {
+  after.threads.all_changes(before.threads, (id, old_thread, new_thread) => {
+    if old_thread is not none { return true }
+    opened = new_thread else return true
+    roles.is_student(by.rank)
+      and opened.painter_id == by.id
+      and opened.is_silent()
+      and opened.terms == before.word_list.all().values()
+      and after.seals.get(id)?.owner == by.id
+  })
+}
+
+pub fn ending(before: State, after: State, by: Author) -> Bool {
+  after.threads.all_changes(before.threads, (_, old_thread, new_thread) => {
+    (some(was), some(now)) = (old_thread, new_thread) else return true
+    by.is_tutor_of(was)
+      and was.is_silent()
+      and now == Thread { ..was, revealed_at: now.revealed_at }
+  })
+}
+
+// ## Seals
+
+// A seal is made with its thread, and goes only when that does.
+pub fn sealing(before: State, after: State) -> Bool {
+  after.seals.all_changes(before.seals, (id, _, new_seal) => {
+    if new_seal is none { not after.threads.has(id) } else { not before.threads.has(id) }
+  })
+}
+
+pub fn sealed_words(before: State, after: State) -> Bool {
+  after.seals.all_changes(before.seals, (id, _, new_seal) => {
+    stored = new_seal else return true
+    stored.read(private_rows.read_as(stored.owner)) is some(seal)
+      and are_offered(after, id, seal.words)
+  })
+}
+
+fn are_offered(db: State, thread_id: Str, words: [Text]) -> Bool {
+  db.threads.get(thread_id) is some(thread) and words.all(word => thread.offers(word))
+}

@@ -1,0 +1,99 @@
+// These tests break each rule on purpose. The mutations never do, so nothing else would notice if a
+// rule were weakened or removed.
+import server/private_rows { Private }
+import server/saved_state
+import ./roles { Role }
+import ./state { Label, Seal, Term, ThreeWords, Word }
+
+const listed: List<Word> = ["bold", "raw", "still", "warm"]
+
+// Ann has painted two pictures. The thread "silent" is, and the thread "over" has been revealed.
+fn sample() -> State {
+  var db = State {}
+  db.names.put("ann", "Ann")
+  for word in listed { db.word_list.put(word, Term { word, meaning: "" }) }
+  for id in ["silent", "over"] { open(edit db, id, "ann") }
+  end(edit db, "over")
+  db
+}
+
+fn open(edit db: State, id: Str, painter_id: Str) {
+  label = Label { title: "Harbor", medium: "", place: "" }
+  terms = db.word_list.all().values()
+  db.threads.put(id, Thread { painter_id, label, terms, opened_at: Moment.epoch() })
+  seal(edit db, id, painter_id, ["bold", "raw", "still"])
+}
+
+fn seal(edit db: State, id: Str, painter_id: Str, words: ThreeWords) {
+  db.seals.put(id, Private(painter_id, Seal { statement: "Home.", words }))
+}
+
+fn end(edit db: State, id: Str) {
+  _ = db.threads.update(id, thread => { thread.revealed_at = Moment.epoch() })
+}
+
+// Tess is a tutor, Wes is waiting to be let in, and the rest are students, unless `role` is given.
+fn is_allowed(user_id: Str, role: Role? = none, make_edit: fn(edit State)) -> Bool {
+  usual: Role = if user_id == "tess" {
+    :tutor
+  } else if user_id == "wes" {
+    :waiting
+  } else {
+    :student
+  }
+
+  before = sample()
+  var after = copy before
+  var tx = saved_state.fake_tx(user_id, Moment.epoch(), (role else usual).rank())
+  make_edit(edit after)
+  saved_state.run_rules(before, after, edit tx)
+  tx.broken_rule is none
+}
+
+test "only a tutor changes a name" {
+  expect is_allowed("bo", db => db.names.put("bo", "Bo"))
+  expect is_allowed("tess", db => db.names.put("ann", "Anna"))
+  expect not is_allowed("bo", db => db.names.put("cy", "Cy"))
+  expect not is_allowed("ann", db => db.names.put("ann", "It's about grief"))
+}
+
+test "only a tutor changes the word list" {
+  expect is_allowed("tess", db => db.word_list.remove("raw"))
+  expect not is_allowed("ann", db => db.word_list.remove("raw"))
+}
+
+test "a student opens a thread in their own name, silent and sealed" {
+  expect is_allowed("bo", db => open(edit db, "new", "bo"))
+  expect not is_allowed("bo", db => open(edit db, "new", "ann"))
+  for other in ["tess", "wes"] {
+    expect not is_allowed(other, db => open(edit db, "new", other))
+  }
+
+  expect not is_allowed("bo", db => {
+    open(edit db, "new", "bo")
+    match each(0..5) {
+      0 => end(edit db, "new")
+      1 => db.seals.remove("new")
+      2 => seal(edit db, "new", "ann", ["bold", "raw", "still"])
+      3 => seal(edit db, "new", "bo", ["bold", "raw", "loud"])
+      else => _ = db.threads.update("new", thread => thread.terms.truncate(3))
+    }
+  })
+}
+
+test "all that changes in a thread is that a tutor who didn't paint it ends its silence" {
+  expect is_allowed("tess", db => end(edit db, "silent"))
+  expect not is_allowed(each("ann", "bo"), db => end(edit db, "silent"))
+  expect not is_allowed("ann", role: :admin, db => end(edit db, "silent"))
+  expect not is_allowed("tess", db => _ =
+    db.threads.update("over", it => { it.revealed_at = none }))
+  expect not is_allowed(each("ann", "tess"), db => {
+    _ = db.threads.update("silent", it => { it.label.title = "Grief" })
+  })
+}
+
+test "a seal never changes" {
+  (user_id, id) = (each("ann", "tess"), each("silent", "over"))
+  expect not is_allowed(user_id, db => seal(edit db, id, "ann", ["bold", "raw", "warm"]))
+  expect not is_allowed(user_id, db => db.seals.remove(id))
+}

@@ -1,0 +1,68 @@
+// A thread is the critique of one painting. It opens in silence, which a tutor ends.
+import calls
+import server/backend { Tx, User }
+import server/private_rows { Private }
+import ../share/limits { fewest_listed_words }
+import ./access { Action, Seat }
+import ./account
+import ./state { Label, State, Statement, Term, ThreeWords }
+
+pub data Seal { statement: Statement, words: ThreeWords }
+
+// `seal` is none while it's someone else's secret.
+pub data Thread {
+  id: Text,
+  label: Label,
+  painter_id: Text,
+  painter: Text,
+  terms: List<Term>,
+  opened_at: Moment,
+  revealed_at: Moment?,
+  seal: Seal?,
+  seat: Seat,
+  allowed: List<Action>,
+}
+
+export query one(user: User, db: State, id: Text) -> Thread {
+  saved = access.thread(db, user, id, :read)
+  Thread {
+    id,
+    label: saved.label,
+    painter_id: saved.painter_id,
+    painter: account.name_of(db, saved.painter_id),
+    terms: saved.terms,
+    opened_at: saved.opened_at,
+    revealed_at: saved.revealed_at,
+    seal: access.seal(db, user, id).map(it => Seal { statement: it.statement, words: it.words }),
+    seat: access.seat(user, saved),
+    allowed: access.allowed(user, saved),
+  }
+}
+
+// Returns the new thread's id.
+export mutation open(user: User, edit db: State, edit tx: Tx, label: Label, seal: Seal) -> Text {
+  access.check_may_open_thread(user)
+  terms = db.word_list.all().values()
+  if terms.size < fewest_listed_words {
+    fail calls.invalid("The word list is too short. Ask your tutor to add to it.")
+  }
+
+  thread = state.Thread { painter_id: user.id, label, terms, opened_at: tx.now }
+  check_offered(thread, seal.words)
+
+  id = tx.new_id()
+  db.threads.insert(id, thread)
+  db.seals.insert(id, Private(user.id, state.Seal { statement: seal.statement, words: seal.words }))
+  id
+}
+
+pub fn check_offered(thread: state.Thread, words: ThreeWords) {
+  if words.first_where(word => not thread.offers(word)) is some(stray) {
+    fail calls.invalid("“{stray}” isn't on the tutor's list. Choose another word.", field: "words")
+  }
+}
+
+export mutation end_silence(user: User, edit db: State, edit tx: Tx, id: Text) {
+  saved = access.thread(db, user, id, :end_silence)
+  db.threads.put(id, state.Thread { ..saved, revealed_at: tx.now })
+}

@@ -1,0 +1,73 @@
+import server/scenarios { anonymous }
+import ./account { joined, signed_in }
+import ./main { play }
+import ./people { id_of }
+import ./studio { Studio, meant, opening, statement, student }
+import ./word_list
+
+test "only the painter sees a seal until the silence ends, and then the whole studio does"
+    with scenarios {
+  play(() => {
+    Studio { tess, ann, bo, id } = Studio()
+    (others, sealed) = ([copy tess, bo, signed_in("admin")], Seal { statement, words: meant })
+    expect ann.send(Server.threads.one(id)).seal == sealed
+    for other in others { expect other.send(Server.threads.one(id)).seal is none }
+
+    tess.send(Server.threads.end_silence(id))
+    for other in others { expect other.send(Server.threads.one(id)).seal == sealed }
+    expect joined("mal").send(Server.threads.one(id)) fails e and e.kind is :forbidden
+    expect anonymous().send(Server.threads.one(id)) fails e and e.kind is :signed_out
+  })
+}
+
+test "only a tutor ends a silence, once, and not on their own painting" with scenarios {
+  play(() => {
+    Studio { tess, ann, bo, id } = Studio()
+    ending = Server.threads.end_silence(id)
+    expect bo.send(ending) fails e and e.message == "Only a tutor can end the silence."
+    expect ann.send(ending) fails e and e.kind is :forbidden
+
+    admin = signed_in("admin")
+    admin.send(Server.people.set_role(id_of(admin, "ann"), :admin))
+    expect ann.send(ending) fails e and e.message.contains("your own painting")
+
+    tess.send(ending)
+    expect admin.send(ending) fails e and e.message == "The silence has already been ended."
+  })
+}
+
+test "only a student opens a thread, with words from a list that's long enough" with scenarios {
+  play(() => {
+    (tutor, ann) = (signed_in("admin"), student("ann"))
+    for word in ["lonely", "restless", "tender", "warm", "raw"] {
+      tutor.send(Server.word_list.add(word, ""))
+    }
+
+    expect ann.send(opening("Harbor")) fails e and e.message.contains("too short")
+    tutor.send(Server.word_list.add("still", ""))
+    expect ann.send(opening("Harbor", words: ["warm", "raw", "loud"])) fails e
+      and e.message.starts_with("“loud” isn't on the tutor's list")
+    expect tutor.send(opening("Harbor")) fails e
+      and e.message == "Only a student can open a thread."
+    expect joined("mal").send(opening("Harbor")) fails e and e.kind is :forbidden
+    _ = ann.send(opening("Harbor"))
+  })
+}
+
+test "a thread keeps the list that it opened with" with scenarios {
+  play(() => {
+    Studio { tess, bo, id, .. } = Studio()
+    listed = bo.send(Server.word_list.list())
+    tess.send(Server.word_list.remove("tender"))
+    tess.send(Server.word_list.add("loud", ""))
+    expect bo.send(Server.threads.one(id)).terms == listed
+  })
+}
+
+test "three words are three different ones" {
+  expect ThreeWords.of(["raw", "warm", "still"]) is not none
+  expect ThreeWords.of(["raw", "warm"]) is none
+  expect ThreeWords.of(["raw", "warm", "still", "bold"]) is none
+  expect ThreeWords.of(["raw", "warm", each("raw", "warm")]) is none
+  expect ThreeWords.of(["raw", "raw", "warm"]) is none
+}
