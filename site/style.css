@@ -21,6 +21,16 @@ h3 { font-size: 1.2rem }
 /* The tutor's words look the same wherever they appear. */
 .word { font-family: var(--font-heading); font-style: italic; font-weight: 500; overflow-wrap: anywhere }
 
+.eyebrow {
+  color: var(--muted-foreground);
+  font: 600 .78rem/1.4 var(--font-sans);
+  letter-spacing: .09em;
+  text-transform: uppercase;
+}
+
+/* Whatever the painter seals is on this paper. */
+.paper { padding: 1.4rem; border: 1px solid var(--border); border-radius: var(--radius); background: var(--paper) }
+
 .wax {
   display: inline-block;
   flex: none;

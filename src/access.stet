@@ -3,6 +3,7 @@
 import calls
 import server/backend { User }
 import server/private_rows
+import server/store
 import ../share/codes { waiting_code }
 import ./roles
 import ./state { Seal, State, Term, Thread }
@@ -64,6 +65,20 @@ pub fn thread(db: State, user: User, id: Str, action: Action) -> Thread {
   }
 
   saved
+}
+
+// Returns their ids, with the newest first.
+pub fn silent_threads(db: State, user: User) -> List<Text> {
+  check_let_in(user)
+  db.threads.all_by(it => it.silent).reversed().keys()
+}
+
+const page_size = 24
+
+// Returns a page of their ids, with the last to be revealed first.
+pub fn revealed_threads(db: State, user: User, cursor: Str) -> store.Page<Text> {
+  check_let_in(user)
+  db.threads.all_by(it => it.revealed).reversed().page(cursor, page_size, (id, _) => some(copy id))
 }
 
 // ## Secrets

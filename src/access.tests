@@ -18,6 +18,7 @@ test "each route keeps users apart" with scenarios {
     :shared("/_calls/reset/*"),
     :shared("/_calls/word_list/list"),
     :shared("/_calls/threads/one"),
+    :shared("/_calls/wall/cards"),
   ])
 }
 

@@ -4,6 +4,7 @@ import server/http
 import ./account
 import ./account_mail
 import ./threads
+import ./wall
 import ./word_list
 import ./people
 import ./reset
@@ -20,6 +21,7 @@ pub fn config() -> http.Config {
 pub fn add(edit router: backend.Router) {
   account.add_routes(edit router)
   threads.add_routes(edit router)
+  wall.add_routes(edit router)
   word_list.add_routes(edit router)
   people.add_routes(edit router)
   reset.add_routes(edit router)

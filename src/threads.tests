@@ -1,3 +1,4 @@
+import test_tabs { becomes_true, css, wait }
 import server/scenarios { anonymous }
 import ./account { joined, signed_in }
 import ./main { play }
@@ -70,4 +71,45 @@ test "three words are three different ones" {
   expect ThreeWords.of(["raw", "warm", "still", "bold"]) is none
   expect ThreeWords.of(["raw", "warm", each("raw", "warm")]) is none
   expect ThreeWords.of(["raw", "raw", "warm"]) is none
+}
+
+// ## Through the page
+
+test "a painter seals a statement, which a classmate reads as soon as the tutor ends the silence"
+    with scenarios, test_tabs {
+  play(() => {
+    Studio { tess, ann, bo, .. } = Studio()
+    painter = ann.open_tab("/open")
+    painter.type("Title", "Field")
+    painter.type("Your statement", "It's always June there.")
+    for word in ["warm", "airy"] { painter.click(word) }
+    painter.click("Seal and fall silent")
+    expect painter.is_visible("Choose three different words.")
+    painter.click("joyful")
+    expect painter.is_disabled("tense")
+    painter.click("Seal and fall silent")
+    expect painter.is_visible("You're keeping silent")
+
+    (classmate, tutor) = (bo.open_tab(painter.address()), tess.open_tab(painter.address()))
+    expect classmate.is_visible("ann is keeping silent")
+      and not classmate.is_visible("End the silence")
+    for tab in [classmate, tutor] { expect not tab.received_text().contains("June") }
+
+    tutor.click("End the silence")
+    tutor.click("Break the seal")
+    expect becomes_true(2s, () => classmate.is_visible("It's always June there."))
+    expect classmate.texts(css(".opened .word")) == ["airy", "joyful", "warm"]
+  })
+}
+
+test "a painter chooses again if the tutor takes one of their words off the list meanwhile"
+    with scenarios, test_tabs {
+  play(() => {
+    Studio { tess, ann, .. } = Studio()
+    tab = ann.open_tab("/open")
+    for word in meant { tab.click(word) }
+    tess.send(Server.word_list.remove("tender"))
+    wait(2s)
+    expect tab.is_visible("2 of 3 chosen") and tab.is_enabled("warm")
+  })
 }

@@ -4,9 +4,11 @@ import site
 import ../../share/codes { waiting_code }
 import ./account_screen
 import ./layout { Layout }
+import ./open_screen
 import ./people_screen
 import ./reset_screens
 import ./sign_in { Welcome }
+import ./thread_screen
 import ./waiting_room { WaitingRoom }
 import ./wall_screen
 import ./words_screen

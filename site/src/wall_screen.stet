@@ -1,6 +1,38 @@
-// The first screen.
+// The first screen has the paintings whose painters are silent, and then those that were revealed.
+import icons { Icon }
+import ../../src/wall
+import ./cards { Cards }
 import ./layout { Shell }
 
-view WallScreen() at "/" in Shell {
-  <h1>"The studio wall"</h1>
+view WallScreen(before: Text? = none) at "/" in Shell {
+  live hung = await Server.wall.cards(before)
+
+  <title>"The studio wall"</title>
+  <header>
+    <h1>"The studio wall"</h1>
+    if @hung.may_open_thread {
+      <a class="button primary" href="/open"><Icon name={icons.plus}/>"Open a thread"</a>
+    }
+  </header>
+  if before is none {
+    <section aria-label="In silence">
+      <h2 class="eyebrow">"In silence"</h2>
+      if @hung.silent.is_empty() {
+        <p class="empty">"No painting is waiting to be looked at."</p>
+      }
+      <Cards cards={@hung.silent}/>
+    </section>
+  }
+  if not @hung.revealed.is_empty() {
+    <section aria-label="Revealed">
+      <h2 class="eyebrow">"Revealed"</h2>
+      <Cards cards={@hung.revealed}/>
+    </section>
+  }
+  <nav class="row" aria-label="Pages">
+    if before is not none { <a href="/">"Back to the latest"</a> }
+    if @hung.earlier is some(earlier) {
+      <a class="end" href="/?before={earlier}">"Earlier critiques"</a>
+    }
+  </nav>
 }

@@ -1,0 +1,7 @@
+.open { display: grid; align-items: start; gap: 1.5rem; max-width: none }
+.open > footer { align-items: center; justify-content: end; grid-column: 1 / -1 }
+.open textarea { min-height: 7rem }
+
+@media (min-width: 56rem) {
+  .open { grid-template-columns: 2fr 3fr }
+}

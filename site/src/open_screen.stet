@@ -1,0 +1,65 @@
+// Where a student hangs a painting and seals what they meant by it.
+import router
+import widgets/toasts
+import ../../share/limits { fewest_listed_words }
+import ../../src/threads
+import ../../src/word_list { Term }
+import ./layout { Field, Shell }
+import ./word_picker { WordPicker }
+
+view OpenScreen() at "/open" in Shell {
+  live terms = await Server.word_list.list()
+
+  <title>"Open a thread"</title>
+  <header>
+    <hgroup>
+      <h1>"Open a thread"</h1>
+      <p>"Say what you meant, seal it, and then let the painting do the talking."</p>
+    </hgroup>
+  </header>
+  if @terms.size < fewest_listed_words {
+    <p class="empty">"The word list is too short to choose from. Ask your tutor to add to it."</p>
+  } else {
+    <OpenForm terms={@terms}/>
+  }
+}
+
+view OpenForm(terms: List<Term>) {
+  <form
+    class="open"
+    on.submit={
+      id = await Server.threads.open(form)
+      toasts.show("Sealed. Your silence has begun.")
+      router.push("/threads/{id}")
+    }
+  >
+    <div class="card stack">
+      <hgroup><h2>"The painting"</h2><p class="muted">"Everyone sees this."</p></hgroup>
+      <Field label="Title" name="title" required autocomplete="off"/>
+      <Field label="Medium and size" name="medium" placeholder="Oil on linen, 60 × 80 cm"/>
+      <Field label="Where it hangs" name="place" placeholder="North wall, by the sink"/>
+    </div>
+    <div class="paper stack">
+      <hgroup>
+        <h2>"Under seal"</h2>
+        <p class="muted">"Nobody else sees this until the silence ends, not even your tutor."</p>
+      </hgroup>
+      <div>
+        <label>
+          "Your statement"
+          <textarea
+            name="statement"
+            rows="5"
+            required
+            placeholder="What were you after?"
+          ></textarea>
+        </label>
+      </div>
+      <WordPicker legend="Three words that you hope will come across" terms={terms}/>
+    </div>
+    <footer>
+      <p class="muted">"Once it's sealed you can't change it, or post until your tutor says so."</p>
+      <button class="primary">"Seal and fall silent"</button>
+    </footer>
+  </form>
+}

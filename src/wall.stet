@@ -1,0 +1,39 @@
+// The studio wall, which has a card for each thread.
+import server/backend { User }
+import ./access { Seat }
+import ./account
+import ./state { Label, State, Thread }
+
+pub data Card {
+  key id: Text,
+  label: Label,
+  painter: Text,
+  seat: Seat,
+  opened_at: Moment,
+  revealed_at: Moment?,
+}
+
+// `earlier` is what to pass as `before` for the next page of revealed threads, if there is one.
+pub data Wall { silent: List<Card>, revealed: List<Card>, earlier: Text?, may_open_thread: Bool }
+
+export query cards(user: User, db: State, before: Text?) -> Wall {
+  revealed = access.revealed_threads(db, user, before else "")
+  Wall {
+    silent: access.silent_threads(db, user).map(id => card(db, user, id)),
+    revealed: revealed.items.map(id => card(db, user, id)),
+    earlier: revealed.next,
+    may_open_thread: access.may_open_thread(user),
+  }
+}
+
+fn card(db: State, user: User, id: Str) -> Card {
+  thread = access.thread(db, user, id, :read)
+  Card {
+    id,
+    label: thread.label,
+    painter: account.name_of(db, thread.painter_id),
+    seat: access.seat(user, thread),
+    opened_at: thread.opened_at,
+    revealed_at: thread.revealed_at,
+  }
+}
