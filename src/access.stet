@@ -6,7 +6,7 @@ import server/private_rows
 import server/store
 import ../share/codes { waiting_code }
 import ./roles
-import ./state { Seal, State, Term, Thread }
+import ./state { Seal, State, Term, Thread, ThreeWords }
 
 fn check_let_in(user: User) {
   claim succeeds == roles.is_let_in(user.role)
@@ -40,15 +40,19 @@ pub fn seat(user: User, saved: Thread) -> Seat {
   if roles.is_tutor(user.role) { :tutor } else { :classmate }
 }
 
-pub type Action = read | end_silence
+pub type Action = read | choose_words | end_silence
 
 // Says why an action isn't allowed, or none if it is. The first row that matches wins.
 table refusal(action: Action, place: Seat, is_silent: Bool) -> Str? {
-  :read        | _          | _     => none
-  :end_silence | :tutor     | true  => none
-  :end_silence | :tutor     | false => "The silence has already been ended."
-  :end_silence | :painter   | _     => "You can't end the silence on your own painting."
-  :end_silence | :classmate | _     => "Only a tutor can end the silence."
+  :read         | _          | _     => none
+  :choose_words | :classmate | true  => none
+  :choose_words | :classmate | false => "The silence has ended, so those words weren't counted."
+  :choose_words | :painter   | _     => "You can't choose words for your own painting."
+  :choose_words | :tutor     | _     => "Only classmates choose words."
+  :end_silence  | :tutor     | true  => none
+  :end_silence  | :tutor     | false => "The silence has already been ended."
+  :end_silence  | :painter   | _     => "You can't end the silence on your own painting."
+  :end_silence  | :classmate | _     => "Only a tutor can end the silence."
 }
 
 // The page offers just these, so it never shows a button that the server would refuse.
@@ -81,6 +85,12 @@ pub fn revealed_threads(db: State, user: User, cursor: Str) -> store.Page<Text> 
   db.threads.all_by(it => it.revealed).reversed().page(cursor, page_size, (id, _) => some(copy id))
 }
 
+// Returns the ids of the classmates who have chosen words. That they have is no secret.
+pub fn choosers(db: State, user: User, thread_id: Str) -> List<Text> {
+  _ = thread(db, user, thread_id, :read)
+  db.impressions.all().under(thread_id).keys().map(key => key.1)
+}
+
 // ## Secrets
 
 // Returns none while the seal is someone else's secret.
@@ -94,6 +104,19 @@ pub fn seal(db: State, user: User, thread_id: Str) -> Seal? {
   stored = try db.seals.get(thread_id)
   if not may_see_secret(db, user, thread_id, stored.owner) { return none }
   stored.read(private_rows.read_as(stored.owner))
+}
+
+// Returns none if the classmate hasn't chosen words, or while those are someone else's secret.
+pub fn impression(db: State, user: User, thread_id: Text, classmate_id: Text) -> ThreeWords? {
+  claim if result is not none {
+    roles.is_let_in(user.role)
+      and (db.impressions.row((thread_id, classmate_id))?.owner == user.id
+        or db.threads.row(thread_id)?.revealed_at is not none)
+  }
+
+  stored = try db.impressions.get((thread_id, classmate_id))
+  if not may_see_secret(db, user, thread_id, stored.owner) { return none }
+  stored.read(private_rows.read_as(stored.owner))?.words
 }
 
 // Whatever is hidden in a thread is its owner's alone, until the silence ends.

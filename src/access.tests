@@ -4,9 +4,11 @@ import server/two_worlds
 import ./account { joined, signed_in }
 import ./main { play }
 import ./people { invited }
-import ./studio { Studio, opening, student }
+import ./studio { Studio, meant, opening, student }
 import ./word_list
 import ./threads
+import ./impressions
+import ./wall
 
 // This fails if a user can see or change what's another's, or use what's only for staff. It finds
 // each export by itself, so keep it when you replace the example. If the app is meant to share
@@ -19,6 +21,7 @@ test "each route keeps users apart" with scenarios {
     :shared("/_calls/word_list/list"),
     :shared("/_calls/threads/one"),
     :shared("/_calls/wall/cards"),
+    :shared("/_calls/impressions/*"),
   ])
 }
 
@@ -52,8 +55,30 @@ test "nobody can tell what a painter has sealed, not even a tutor" with scenario
           opening("Field", words: ["heavy", "raw", "tense"], text: "It's a grave.")
         ),
       )
+      bo.send(Server.impressions.choose(bo.send(Server.wall.cards(none)).silent[0].id, [
+        "airy", "bold", "warm",
+      ]))
       _ = bo.send(opening("Window"))
       tess.send(Server.word_list.remove("airy"))
+    },
+    except: ["POST /_calls/threads/end_silence"],
+  )
+}
+
+test "nobody can tell which words a classmate has chosen, not even the painter" with scenarios {
+  set_time_limit(5m)
+  two_worlds.run(
+    play,
+    worlds => {
+      Studio { tess, ann, bo, id } = Studio()
+      cy = student("cy")
+      _ = worlds.secretly_either(
+        owner: bo,
+        outsiders: [copy tess, copy ann, copy cy],
+        () => bo.post_call(Server.impressions.choose(id, meant)),
+        () => bo.post_call(Server.impressions.choose(id, ["bold", "raw", "warm"])),
+      )
+      cy.send(Server.impressions.choose(id, meant))
     },
     except: ["POST /_calls/threads/end_silence"],
   )
@@ -84,6 +109,8 @@ fn set_up_users(name: Str) -> Customer {
   ((clerk, _), (leaver, leaver_id)) =
     (invited("clerk-{name}", :tutor), invited("left-{name}", :tutor))
   _ = user.send(opening("Harbor by {name}"))
+  classmates_thread = student("mate-{name}").send(opening("Window by {name}"))
+  user.send(Server.impressions.choose(classmates_thread, meant))
   clerk.send(Server.threads.end_silence(user.send(opening("Field by {name}"))))
   Customer {
     people: [user],

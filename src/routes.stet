@@ -6,6 +6,7 @@ import ./account_mail
 import ./threads
 import ./wall
 import ./word_list
+import ./impressions
 import ./people
 import ./reset
 import ./state { database }
@@ -23,6 +24,7 @@ pub fn add(edit router: backend.Router) {
   threads.add_routes(edit router)
   wall.add_routes(edit router)
   word_list.add_routes(edit router)
+  impressions.add_routes(edit router)
   people.add_routes(edit router)
   reset.add_routes(edit router)
   backend.add_sign_out(edit router, database)

@@ -62,6 +62,29 @@ pub fn sealed_words(before: State, after: State) -> Bool {
   })
 }
 
+// ## Classmates' words
+
+// They're only ever removed along with their thread.
+pub fn choosing(before: State, after: State, by: Author) -> Bool {
+  after.impressions.all_changes(before.impressions, ((thread_id, classmate_id), _, chosen) => {
+    stored = chosen else return not after.threads.has(thread_id)
+    thread = before.threads.get(thread_id) else return false
+    classmate_id == by.id
+      and stored.owner == by.id
+      and roles.is_student(by.rank)
+      and thread.painter_id != by.id
+      and thread.is_silent()
+  })
+}
+
+pub fn chosen_words(before: State, after: State) -> Bool {
+  after.impressions.all_changes(before.impressions, ((thread_id, _), _, chosen) => {
+    stored = chosen else return true
+    stored.read(private_rows.read_as(stored.owner)) is some(impression)
+      and are_offered(after, thread_id, impression.words)
+  })
+}
+
 fn are_offered(db: State, thread_id: Str, words: [Text]) -> Bool {
   db.threads.get(thread_id) is some(thread) and words.all(word => thread.offers(word))
 }

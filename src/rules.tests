@@ -3,16 +3,21 @@
 import server/private_rows { Private }
 import server/saved_state
 import ./roles { Role }
-import ./state { Label, Seal, Term, ThreeWords, Word }
+import ./state { Impression, Label, Seal, Term, ThreeWords, Word }
 
 const listed: List<Word> = ["bold", "raw", "still", "warm"]
 
-// Ann has painted two pictures. The thread "silent" is, and the thread "over" has been revealed.
+// Ann has painted two pictures. The thread "silent" is, and the thread "over" has been revealed. Bo
+// chose words for both.
 fn sample() -> State {
   var db = State {}
   db.names.put("ann", "Ann")
   for word in listed { db.word_list.put(word, Term { word, meaning: "" }) }
-  for id in ["silent", "over"] { open(edit db, id, "ann") }
+  for id in ["silent", "over"] {
+    open(edit db, id, "ann")
+    choose(edit db, id, "bo")
+  }
+
   end(edit db, "over")
   db
 }
@@ -26,6 +31,15 @@ fn open(edit db: State, id: Str, painter_id: Str) {
 
 fn seal(edit db: State, id: Str, painter_id: Str, words: ThreeWords) {
   db.seals.put(id, Private(painter_id, Seal { statement: "Home.", words }))
+}
+
+fn choose(
+  edit db: State,
+  id: Text,
+  classmate_id: Text,
+  words: ThreeWords = ["bold", "raw", "warm"],
+) {
+  db.impressions.put((id, classmate_id), Private(classmate_id, Impression { words }))
 }
 
 fn end(edit db: State, id: Str) {
@@ -96,4 +110,31 @@ test "a seal never changes" {
   (user_id, id) = (each("ann", "tess"), each("silent", "over"))
   expect not is_allowed(user_id, db => seal(edit db, id, "ann", ["bold", "raw", "warm"]))
   expect not is_allowed(user_id, db => db.seals.remove(id))
+}
+
+test "only a classmate chooses words, for themselves, and before the reveal" {
+  changed: ThreeWords = ["raw", "still", "warm"]
+  for id in ["bo", "cy"] {
+    expect is_allowed(id, db => choose(edit db, "silent", id, words: changed))
+    expect not is_allowed(id, db => choose(edit db, "over", id, words: changed))
+    expect not is_allowed(id, db => choose(edit db, "missing", id))
+  }
+
+  for id in ["ann", "tess", "wes"] {
+    expect not is_allowed(id, db => choose(edit db, "silent", id))
+  }
+
+  expect not is_allowed("cy", db => choose(edit db, "silent", "bo", words: changed))
+  expect not is_allowed("bo", db => {
+    db.impressions.put(("silent", "twice"), Private("bo", Impression { words: changed }))
+  })
+
+  expect not is_allowed(
+    each("bo", "tess"),
+    db => db.impressions.remove((each("silent", "over"), "bo")),
+  )
+}
+
+test "chosen words come from the thread's list" {
+  expect not is_allowed("cy", db => choose(edit db, "silent", "cy", words: ["bold", "raw", "loud"]))
 }

@@ -64,6 +64,9 @@ pub ThreadIndexes is store.Indexes<Text, Thread> {
 // What the painter meant.
 pub data Seal { statement: Statement, words: ThreeWords }
 
+// What a classmate saw.
+pub data Impression { words: ThreeWords }
+
 // Only access.stet and the rules can look inside a private row (see main.stet).
 pub type State {
   // By user id. Show these to others, and not email addresses.
@@ -71,6 +74,9 @@ pub type State {
   pub word_list: store.Table<Text, Term> = store.Table(),  // by word
   pub threads: store.Table<Text, Thread, store.InMemory, ThreadIndexes> = store.Table(),  // by id
   pub seals: store.Table<Text, Private<Seal>> = store.Table(),  // by thread id
+
+  // By thread id and then the classmate's id, so that nobody counts twice.
+  pub impressions: store.Table<(Text, Text), Private<Impression>> = store.Table(),
 }
 
 pub State is store.Tables
@@ -97,7 +103,7 @@ pub State is saved_state.Stored {
   // nothing is saved. `stet prove` shows that no mutation breaks one that has a `proved require`.
   fn rules(before: State, after: State, edit tx: saved_state.Tx) {
     // A new table won't compile until it's listed here. Give it a rule too.
-    State { names: _, word_list: _, threads: _, seals: _ } = after
+    State { names: _, word_list: _, threads: _, seals: _, impressions: _ } = after
     by = Author { id: tx.user_id, rank: tx.role }
 
     tx.guard_rule("only a tutor changes a name", rules.names(before, after, by))
@@ -124,5 +130,15 @@ pub State is saved_state.Stored {
     sealed_words =
       tx.keeps_rule("sealed words come from the thread's list", rules.sealed_words(before, after))
     proved require sealed_words
+
+    choosing = tx.keeps_rule(
+      "only a classmate chooses words, for themselves, and before the reveal",
+      rules.choosing(before, after, by),
+    )
+    proved require choosing
+
+    chosen_words =
+      tx.keeps_rule("chosen words come from the thread's list", rules.chosen_words(before, after))
+    proved require chosen_words
   }
 }

@@ -25,6 +25,7 @@ view OpenScreen() at "/open" in Shell {
 }
 
 view OpenForm(terms: List<Term>) {
+  // allow(unchecked-edit): It opens a new thread, so it replaces nothing.
   <form
     class="open"
     on.submit={

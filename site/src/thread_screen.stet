@@ -1,11 +1,14 @@
 // One painting's critique. The painting is on one side, and what's said of it is on the other.
-import widgets/dialog
+import ../../src/impressions { Impression }
 import ../../src/threads { Thread }
+import ./choosing { Choosers, MyWords }
 import ./layout { Shell }
 import ./seal { Envelope, OpenedSeal }
+import ./tutor_panel { TutorPanel }
 
 view ThreadScreen(id: Text) at "/threads/{id}" in Shell {
   live thread = await Server.threads.one(id)
+  live chosen = await Server.impressions.list(id)
 
   <title>{@thread.label.title}</title>
   <div class="thread">
@@ -14,13 +17,21 @@ view ThreadScreen(id: Text) at "/threads/{id}" in Shell {
     </div>
     <div class="critique">
       if @thread.revealed_at is none {
-        <Envelope thread={@thread}/>
+        <DuringSilence thread={@thread} impressions={@chosen}/>
       } else if @thread.seal is some(seal) {
         <OpenedSeal painter={@thread.painter} seal={seal}/>
       }
-      if @thread.allowed.has(:end_silence) { <EndSilenceButton thread={@thread}/> }
     </div>
   </div>
+}
+
+view DuringSilence(thread: Thread, impressions: List<Impression>) {
+  live my_words = impressions.first_where(it => it.is_mine)?.words
+
+  <Envelope thread={thread}/>
+  if thread.allowed.has(:choose_words) { <MyWords thread={thread} chosen={@my_words}/> }
+  if thread.allowed.has(:end_silence) { <TutorPanel thread={thread} impressions={impressions}/> }
+  <Choosers impressions={impressions}/>
 }
 
 view WallLabel(thread: Thread) {
@@ -31,18 +42,4 @@ view WallLabel(thread: Thread) {
       if not detail.is_blank() { <p class="muted">{detail}</p> }
     }
   </div>
-}
-
-view EndSilenceButton(thread: Thread) {
-  <button
-    class="primary"
-    on.click={
-      detail = "Everyone will see what {thread.painter} sealed. This can't be undone."
-      if await dialog.confirm("End the silence?", detail: detail, accept: "Break the seal") {
-        await Server.threads.end_silence(thread.id)
-      }
-    }
-  >
-    "End the silence"
-  </button>
 }
