@@ -9,6 +9,9 @@
   --radius: 6px;
   --background: light-dark(#faf7f1, #181513);
   --card: light-dark(#fffefb, #221e1b);
+  --across: light-dark(#2f6f4e, #7cc39c);
+  --missed: light-dark(#96590f, #dda85f);
+  --unprompted: light-dark(#3d5f94, #94b2e4);
   --paper: light-dark(#f3ebdc, #2c2620);
 }
 

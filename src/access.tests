@@ -21,6 +21,7 @@ test "each route keeps users apart" with scenarios {
     :shared("/_calls/word_list/list"),
     :shared("/_calls/threads/one"),
     :shared("/_calls/wall/cards"),
+    :shared("/_calls/results/of_thread"),
     :shared("/_calls/impressions/*"),
   ])
 }

@@ -9,6 +9,7 @@ import ./word_list
 import ./impressions
 import ./people
 import ./reset
+import ./results
 import ./state { database }
 
 // To keep one user from filling the server, add `calls_per_tenant` (`stet doc OVERLOAD`).
@@ -21,6 +22,7 @@ pub fn config() -> http.Config {
 // A file's add_routes serves its queries and mutations.
 pub fn add(edit router: backend.Router) {
   account.add_routes(edit router)
+  results.add_routes(edit router)
   threads.add_routes(edit router)
   wall.add_routes(edit router)
   word_list.add_routes(edit router)

@@ -1,16 +1,21 @@
 // The studio wall, which has a card for each thread.
 import server/backend { User }
-import ./access { Seat }
+import ./access
 import ./account
+import ./comparison { Comparison }
+import ./results
 import ./state { Label, State, Thread }
 
 pub data Card {
   key id: Text,
   label: Label,
   painter: Text,
-  seat: Seat,
   opened_at: Moment,
   revealed_at: Moment?,
+  is_mine: Bool,
+  needs_my_words: Bool,
+  chooser_count: Size,
+  comparison: Comparison?,
 }
 
 // `earlier` is what to pass as `before` for the next page of revealed threads, if there is one.
@@ -28,12 +33,16 @@ export query cards(user: User, db: State, before: Text?) -> Wall {
 
 fn card(db: State, user: User, id: Str) -> Card {
   thread = access.thread(db, user, id, :read)
+  choosers = access.choosers(db, user, id)
   Card {
     id,
     label: thread.label,
     painter: account.name_of(db, thread.painter_id),
-    seat: access.seat(user, thread),
     opened_at: thread.opened_at,
     revealed_at: thread.revealed_at,
+    is_mine: access.seat(user, thread) is :painter,
+    needs_my_words: access.allowed(user, thread).has(:choose_words) and not choosers.has(user.id),
+    chooser_count: choosers.size,
+    comparison: results.of_thread(user, db, id),
   }
 }

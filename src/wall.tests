@@ -1,8 +1,9 @@
 import test_tabs { css, wait }
 import server/scenarios
 import ./main { play }
-import ./studio { Studio, opening, student }
+import ./studio { Studio, meant, opening, student }
 import ./threads
+import ./impressions
 
 test "the wall has the silent threads, newest first, and then those revealed, latest first"
     with scenarios, test_tabs {
@@ -46,5 +47,16 @@ test "earlier critiques start where the first page ends" with scenarios, test_ta
     expect tab.texts(css("h3")).last() == "Study 3"
     tab.click("Earlier critiques")
     expect tab.texts(css("h3")) == ["Study 2", "Study 1"]
+  })
+}
+
+test "a card says who is being waited for, and how many have chosen" with scenarios, test_tabs {
+  play(() => {
+    Studio { tess, ann, bo, id } = Studio()
+    bo.send(Server.impressions.choose(id, meant))
+    badges = css(".turnout span")
+    expect student("cy").open_tab("/").texts(badges) == ["Needs your words", "1 chosen"]
+    expect ann.open_tab("/").texts(badges) == ["You're silent", "1 chosen"]
+    for other in [bo, tess] { expect other.open_tab("/").texts(badges) == ["1 chosen"] }
   })
 }

@@ -13,3 +13,10 @@ h3 a:hover { color: var(--primary-text) }
 
 /* The title's link covers its whole card. */
 h3 a::after { content: ""; position: absolute; inset: 0; z-index: 1 }
+
+.turnout { --gap: .5rem; margin-top: .2rem }
+.verdicts { display: flex; flex-wrap: wrap; gap: 0 .7rem }
+.verdicts .word { display: inline-flex; align-items: center; gap: .2rem; font-size: 1.05rem }
+.verdicts :global(svg) { width: .85em; height: .85em }
+.across { color: var(--across) }
+.missed { color: var(--missed) }

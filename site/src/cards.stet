@@ -1,5 +1,7 @@
 // Threads as they hang on the wall.
+import icons { Icon }
 import widgets/relative_time { RelativeTime }
+import ../../src/comparison { Comparison }
 import ../../src/wall { Card }
 
 pub view Cards(cards: List<Card>) {
@@ -15,5 +17,33 @@ view ThreadCard(card: Card) {
       "{card.painter} · "
       <RelativeTime at={card.revealed_at else card.opened_at} is_past={true}/>
     </p>
+    if card.comparison is some(found) { <Verdicts found={found}/> } else { <Turnout card={card}/> }
   </li>
+}
+
+view Turnout(card: Card) {
+  <p class="row turnout">
+    if card.needs_my_words { <span class="badge primary">"Needs your words"</span> }
+    if card.is_mine { <span class="badge">"You're silent"</span> }
+    <span class="muted">"{card.chooser_count} chosen"</span>
+  </p>
+}
+
+view Verdicts(found: Comparison) {
+  <p class="verdicts">
+    if found.chooser_count == 0 {
+      <span class="muted">"Nobody chose words"</span>
+    } else {
+      for tally in found.came_across {
+        <span class="word across">
+          <Icon name={icons.check} aria-label="Came across:"/>{tally.word}
+        </span>
+      }
+      for tally in found.missed {
+        <span class="word missed">
+          <Icon name={icons.circle_dashed} aria-label="Missed:"/>{tally.word}
+        </span>
+      }
+    }
+  </p>
 }

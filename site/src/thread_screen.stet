@@ -1,14 +1,17 @@
 // One painting's critique. The painting is on one side, and what's said of it is on the other.
 import ../../src/impressions { Impression }
+import ../../src/results
 import ../../src/threads { Thread }
 import ./choosing { Choosers, MyWords }
 import ./layout { Shell }
+import ./findings { Findings }
 import ./seal { Envelope, OpenedSeal }
 import ./tutor_panel { TutorPanel }
 
 view ThreadScreen(id: Text) at "/threads/{id}" in Shell {
   live thread = await Server.threads.one(id)
   live chosen = await Server.impressions.list(id)
+  live comparison = await Server.results.of_thread(id)
 
   <title>{@thread.label.title}</title>
   <div class="thread">
@@ -20,6 +23,7 @@ view ThreadScreen(id: Text) at "/threads/{id}" in Shell {
         <DuringSilence thread={@thread} impressions={@chosen}/>
       } else if @thread.seal is some(seal) {
         <OpenedSeal painter={@thread.painter} seal={seal}/>
+        if @comparison is some(found) { <Findings found={found} impressions={@chosen}/> }
       }
     </div>
   </div>
