@@ -6,7 +6,7 @@ import server/private_rows
 import server/store
 import ../share/codes { waiting_code }
 import ./roles
-import ./state { Seal, State, Term, Thread, ThreeWords }
+import ./state { Comment, Seal, Seat, State, Term, Thread, ThreeWords }
 
 fn check_let_in(user: User) {
   claim succeeds == roles.is_let_in(user.role)
@@ -31,16 +31,13 @@ pub fn check_may_open_thread(user: User) {
   if not may_open_thread(user) { fail calls.forbidden("Only a student can open a thread.") }
 }
 
-// The part that someone plays in one thread.
-pub type Seat = painter | classmate | tutor
-
 // A painter who has become a tutor is still just the painter here.
 pub fn seat(user: User, saved: Thread) -> Seat {
   if saved.painter_id == user.id { return :painter }
   if roles.is_tutor(user.role) { :tutor } else { :classmate }
 }
 
-pub type Action = read | choose_words | end_silence
+pub type Action = read | choose_words | comment | end_silence
 
 // Says why an action isn't allowed, or none if it is. The first row that matches wins.
 table refusal(action: Action, place: Seat, is_silent: Bool) -> Str? {
@@ -49,6 +46,8 @@ table refusal(action: Action, place: Seat, is_silent: Bool) -> Str? {
   :choose_words | :classmate | false => "The silence has ended, so those words weren't counted."
   :choose_words | :painter   | _     => "You can't choose words for your own painting."
   :choose_words | :tutor     | _     => "Only classmates choose words."
+  :comment      | :painter   | true  => "You can't post until the tutor ends your silence."
+  :comment      | _          | _     => none
   :end_silence  | :tutor     | true  => none
   :end_silence  | :tutor     | false => "The silence has already been ended."
   :end_silence  | :painter   | _     => "You can't end the silence on your own painting."
@@ -89,6 +88,22 @@ pub fn revealed_threads(db: State, user: User, cursor: Str) -> store.Page<Text> 
 pub fn choosers(db: State, user: User, thread_id: Str) -> List<Text> {
   _ = thread(db, user, thread_id, :read)
   db.impressions.all().under(thread_id).keys().map(key => key.1)
+}
+
+// ## Comments
+
+pub fn may_remove_comment(user: User, saved: Thread, comment: Comment) -> Bool {
+  allowed(user, saved).has(:comment)
+    and (comment.author_id == user.id or seat(user, saved) is :tutor)
+}
+
+// It's no mistake to remove one that has gone already.
+pub fn check_may_remove_comment(db: State, user: User, thread_id: Text, id: Text) {
+  saved = thread(db, user, thread_id, :read)
+  if db.comments.get((thread_id, id)) is some(comment)
+      and not may_remove_comment(user, saved, comment) {
+    fail calls.forbidden("Only its author or a tutor can remove a comment.")
+  }
 }
 
 // ## Secrets

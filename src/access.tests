@@ -4,7 +4,7 @@ import server/two_worlds
 import ./account { joined, signed_in }
 import ./main { play }
 import ./people { invited }
-import ./studio { Studio, meant, opening, student }
+import ./studio { Studio, meant, opening, saying, student }
 import ./word_list
 import ./threads
 import ./impressions
@@ -21,6 +21,9 @@ test "each route keeps users apart" with scenarios {
     :shared("/_calls/word_list/list"),
     :shared("/_calls/threads/one"),
     :shared("/_calls/wall/cards"),
+    :shared("/_calls/discussion/list"),
+    :shared("/_calls/discussion/post"),
+    :shared_input("/_calls/discussion/remove", "thread_id"),
     :shared("/_calls/results/of_thread"),
     :shared("/_calls/impressions/*"),
   ])
@@ -112,6 +115,7 @@ fn set_up_users(name: Str) -> Customer {
   _ = user.send(opening("Harbor by {name}"))
   classmates_thread = student("mate-{name}").send(opening("Window by {name}"))
   user.send(Server.impressions.choose(classmates_thread, meant))
+  user.send(saying(classmates_thread, "Hello from {name}"))
   clerk.send(Server.threads.end_silence(user.send(opening("Field by {name}"))))
   Customer {
     people: [user],

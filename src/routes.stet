@@ -6,6 +6,7 @@ import ./account_mail
 import ./threads
 import ./wall
 import ./word_list
+import ./discussion
 import ./impressions
 import ./people
 import ./reset
@@ -26,6 +27,7 @@ pub fn add(edit router: backend.Router) {
   threads.add_routes(edit router)
   wall.add_routes(edit router)
   word_list.add_routes(edit router)
+  discussion.add_routes(edit router)
   impressions.add_routes(edit router)
   people.add_routes(edit router)
   reset.add_routes(edit router)

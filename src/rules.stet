@@ -88,3 +88,26 @@ pub fn chosen_words(before: State, after: State) -> Bool {
 fn are_offered(db: State, thread_id: Str, words: [Text]) -> Bool {
   db.threads.get(thread_id) is some(thread) and words.all(word => thread.offers(word))
 }
+
+// ## Comments
+
+// Removing a comment would be a way of answering it, so the painter can't do that either.
+pub fn silence(before: State, after: State, by: Author) -> Bool {
+  after.comments.all_changes(before.comments, ((thread_id, _), _, _) => {
+    before.threads.get(thread_id) is some(thread)
+      and not (thread.painter_id == by.id and thread.is_silent())
+  })
+}
+
+pub fn commenting(before: State, after: State, by: Author) -> Bool {
+  after.comments.all_changes(before.comments, ((thread_id, _), old_comment, new_comment) => {
+    thread = before.threads.get(thread_id) else return false
+    match (old_comment, new_comment) {
+      (none, some(added)) => added.author_id == by.id
+        and roles.is_let_in(by.rank)
+        and added.is_before_reveal == thread.is_silent()
+      (some(removed), none) => removed.author_id == by.id or by.is_tutor_of(thread)
+      else => false
+    }
+  })
+}

@@ -3,12 +3,12 @@
 import server/private_rows { Private }
 import server/saved_state
 import ./roles { Role }
-import ./state { Impression, Label, Seal, Term, ThreeWords, Word }
+import ./state { Comment, Impression, Label, Seal, Term, ThreeWords, Word }
 
 const listed: List<Word> = ["bold", "raw", "still", "warm"]
 
 // Ann has painted two pictures. The thread "silent" is, and the thread "over" has been revealed. Bo
-// chose words for both.
+// chose words and commented in both.
 fn sample() -> State {
   var db = State {}
   db.names.put("ann", "Ann")
@@ -16,6 +16,7 @@ fn sample() -> State {
   for id in ["silent", "over"] {
     open(edit db, id, "ann")
     choose(edit db, id, "bo")
+    post(edit db, id, "bo", comment_id: "bos")
   }
 
   end(edit db, "over")
@@ -40,6 +41,19 @@ fn choose(
   words: ThreeWords = ["bold", "raw", "warm"],
 ) {
   db.impressions.put((id, classmate_id), Private(classmate_id, Impression { words }))
+}
+
+fn post(edit db: State, id: Text, author_id: Text, comment_id: Text = "new") {
+  is_before_reveal = db.threads.get(id)?.is_silent() == true
+  comment = Comment {
+    author_id,
+    seat: :classmate,
+    text: "Hm.",
+    posted_at: Moment.epoch(),
+    is_before_reveal,
+  }
+
+  db.comments.put((id, comment_id), comment)
 }
 
 fn end(edit db: State, id: Str) {
@@ -137,4 +151,26 @@ test "only a classmate chooses words, for themselves, and before the reveal" {
 
 test "chosen words come from the thread's list" {
   expect not is_allowed("cy", db => choose(edit db, "silent", "cy", words: ["bold", "raw", "loud"]))
+}
+
+test "the painter stays silent" {
+  role = each(Role.student, Role.admin)
+  expect is_allowed("ann", role: role, db => post(edit db, "over", "ann"))
+  expect not is_allowed("ann", role: role, db => post(edit db, "silent", "ann"))
+  expect not is_allowed("ann", role: role, db => db.comments.remove(("silent", "bos")))
+}
+
+test "a comment is in its author's name, never changes, and only they or a tutor removes it" {
+  expect is_allowed("cy", db => post(edit db, "silent", "cy"))
+  expect not is_allowed("cy", db => post(edit db, "silent", "ann"))
+  expect not is_allowed("wes", db => post(edit db, "silent", "wes"))
+  expect not is_allowed("bo", db => _ =
+    db.comments.update(("over", "bos"), it => { it.text = "I knew." }))
+  expect not is_allowed("cy", db => {
+    post(edit db, "over", "cy")
+    _ = db.comments.update(("over", "new"), it => { it.is_before_reveal = true })
+  })
+
+  expect is_allowed(each("bo", "tess"), db => db.comments.remove(("over", "bos")))
+  expect not is_allowed(each("ann", "cy"), db => db.comments.remove(("over", "bos")))
 }

@@ -67,6 +67,22 @@ pub data Seal { statement: Statement, words: ThreeWords }
 // What a classmate saw.
 pub data Impression { words: ThreeWords }
 
+// The part that someone plays in one thread.
+pub type Seat = painter | classmate | tutor
+
+pub type CommentText = Text
+  where not it.is_blank() and it.char_count() <= 4_000, "Write a comment of up to 4,000 characters."
+
+// `seat` is the one that its author had at the time.
+pub data Comment {
+  author_id: Text,
+  seat: Seat,
+  text: CommentText,
+  posted_at: Moment,
+  is_before_reveal: Bool,
+  reply_to: Text? = none,
+}
+
 // Only access.stet and the rules can look inside a private row (see main.stet).
 pub type State {
   // By user id. Show these to others, and not email addresses.
@@ -77,6 +93,7 @@ pub type State {
 
   // By thread id and then the classmate's id, so that nobody counts twice.
   pub impressions: store.Table<(Text, Text), Private<Impression>> = store.Table(),
+  pub comments: store.Table<(Text, Text), Comment> = store.Table(),  // by thread id and id
 }
 
 pub State is store.Tables
@@ -103,7 +120,7 @@ pub State is saved_state.Stored {
   // nothing is saved. `stet prove` shows that no mutation breaks one that has a `proved require`.
   fn rules(before: State, after: State, edit tx: saved_state.Tx) {
     // A new table won't compile until it's listed here. Give it a rule too.
-    State { names: _, word_list: _, threads: _, seals: _, impressions: _ } = after
+    State { names: _, word_list: _, threads: _, seals: _, impressions: _, comments: _ } = after
     by = Author { id: tx.user_id, rank: tx.role }
 
     tx.guard_rule("only a tutor changes a name", rules.names(before, after, by))
@@ -140,5 +157,14 @@ pub State is saved_state.Stored {
     chosen_words =
       tx.keeps_rule("chosen words come from the thread's list", rules.chosen_words(before, after))
     proved require chosen_words
+
+    silence = tx.keeps_rule("the painter stays silent", rules.silence(before, after, by))
+    proved require silence
+
+    commenting = tx.keeps_rule(
+      "a comment is in its author's name, never changes, and only they or a tutor removes it",
+      rules.commenting(before, after, by),
+    )
+    proved require commenting
   }
 }

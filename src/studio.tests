@@ -3,9 +3,10 @@ import calls { ExportCall }
 import server/scenarios { TestClient }
 import ./account { joined, signed_in }
 import ./people { id_of, invited }
-import ./state { Label, Statement, ThreeWords, Title }
+import ./state { CommentText, Label, Statement, ThreeWords, Title }
 import ./threads { Seal }
 import ./word_list
+import ./discussion
 
 // Has someone join, and lets them in.
 pub fn student(name: Str) -> TestClient {
@@ -24,6 +25,10 @@ pub fn opening(
 ) -> ExportCall<Text> {
   label = Label { title, medium: "Oil on linen", place: "North wall" }
   Server.threads.open(label, Seal { statement: text, words })
+}
+
+pub fn saying(thread_id: Text, text: CommentText) -> ExportCall<()> {
+  Server.discussion.post(thread_id, none, text)
 }
 
 // Tess is the tutor, and has listed the suggested words. Ann has opened the thread `id` about her

@@ -3,9 +3,9 @@ import calls
 import server/backend { Tx, User }
 import server/private_rows { Private }
 import ../share/limits { fewest_listed_words }
-import ./access { Action, Seat }
+import ./access { Action }
 import ./account
-import ./state { Label, State, Statement, Term, ThreeWords }
+import ./state { Label, Seat, State, Statement, Term, ThreeWords }
 
 pub data Seal { statement: Statement, words: ThreeWords }
 

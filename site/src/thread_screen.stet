@@ -1,9 +1,11 @@
 // One painting's critique. The painting is on one side, and what's said of it is on the other.
+import ../../src/discussion
 import ../../src/impressions { Impression }
 import ../../src/results
 import ../../src/threads { Thread }
 import ./choosing { Choosers, MyWords }
 import ./layout { Shell }
+import ./transcript { Discussion }
 import ./findings { Findings }
 import ./seal { Envelope, OpenedSeal }
 import ./tutor_panel { TutorPanel }
@@ -12,6 +14,8 @@ view ThreadScreen(id: Text) at "/threads/{id}" in Shell {
   live thread = await Server.threads.one(id)
   live chosen = await Server.impressions.list(id)
   live comparison = await Server.results.of_thread(id)
+  live comments = await Server.discussion.list(id)
+  live has_yet_to_choose = @thread.allowed.has(:choose_words) and not @chosen.any(it => it.is_mine)
 
   <title>{@thread.label.title}</title>
   <div class="thread">
@@ -25,6 +29,7 @@ view ThreadScreen(id: Text) at "/threads/{id}" in Shell {
         <OpenedSeal painter={@thread.painter} seal={seal}/>
         if @comparison is some(found) { <Findings found={found} impressions={@chosen}/> }
       }
+      <Discussion thread={@thread} comments={@comments} has_yet_to_choose={@has_yet_to_choose}/>
     </div>
   </div>
 }

@@ -1,0 +1,67 @@
+// What's said in a thread. The painter joins in only once the silence has ended.
+import calls
+import server/backend { Tx, User }
+import ./access
+import ./account
+import ./state { CommentText, Seat, State }
+
+// `reply_to` is the id of an earlier comment, which may have been removed since.
+pub data Comment {
+  key id: Text,
+  author: Text,
+  seat: Seat,
+  text: Text,
+  posted_at: Moment,
+  is_before_reveal: Bool,
+  reply_to: Text?,
+  may_remove: Bool,
+}
+
+// The oldest comes first.
+export query list(user: User, db: State, thread_id: Text) -> List<Comment> {
+  thread = access.thread(db, user, thread_id, :read)
+  db.comments.all().under(thread_id).map(row => {
+    saved = row.value()
+    Comment {
+      id: row.key().1,
+      author: account.name_of(db, saved.author_id),
+      seat: saved.seat,
+      text: saved.text,
+      posted_at: saved.posted_at,
+      is_before_reveal: saved.is_before_reveal,
+      reply_to: saved.reply_to,
+      may_remove: access.may_remove_comment(user, thread, saved),
+    }
+  })
+}
+
+export mutation post(
+  user: User,
+  edit db: State,
+  edit tx: Tx,
+  thread_id: Text,
+  reply_to: Text?,
+  text: CommentText,
+) {
+  thread = access.thread(db, user, thread_id, :comment)
+  if reply_to is some(id) and not db.comments.has((thread_id, id)) {
+    fail calls.invalid("The comment that you're replying to has been removed.")
+  }
+
+  comment = state.Comment {
+    author_id: user.id,
+    seat: access.seat(user, thread),
+    text,
+    posted_at: tx.now,
+    is_before_reveal: thread.is_silent(),
+    reply_to,
+  }
+
+  db.comments.insert((thread_id, tx.new_id()), comment)
+}
+
+// A comment never changes, so its id is enough to say what the person saw.
+export mutation remove(user: User, edit db: State, thread_id: Text, id: Text) {
+  access.check_may_remove_comment(db, user, thread_id, id)
+  db.comments.remove((thread_id, id))
+}

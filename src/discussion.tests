@@ -1,0 +1,110 @@
+import test_tabs { becomes_true, css, wait }
+import server/scenarios
+import ./account { joined, signed_in }
+import ./impressions
+import ./main { play }
+import ./people { id_of }
+import ./studio { Studio, meant, saying, student }
+import ./threads
+
+test "the painter can't post or reply until the silence ends, even as an admin" with scenarios {
+  play(() => {
+    Studio { tess, ann, bo, id } = Studio()
+    admin = signed_in("admin")
+    admin.send(Server.people.set_role(id_of(admin, "ann"), each(:student, :admin)))
+    bo.send(saying(id, "Is that a boat?"))
+    bos = ann.send(Server.discussion.list(id))[0].id
+    for reply_to in [none, some(copy bos)] {
+      expect ann.send(Server.discussion.post(id, reply_to, "No!")) fails e
+        and e.message == "You can't post until the tutor ends your silence."
+    }
+
+    expect ann.send(Server.discussion.remove(id, bos)) fails e and e.kind is :forbidden
+    tess.send(Server.threads.end_silence(id))
+    ann.send(Server.discussion.post(id, bos, "It's a bed."))
+    expect bo.send(Server.discussion.list(id)).map(it => it.text)
+      == ["Is that a boat?", "It's a bed."]
+  })
+}
+
+test "a painter's silence is only in their own thread" with scenarios {
+  play(() => {
+    Studio { ann, bo, id, .. } = Studio()
+    field = bo.send(studio.opening("Field"))
+    ann.send(saying(field, "So green."))
+    expect bo.send(Server.discussion.list(id)).is_empty()
+  })
+}
+
+test "only its author or a tutor removes a comment, and a stranger does nothing" with scenarios {
+  play(() => {
+    Studio { tess, bo, id, .. } = Studio()
+    (cy, stranger) = (student("cy"), joined("mal"))
+    bo.send(saying(id, "Hm."))
+    listed = copy cy.send(Server.discussion.list(id))[0]
+    removing = Server.discussion.remove(id, listed.id)
+    expect not listed.may_remove
+    for other in [copy cy, copy stranger] {
+      expect other.send(removing) fails e and e.kind is :forbidden
+    }
+
+    expect stranger.send(saying(id, "Hello")) fails e and e.kind is :forbidden
+
+    each(bo, tess).send(removing)
+    expect cy.send(Server.discussion.post(id, listed.id, "Yes.")) fails e
+      and e.message.contains("has been removed")
+  })
+}
+
+// ## Through the page
+
+test "the painter reads in silence, and replies below the line where it ended"
+    with scenarios, test_tabs {
+  play(() => {
+    Studio { tess, ann, bo, id } = Studio()
+    bo.send(Server.impressions.choose(id, meant))
+    (painter, classmate) = (ann.open_tab("/threads/{id}"), bo.open_tab("/threads/{id}"))
+    classmate.type("Your comment", "Is that a boat?")
+    classmate.click("Post")
+    tess.send(saying(id, "Stay with the color."))
+    expect becomes_true(2s, () => painter.is_visible("Stay with the color."))
+    expect painter.is_visible("You can reply once the silence ends.")
+    expect painter.count(css("[aria-label=Discussion] :is(button, textarea)")) == 0
+
+    tess.send(Server.threads.end_silence(id))
+    wait(2s)
+    painter.click("Reply to bo: Is that a boat?")
+    painter.type("Your comment", "It's a bed.")
+    painter.click("Post")
+    wait(2s)
+    expect classmate.texts(css(".comment .text, .comment .quote, .turning-point")) == [
+      "Is that a boat?",
+      "Stay with the color.",
+      "The silence ended on Mar 1, 2027, 9:00 AM",
+      "bo: Is that a boat?",
+      "It's a bed.",
+    ]
+    expect classmate.texts(css(".comment .badge")) == ["tutor", "painter"]
+
+    classmate.click("Remove bo: Is that a boat?")
+    classmate.click("Remove")
+    expect classmate.texts(css(".comment .quote")) == ["A comment that has been removed"]
+  })
+}
+
+test "the discussion is folded until a classmate has chosen, or asks" with scenarios, test_tabs {
+  play(() => {
+    Studio { tess, bo, id, .. } = Studio()
+    tess.send(saying(id, "Stay with the color."))
+    tab = bo.open_tab("/threads/{id}")
+    expect not tab.is_visible("Stay with the color.")
+    if each(true, false) {
+      tab.click("Show the discussion anyway")
+    } else {
+      for word in meant { tab.click(word) }
+      tab.click("These are my words")
+    }
+
+    expect tab.is_visible("Stay with the color.")
+  })
+}
