@@ -12,6 +12,7 @@
   --across: light-dark(#2f6f4e, #7cc39c);
   --missed: light-dark(#96590f, #dda85f);
   --unprompted: light-dark(#3d5f94, #94b2e4);
+  --hung: 0 1px 2px #0004, 0 8px 18px -6px #0006;
   --paper: light-dark(#f3ebdc, #2c2620);
 }
 

@@ -4,6 +4,7 @@ import server/two_worlds
 import ./account { joined, signed_in }
 import ./main { play }
 import ./people { invited }
+import ./photos { picture, upload }
 import ./studio { Studio, meant, opening, saying, student }
 import ./word_list
 import ./threads
@@ -21,6 +22,7 @@ test "each route keeps users apart" with scenarios {
     :shared("/_calls/word_list/list"),
     :shared("/_calls/threads/one"),
     :shared("/_calls/wall/cards"),
+    :shared("/photos/*"),
     :shared("/_calls/discussion/list"),
     :shared("/_calls/discussion/post"),
     :shared_input("/_calls/discussion/remove", "thread_id"),
@@ -95,7 +97,7 @@ const only_for_admins = """
   """
 
 const only_once_let_in = """
-  /_calls/* except /_calls/account/* /_calls/reset/* /_calls/session /_calls/sign_out
+  /photos/* /_calls/* except /_calls/account/* /_calls/reset/* /_calls/session /_calls/sign_out
   """
 
 fn play_with_words(scene: fn()) {
@@ -112,7 +114,7 @@ fn set_up_users(name: Str) -> Customer {
   expect signed_out.post("/_calls/sign_out", "").status() == 204
   ((clerk, _), (leaver, leaver_id)) =
     (invited("clerk-{name}", :tutor), invited("left-{name}", :tutor))
-  _ = user.send(opening("Harbor by {name}"))
+  _ = user.send(opening("Harbor by {name}", photo: upload(picture())))
   classmates_thread = student("mate-{name}").send(opening("Window by {name}"))
   user.send(Server.impressions.choose(classmates_thread, meant))
   user.send(saying(classmates_thread, "Hello from {name}"))

@@ -67,6 +67,6 @@ test "the tutor is warned before ending a silence in which nobody chose" with sc
     expect tab.is_visible("Nobody chose words before the reveal, so there's nothing to compare.")
     tab.visit("/")
     expect tab.is_visible("Nobody chose words")
-      and tab.count(css(".cards .word"), showing: "Harbor") == 0
+      and tab.count(css(".verdicts .word"), showing: "Harbor") == 0
   })
 }

@@ -1,6 +1,7 @@
 // The server's routes.
 import server/backend
 import server/http
+import server/verbs { Verbs }
 import ./account
 import ./account_mail
 import ./threads
@@ -9,6 +10,7 @@ import ./word_list
 import ./discussion
 import ./impressions
 import ./people
+import ./photos
 import ./reset
 import ./results
 import ./state { database }
@@ -31,6 +33,7 @@ pub fn add(edit router: backend.Router) {
   impressions.add_routes(edit router)
   people.add_routes(edit router)
   reset.add_routes(edit router)
+  router.stream("GET /photos/:id", photos.send)
   backend.add_sign_out(edit router, database)
   router.background(() => account_mail.send_codes(database))
   router.background(() => account_mail.send_links(database))

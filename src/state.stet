@@ -1,6 +1,8 @@
 // What the server saves, and the rules that it follows. Rows are held in memory, and each change is
 // synced to a log on disk before the reply is sent.
 import json { Json }
+import server/attachments
+import server/backend_uploads { SavedFile }
 import server/members
 import server/private_rows { Private }
 import server/saved_state
@@ -44,6 +46,7 @@ pub Label is Json
 pub data Thread {
   painter_id: Text,
   label: Label,
+  photo: SavedFile? = none,
   terms: List<Term>,
   opened_at: Moment,
   revealed_at: Moment? = none,
@@ -109,11 +112,14 @@ pub const store_options: saved_state.Options = saved_state.Options {
     // the rest, so say that in your README.
     top_role: Role.admin.rank(),
   },
+  // This is several hundred photos, and keeps one student from filling the disk.
+  files: attachments.Options { max_bytes_per_owner: 500_000_000, max_files_per_owner: 1_000 },
 }
 
 pub State is saved_state.Stored {
   keeps_members = true
   keeps_jobs = true
+  keeps_files = true
   staff_role = Role.tutor.rank()  // The lowest rank for an export that takes `Staff`.
 
   // This runs after every change, whichever mutation, job or sign-up made it. If a rule is broken,

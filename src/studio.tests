@@ -4,7 +4,7 @@ import server/scenarios { TestClient }
 import ./account { joined, signed_in }
 import ./people { id_of, invited }
 import ./state { CommentText, Label, Statement, ThreeWords, Title }
-import ./threads { Seal }
+import ./threads { Photo, Seal }
 import ./word_list
 import ./discussion
 
@@ -22,9 +22,10 @@ pub fn opening(
   title: Title,
   words: ThreeWords = meant,
   text: Statement = statement,
+  photo: Photo? = none,
 ) -> ExportCall<Text> {
   label = Label { title, medium: "Oil on linen", place: "North wall" }
-  Server.threads.open(label, Seal { statement: text, words })
+  Server.threads.open(photo, label, Seal { statement: text, words })
 }
 
 pub fn saying(thread_id: Text, text: CommentText) -> ExportCall<()> {

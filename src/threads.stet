@@ -1,6 +1,7 @@
 // A thread is the critique of one painting. It opens in silence, which a tutor ends.
 import calls
-import server/backend { Tx, User }
+import server/backend { After, Tx, User }
+import server/backend_uploads { SavedFile }
 import server/private_rows { Private }
 import ../share/limits { fewest_listed_words }
 import ./access { Action }
@@ -13,6 +14,7 @@ pub data Seal { statement: Statement, words: ThreeWords }
 pub data Thread {
   id: Text,
   label: Label,
+  has_photo: Bool,
   painter_id: Text,
   painter: Text,
   terms: List<Term>,
@@ -28,6 +30,7 @@ export query one(user: User, db: State, id: Text) -> Thread {
   Thread {
     id,
     label: saved.label,
+    has_photo: saved.photo is not none,
     painter_id: saved.painter_id,
     painter: account.name_of(db, saved.painter_id),
     terms: saved.terms,
@@ -39,21 +42,48 @@ export query one(user: User, db: State, id: Text) -> Thread {
   }
 }
 
-// Returns the new thread's id.
-export mutation open(user: User, edit db: State, edit tx: Tx, label: Label, seal: Seal) -> Text {
-  access.check_may_open_thread(user)
-  terms = db.word_list.all().values()
-  if terms.size < fewest_listed_words {
-    fail calls.invalid("The word list is too short. Ask your tutor to add to it.")
+pub type Photo = calls.Upload<8_000_000>
+
+// Returns the new thread's id. The photo is stored first, and then Opening's `save` is the
+// transaction.
+export mutation open(user: User, photo: Photo?, label: Label, seal: Seal) -> After<Opening, Text> {
+  access.check_may_open_thread(user)  // so that a stranger's file isn't even stored
+  After(Opening { photo, label, seal })
+}
+
+data Opening { photo: Photo?, label: Label, seal: Seal }
+
+Opening is backend_uploads.Change {
+  fn save(self, user: User, edit db: State, edit tx: Tx, file: SavedFile?) -> Text {
+    access.check_may_open_thread(user)
+    if file?.is_picture() == false {
+      fail calls.invalid("Choose a photo that's a JPEG, PNG, GIF or WebP.")
+    }
+
+    terms = db.word_list.all().values()
+    if terms.size < fewest_listed_words {
+      fail calls.invalid("The word list is too short. Ask your tutor to add to it.")
+    }
+
+    thread = state.Thread {
+      painter_id: user.id,
+      label: @label,
+      photo: file,
+      terms,
+      opened_at: tx.now,
+    }
+
+    check_offered(thread, @seal.words)
+
+    id = tx.new_id()
+    db.threads.insert(id, thread)
+    db.seals.insert(id, Private(user.id, state.Seal {
+      statement: @seal.statement,
+      words: @seal.words,
+    }))
+
+    id
   }
-
-  thread = state.Thread { painter_id: user.id, label, terms, opened_at: tx.now }
-  check_offered(thread, seal.words)
-
-  id = tx.new_id()
-  db.threads.insert(id, thread)
-  db.seals.insert(id, Private(user.id, state.Seal { statement: seal.statement, words: seal.words }))
-  id
 }
 
 pub fn check_offered(thread: state.Thread, words: ThreeWords) {

@@ -9,6 +9,7 @@ import ./state { Label, State, Thread }
 pub data Card {
   key id: Text,
   label: Label,
+  has_photo: Bool,
   painter: Text,
   opened_at: Moment,
   revealed_at: Moment?,
@@ -37,6 +38,7 @@ fn card(db: State, user: User, id: Str) -> Card {
   Card {
     id,
     label: thread.label,
+    has_photo: thread.photo is not none,
     painter: account.name_of(db, thread.painter_id),
     opened_at: thread.opened_at,
     revealed_at: thread.revealed_at,

@@ -7,6 +7,21 @@
 }
 .cards > li { position: relative; display: grid; align-content: start; gap: .2rem; min-width: 0; overflow-wrap: anywhere }
 
+/* A painting is shown whole, since a crop would change what it says. */
+.bay {
+  position: relative;
+  display: flex;
+  align-items: center;
+  justify-content: center;
+  height: 14.5rem;
+  margin-bottom: .5rem;
+  padding: 1.4rem;
+  border-radius: var(--radius);
+  background: var(--paper);
+}
+.bay img { max-width: 100%; max-height: 100%; box-shadow: var(--hung) }
+.bay .wax { --size: 2rem; position: absolute; inset: auto .9rem -.7rem auto }
+
 h3 { font-size: 1.3rem; font-style: italic }
 h3 a { color: inherit; text-decoration: none }
 h3 a:hover { color: var(--primary-text) }

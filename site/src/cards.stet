@@ -3,6 +3,7 @@ import icons { Icon }
 import widgets/relative_time { RelativeTime }
 import ../../src/comparison { Comparison }
 import ../../src/wall { Card }
+import ./painting { BlankCanvas }
 
 pub view Cards(cards: List<Card>) {
   <ul class="cards">
@@ -12,6 +13,14 @@ pub view Cards(cards: List<Card>) {
 
 view ThreadCard(card: Card) {
   <li>
+    <div class="bay">
+      if card.has_photo {
+        <img src="/photos/{card.id}" alt="" loading="lazy"/>
+      } else {
+        <BlankCanvas place={card.label.place}/>
+      }
+      if card.revealed_at is none { <span class="wax" aria-hidden="true"></span> }
+    </div>
     <h3><a href="/threads/{card.id}">{card.label.title}</a></h3>
     <p class="muted">
       "{card.painter} · "

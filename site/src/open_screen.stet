@@ -5,6 +5,7 @@ import ../../share/limits { fewest_listed_words }
 import ../../src/threads
 import ../../src/word_list { Term }
 import ./layout { Field, Shell }
+import ./photo_chooser { PhotoChooser }
 import ./word_picker { WordPicker }
 
 view OpenScreen() at "/open" in Shell {
@@ -25,11 +26,14 @@ view OpenScreen() at "/open" in Shell {
 }
 
 view OpenForm(terms: List<Term>) {
+  var photo: File? = none
+  var is_preparing_photo = false
+
   // allow(unchecked-edit): It opens a new thread, so it replaces nothing.
   <form
     class="open"
     on.submit={
-      id = await Server.threads.open(form)
+      id = await Server.threads.open(@photo, form)
       toasts.show("Sealed. Your silence has begun.")
       router.push("/threads/{id}")
     }
@@ -39,6 +43,7 @@ view OpenForm(terms: List<Term>) {
       <Field label="Title" name="title" required autocomplete="off"/>
       <Field label="Medium and size" name="medium" placeholder="Oil on linen, 60 × 80 cm"/>
       <Field label="Where it hangs" name="place" placeholder="North wall, by the sink"/>
+      <PhotoChooser photo={edit @photo} is_preparing={edit @is_preparing_photo}/>
     </div>
     <div class="paper stack">
       <hgroup>
@@ -60,7 +65,7 @@ view OpenForm(terms: List<Term>) {
     </div>
     <footer>
       <p class="muted">"Once it's sealed you can't change it, or post until your tutor says so."</p>
-      <button class="primary">"Seal and fall silent"</button>
+      <button class="primary" disabled={@is_preparing_photo}>"Seal and fall silent"</button>
     </footer>
   </form>
 }

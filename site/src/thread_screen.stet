@@ -7,6 +7,7 @@ import ./choosing { Choosers, MyWords }
 import ./layout { Shell }
 import ./transcript { Discussion }
 import ./findings { Findings }
+import ./painting { Painting }
 import ./seal { Envelope, OpenedSeal }
 import ./tutor_panel { TutorPanel }
 
@@ -20,6 +21,7 @@ view ThreadScreen(id: Text) at "/threads/{id}" in Shell {
   <title>{@thread.label.title}</title>
   <div class="thread">
     <div class="easel">
+      <Painting thread={@thread}/>
       <WallLabel thread={@thread}/>
     </div>
     <div class="critique">

@@ -1,0 +1,1 @@
+img { max-width: 100%; max-height: 16rem; box-shadow: var(--hung) }

@@ -1,0 +1,62 @@
+import calls
+import codec
+import test_tabs { becomes_true, css }
+import server/scenarios { anonymous }
+import ./account { joined }
+import ./main { play }
+import ./studio { Studio, meant, opening }
+import ./threads { Photo }
+import ./wall
+
+// This is a PNG of one pixel.
+pub fn picture() -> List<u8> {
+  codec.from_base64(
+    "iVBORw0KGgoAAAANSUhEUgAAAAEAAAABCAYAAAAfFcSJAAAADUlEQVR42mP8z8BQDwAEhQGAhKmMIQAAAABJRU5ErkJggg=="
+  ) else panic("that's base64")
+}
+
+pub fn upload(bytes: [u8]) -> Photo {
+  Photo { client_file_name: "a.png", client_content_type: "image/png", bytes }
+}
+
+test "a photo is sent to the studio, and to nobody else" with scenarios {
+  play(() => {
+    Studio { ann, bo, id, .. } = Studio()
+    field = ann.send(opening("Field", photo: upload(picture())))
+    expect bo.get("/photos/{field}").status() == 200
+    expect bo.get("/photos/{id}").status() == 404
+    expect joined("mal").get("/photos/{field}").status() == 403
+    expect anonymous().get("/photos/{field}").status() == 401
+  })
+}
+
+test "a file that isn't a picture opens no thread" with scenarios {
+  play(() => {
+    Studio { ann, .. } = Studio()
+    expect ann.send(opening("Field", photo: upload("<script>".bytes))) fails e
+      and e.message == "Choose a photo that's a JPEG, PNG, GIF or WebP."
+    expect ann.send(Server.wall.cards(none)).silent.size == 1
+  })
+}
+
+test "a painter adds a photo, which a classmate looks at closely" with scenarios, test_tabs {
+  play(() => {
+    Studio { ann, bo, .. } = Studio()
+    tab = ann.open_tab("/open")
+    tab.add_file("notes.txt", "text/plain", "not a picture")
+    tab.drop_files(css(".drop-zone"), ["notes.txt"])
+    expect becomes_true(5s, () => tab.has_text(css(".drop-zone"), "isn't a picture"))
+    tab.add_file("field.png", "image/png", picture())
+    tab.drop_files(css(".drop-zone"), ["field.png"])
+    expect becomes_true(5s, () => tab.is_visible("Remove the photo"))
+
+    tab.type("Title", "Field")
+    tab.type("Your statement", "June.")
+    for word in meant { tab.click(word) }
+    tab.click("Seal and fall silent")
+
+    classmate = bo.open_tab(tab.address())
+    classmate.click("Look closer")
+    expect classmate.attribute(css("dialog img"), "alt") == "Field, by ann"
+  })
+}
