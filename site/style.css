@@ -16,17 +16,22 @@
   --paper: light-dark(#f3ebdc, #2c2620);
 }
 
-h1, h2, h3 { font-weight: 500; letter-spacing: -.01em }
+h1, h2, h3 { font-family: var(--font-heading); font-weight: 500; letter-spacing: -.01em }
 h1 { font-size: clamp(1.9rem, 4vw, 2.5rem); line-height: 1.1 }
 h2 { font-size: 1.5rem }
 h3 { font-size: 1.2rem }
+
+/* Every screen spaces its parts with a grid's gap. */
+:where(main :is(h2, h3, p, ul, ol):not(.flow > *)) { margin-block: 0 }
+main.flow > section { display: grid; gap: 1rem; padding-top: 1rem; border-top: 1px solid var(--border) }
+
 .brand { font-family: var(--font-heading); font-size: 1.15rem; font-weight: 500 }
 
 /* The tutor's words look the same wherever they appear. */
 .word { font-family: var(--font-heading); font-style: italic; font-weight: 500; overflow-wrap: anywhere }
 
 .eyebrow {
-  color: var(--muted-foreground);
+  color: var(--tone, var(--muted-foreground));
   font: 600 .78rem/1.4 var(--font-sans);
   letter-spacing: .09em;
   text-transform: uppercase;

@@ -14,7 +14,7 @@
   align-items: center;
   justify-content: center;
   height: 14.5rem;
-  margin-bottom: .5rem;
+  margin-bottom: .7rem;
   padding: 1.4rem;
   border-radius: var(--radius);
   background: var(--paper);

@@ -31,7 +31,7 @@ view ChoosingForm(thread: Thread, chosen: ThreeWords?, on.close) {
     }
   >
     <WordPicker
-      legend="Look for a while, then choose three words. Nobody sees them until the reveal."
+      legend="Look, then choose three. They're shown with your name only at the reveal."
       terms={thread.terms}
       initial={chosen?.map(word => Text(word)) else []}
     />

@@ -3,7 +3,7 @@
 .missed { --tone: var(--missed) }
 .unprompted { --tone: var(--unprompted) }
 
-h3 { display: flex; align-items: center; gap: .4rem; margin-bottom: .5rem; color: var(--tone) }
+h3 { display: flex; align-items: center; gap: .4rem; margin-bottom: .5rem }
 ul { display: grid; gap: .65rem; padding: 0; list-style: none }
 li { display: grid; grid-template-columns: 7.5rem minmax(0, 1fr) 4rem; align-items: center; column-gap: .75rem }
 li > .word { font-size: 1.35rem; line-height: 1.15 }

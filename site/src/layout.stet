@@ -41,7 +41,7 @@ pub view Shell(children: view()) in Layout {
       <a class="brand" href="/"><span class="wax" aria-hidden="true"></span>{app_name}</a>
       <nav>
         <NavLink href="/" is_current={@section is "" | "threads" | "open"}>
-          <Icon name={icons.frame}/>"Wall"
+          <Icon name={icons.images}/>"Wall"
         </NavLink>
         <NavLink href="/words" is_current={@section == "words"}>
           <Icon name={icons.book_open}/>"Word list"

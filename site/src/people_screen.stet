@@ -20,13 +20,8 @@ view PeopleScreen() at "/people" in Shell {
   live everyone = await Server.people.list()
   live me = await Server.account.me()
   live is_admin = @me.role is :admin
-  live table = data_table.table(
-    @everyone,
-    person => person.id,
-    columns,
-    default_sort: "role,name",
-    is_paged: false,
-  )
+  live table =
+    data_table.table(@everyone, person => person.id, columns, default_sort: "role", is_paged: false)
 
   <title>"People"</title>
   <header>

@@ -1,5 +1,6 @@
 section { display: grid; grid-template-columns: minmax(0, 1fr); gap: 1rem; padding-top: 1.5rem; border-top: 1px solid var(--border) }
 ol { display: grid; grid-template-columns: minmax(0, 1fr); gap: 1.1rem; padding: 0; list-style: none; outline: none }
+.empty { padding: 1.5rem; border: 1px dashed var(--border); border-radius: var(--radius) }
 ol:empty { display: none }
 
 .turning-point {
