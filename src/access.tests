@@ -2,10 +2,11 @@ import server/access_test { Customer }
 import server/scenarios { anonymous }
 import server/two_worlds
 import ./account { joined, signed_in }
+import ./discussion { Spot }
 import ./main { play }
 import ./people { invited }
 import ./photos { picture, upload }
-import ./studio { Studio, meant, opening, saying, student }
+import ./studio { Studio, meant, opening, student }
 import ./word_list
 import ./threads
 import ./impressions
@@ -115,9 +116,11 @@ fn set_up_users(name: Str) -> Customer {
   ((clerk, _), (leaver, leaver_id)) =
     (invited("clerk-{name}", :tutor), invited("left-{name}", :tutor))
   _ = user.send(opening("Harbor by {name}", photo: upload(picture())))
-  classmates_thread = student("mate-{name}").send(opening("Window by {name}"))
+  classmates_thread =
+    student("mate-{name}").send(opening("Window by {name}", photo: upload(picture())))
   user.send(Server.impressions.choose(classmates_thread, meant))
-  user.send(saying(classmates_thread, "Hello from {name}"))
+  spot = Spot { across: 10, down: 20 }
+  user.send(Server.discussion.post(classmates_thread, none, spot, "Hello from {name}"))
   clerk.send(Server.threads.end_silence(user.send(opening("Field by {name}"))))
   Customer {
     people: [user],

@@ -5,6 +5,8 @@ import ./access
 import ./account
 import ./state { CommentText, Seat, State }
 
+pub type Spot = state.Spot
+
 // `reply_to` is the id of an earlier comment, which may have been removed since.
 pub data Comment {
   key id: Text,
@@ -14,6 +16,7 @@ pub data Comment {
   posted_at: Moment,
   is_before_reveal: Bool,
   reply_to: Text?,
+  spot: Spot?,
   may_remove: Bool,
 }
 
@@ -30,6 +33,7 @@ export query list(user: User, db: State, thread_id: Text) -> List<Comment> {
       posted_at: saved.posted_at,
       is_before_reveal: saved.is_before_reveal,
       reply_to: saved.reply_to,
+      spot: saved.spot,
       may_remove: access.may_remove_comment(user, thread, saved),
     }
   })
@@ -41,11 +45,16 @@ export mutation post(
   edit tx: Tx,
   thread_id: Text,
   reply_to: Text?,
+  spot: Spot?,
   text: CommentText,
 ) {
   thread = access.thread(db, user, thread_id, :comment)
   if reply_to is some(id) and not db.comments.has((thread_id, id)) {
     fail calls.invalid("The comment that you're replying to has been removed.")
+  }
+
+  if spot is not none and thread.photo is none {
+    fail calls.invalid("This thread has no photo to point to.")
   }
 
   comment = state.Comment {
@@ -55,6 +64,7 @@ export mutation post(
     posted_at: tx.now,
     is_before_reveal: thread.is_silent(),
     reply_to,
+    spot,
   }
 
   db.comments.insert((thread_id, tx.new_id()), comment)

@@ -4,7 +4,8 @@ import ./account { joined, signed_in }
 import ./impressions
 import ./main { play }
 import ./people { id_of }
-import ./studio { Studio, meant, saying, student }
+import ./photos { picture, upload }
+import ./studio { Studio, meant, opening, saying, student }
 import ./threads
 
 test "the painter can't post or reply until the silence ends, even as an admin" with scenarios {
@@ -15,13 +16,13 @@ test "the painter can't post or reply until the silence ends, even as an admin" 
     bo.send(saying(id, "Is that a boat?"))
     bos = ann.send(Server.discussion.list(id))[0].id
     for reply_to in [none, some(copy bos)] {
-      expect ann.send(Server.discussion.post(id, reply_to, "No!")) fails e
+      expect ann.send(Server.discussion.post(id, reply_to, none, "No!")) fails e
         and e.message == "You can't post until the tutor ends your silence."
     }
 
     expect ann.send(Server.discussion.remove(id, bos)) fails e and e.kind is :forbidden
     tess.send(Server.threads.end_silence(id))
-    ann.send(Server.discussion.post(id, bos, "It's a bed."))
+    ann.send(Server.discussion.post(id, bos, none, "It's a bed."))
     expect bo.send(Server.discussion.list(id)).map(it => it.text)
       == ["Is that a boat?", "It's a bed."]
   })
@@ -30,7 +31,7 @@ test "the painter can't post or reply until the silence ends, even as an admin" 
 test "a painter's silence is only in their own thread" with scenarios {
   play(() => {
     Studio { ann, bo, id, .. } = Studio()
-    field = bo.send(studio.opening("Field"))
+    field = bo.send(opening("Field"))
     ann.send(saying(field, "So green."))
     expect bo.send(Server.discussion.list(id)).is_empty()
   })
@@ -51,7 +52,7 @@ test "only its author or a tutor removes a comment, and a stranger does nothing"
     expect stranger.send(saying(id, "Hello")) fails e and e.kind is :forbidden
 
     each(bo, tess).send(removing)
-    expect cy.send(Server.discussion.post(id, listed.id, "Yes.")) fails e
+    expect cy.send(Server.discussion.post(id, listed.id, none, "Yes.")) fails e
       and e.message.contains("has been removed")
   })
 }
@@ -106,5 +107,34 @@ test "the discussion is folded until a classmate has chosen, or asks" with scena
     }
 
     expect tab.is_visible("Stay with the color.")
+  })
+}
+
+test "a comment points to a spot, which gets a numbered pin" with scenarios, test_tabs {
+  play(() => {
+    Studio { tess, ann, bo, id } = Studio()
+    corner = Spot { across: 0, down: 100 }
+    expect tess.send(Server.discussion.post(id, none, corner, "Here.")) fails e
+      and e.message == "This thread has no photo to point to."
+
+    field = ann.send(opening("Field", photo: upload(picture())))
+    tess.send(saying(field, "Take your time."))
+    tess.send(Server.discussion.post(field, none, corner, "Here."))
+    tab = bo.open_tab("/threads/{field}")
+    expect tab.count(css(".hung .pin"), showing: "Field") == 0
+    tab.click("Show the discussion anyway")
+    tab.click("Point to a spot")
+    tab.type("Across", "25")
+    tab.type("Down", "70")
+    tab.click("Point here")
+    tab.type("Your comment", "That red.")
+    tab.click("Post")
+
+    expect tab.texts(css(".hung .pin")) == ["1", "2"]
+    expect tab.texts(css(".comment .pin")) == ["1", "2"]
+    place = tab.attribute("Pin 2, by bo", "style") else ""
+    expect place.contains("left: 25%") and place.contains("top: 70%")
+    tab.click("Hide pins")
+    expect tab.count(css(".hung .pin"), showing: "Field") == 0
   })
 }

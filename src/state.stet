@@ -76,6 +76,13 @@ pub type Seat = painter | classmate | tutor
 pub type CommentText = Text
   where not it.is_blank() and it.char_count() <= 4_000, "Write a comment of up to 4,000 characters."
 
+pub type Percent = Int where 0 <= it <= 100
+
+// A place on a photo, measured from its top left corner.
+pub data Spot { across: Percent, down: Percent }
+
+pub Spot is Json
+
 // `seat` is the one that its author had at the time.
 pub data Comment {
   author_id: Text,
@@ -84,6 +91,7 @@ pub data Comment {
   posted_at: Moment,
   is_before_reveal: Bool,
   reply_to: Text? = none,
+  spot: Spot? = none,
 }
 
 // Only access.stet and the rules can look inside a private row (see main.stet).

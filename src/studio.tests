@@ -29,7 +29,7 @@ pub fn opening(
 }
 
 pub fn saying(thread_id: Text, text: CommentText) -> ExportCall<()> {
-  Server.discussion.post(thread_id, none, text)
+  Server.discussion.post(thread_id, none, none, text)
 }
 
 // Tess is the tutor, and has listed the suggested words. Ann has opened the thread `id` about her

@@ -1,15 +1,19 @@
 // The form that adds a comment.
 import icons { Icon }
-import ../../src/discussion { Comment }
+import ../../src/discussion { Comment, Spot }
 import ../../src/threads { Thread }
 import ./comment { Quote }
+import ./spots { Detail, SpotChooser }
 
 pub view Composer(thread: Thread, edit replying_to: Comment?) {
+  var spot: Spot? = none
+  var is_pointing = false
+
   <form
     on.submit={
-      await Server.discussion.post(thread.id, @replying_to?.id, form)
+      await Server.discussion.post(thread.id, @replying_to?.id, @spot, form)
       form.reset()
-      @replying_to = none
+      (@replying_to, @spot) = (none, none)
     }
   >
     if @replying_to is not none {
@@ -32,8 +36,25 @@ pub view Composer(thread: Thread, edit replying_to: Comment?) {
       placeholder={prompt(thread)}
       required
     ></textarea>
-    <div class="row"><button class="end">"Post"</button></div>
+    <div class="row">
+      if @spot is some(chosen) {
+        <Detail thread_id={thread.id} spot={chosen}/>
+        <button type="button" class="link" on.click={@spot = none}>"Don't point"</button>
+      } else if thread.has_photo {
+        <button type="button" class="ghost" on.click={@is_pointing = true}>
+          <Icon name={icons.map_pin}/>"Point to a spot"
+        </button>
+      }
+      <button class="end">"Post"</button>
+    </div>
   </form>
+  if @is_pointing {
+    <SpotChooser
+      thread_id={thread.id}
+      on.choose={(@spot, @is_pointing) = (value, false)}
+      on.close={@is_pointing = false}
+    />
+  }
 }
 
 fn prompt(thread: Thread) -> Text {

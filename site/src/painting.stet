@@ -2,19 +2,29 @@
 import icons { Icon }
 import extra/zoomable { Zoomable }
 import widgets/dialog
+import ../../src/discussion { Comment }
 import ../../src/threads { Thread }
+import ./spots { Pins }
 
-pub view Painting(thread: Thread) {
+pub view Painting(thread: Thread, comments: List<Comment>) {
+  var shows_pins = true
   var is_close_up = false
 
   if thread.has_photo {
     <div class="hung">
       <img src="/photos/{thread.id}" alt="{thread.label.title}, by {thread.painter}"/>
+      if @shows_pins { <Pins comments={comments}/> }
     </div>
     <div class="row">
       <button class="ghost small" on.click={@is_close_up = true}>
         <Icon name={icons.zoom_in}/>"Look closer"
       </button>
+      if comments.any(it => it.spot is not none) {
+        <button class="ghost small" on.click={@shows_pins = not @shows_pins}>
+          <Icon name={icons.map_pin}/>
+          if @shows_pins { "Hide pins" } else { "Show pins" }
+        </button>
+      }
     </div>
   } else {
     <div class="hung"><BlankCanvas place={thread.label.place}/></div>

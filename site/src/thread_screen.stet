@@ -16,12 +16,17 @@ view ThreadScreen(id: Text) at "/threads/{id}" in Shell {
   live chosen = await Server.impressions.list(id)
   live comparison = await Server.results.of_thread(id)
   live comments = await Server.discussion.list(id)
+  var has_asked_to_read = false
+
+  // A classmate's first impression should be their own, so the discussion waits until they've
+  // chosen.
   live has_yet_to_choose = @thread.allowed.has(:choose_words) and not @chosen.any(it => it.is_mine)
+  live is_folded = @has_yet_to_choose and not @has_asked_to_read
 
   <title>{@thread.label.title}</title>
   <div class="thread">
     <div class="easel">
-      <Painting thread={@thread}/>
+      <Painting thread={@thread} comments={if @is_folded { [] } else { @comments }}/>
       <WallLabel thread={@thread}/>
     </div>
     <div class="critique">
@@ -31,7 +36,12 @@ view ThreadScreen(id: Text) at "/threads/{id}" in Shell {
         <OpenedSeal painter={@thread.painter} seal={seal}/>
         if @comparison is some(found) { <Findings found={found} impressions={@chosen}/> }
       }
-      <Discussion thread={@thread} comments={@comments} has_yet_to_choose={@has_yet_to_choose}/>
+      <Discussion
+        thread={@thread}
+        comments={@comments}
+        is_folded={@is_folded}
+        on.unfold={@has_asked_to_read = true}
+      />
     </div>
   </div>
 }

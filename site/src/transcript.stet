@@ -6,16 +6,13 @@ import ../../src/threads { Thread }
 import ./comment { CommentRow }
 import ./composer { Composer }
 
-// It's folded away for a classmate who has yet to choose, so that their impression is their own.
-pub view Discussion(thread: Thread, comments: List<Comment>, has_yet_to_choose: Bool) {
-  var is_unfolded = false
-
+pub view Discussion(thread: Thread, comments: List<Comment>, is_folded: Bool, on.unfold) {
   <section aria-label="Discussion">
     <h2>"Discussion"</h2>
-    if has_yet_to_choose and not @is_unfolded {
+    if is_folded {
       <div class="empty">
         <p>"Choose your words before you read what others think."</p>
-        <button class="link" on.click={@is_unfolded = true}>"Show the discussion anyway"</button>
+        <button class="link" on.click={on.unfold()}>"Show the discussion anyway"</button>
       </div>
     } else {
       <Transcript thread={thread} comments={comments}/>
