@@ -31,7 +31,8 @@ Once a silence has ended, the whole studio sees that thread's seal and everyone'
 - The painter can't post in their thread during the silence, or change its label or its photo.
 - Only a tutor ends a silence, and never on a painting of their own.
 - A silence that has ended never starts again.
-- Once a classmate or a tutor has responded, the painter can't withdraw the thread, so can't start again with better words.
+- The painter can withdraw a thread only while it's silent and has nobody's words or comments, so can't read the response and start again with better words. Otherwise only a tutor takes one down.
+- A thread that's taken down leaves nothing behind.
 
 ### Classmates' words
 - A classmate chooses three different words from the list that the painter chose from, and counts once.

@@ -70,6 +70,24 @@ pub fn thread(db: State, user: User, id: Str, action: Action) -> Thread {
   saved
 }
 
+// Withdrawing a thread and opening another would change the sealed words. So the painter may only
+// while there's no response to learn from.
+pub fn take_down_refusal(db: State, user: User, id: Text, saved: Thread) -> Str? {
+  is_untouched =
+    saved.is_silent() and db.impressions.count_under(id) == 0 and db.comments.count_under(id) == 0
+  match seat(user, saved) {
+    :tutor => none
+    :painter if is_untouched => none
+    :painter => "The critique has begun, so only a tutor can take this thread down."
+    :classmate => "Only a tutor can take down someone else's thread."
+  }
+}
+
+pub fn check_may_take_down(db: State, user: User, id: Text) {
+  saved = thread(db, user, id, :read)
+  if take_down_refusal(db, user, id, saved) is some(reason) { fail calls.forbidden(reason) }
+}
+
 // Returns their ids, with the newest first.
 pub fn silent_threads(db: State, user: User) -> List<Text> {
   check_let_in(user)

@@ -45,6 +45,24 @@ pub fn ending(before: State, after: State, by: Author) -> Bool {
   })
 }
 
+pub fn taking_down(before: State, after: State, by: Author) -> Bool {
+  after.threads.all_changes(before.threads, (id, old_thread, new_thread) => {
+    (some(was), none) = (old_thread, new_thread) else return true
+    by.is_tutor_of(was)
+      or (was.painter_id == by.id and was.is_silent() and not has_responses(before, id))
+  })
+}
+
+pub fn leaves_nothing(before: State, after: State) -> Bool {
+  after.threads.all_changes(before.threads, (id, _, new_thread) => {
+    new_thread is not none or not (after.seals.has(id) or has_responses(after, id))
+  })
+}
+
+fn has_responses(db: State, id: Text) -> Bool {
+  db.impressions.count_under(id) > 0 or db.comments.count_under(id) > 0
+}
+
 // ## Seals
 
 // A seal is made with its thread, and goes only when that does.

@@ -7,8 +7,8 @@ import ./state { Comment, Impression, Label, Seal, Term, ThreeWords, Word }
 
 const listed: List<Word> = ["bold", "raw", "still", "warm"]
 
-// Ann has painted two pictures. The thread "silent" is, and the thread "over" has been revealed. Bo
-// chose words and commented in both.
+// Ann has painted several pictures, and only the thread "over" has been revealed. Bo has both
+// chosen words and commented in that and in "silent".
 fn sample() -> State {
   var db = State {}
   db.names.put("ann", "Ann")
@@ -19,6 +19,9 @@ fn sample() -> State {
     post(edit db, id, "bo", comment_id: "bos")
   }
 
+  for id in ["untouched", "chosen", "discussed"] { open(edit db, id, "ann") }
+  choose(edit db, "chosen", "bo")
+  post(edit db, "discussed", "bo", comment_id: "bos")
   end(edit db, "over")
   db
 }
@@ -54,6 +57,13 @@ fn post(edit db: State, id: Text, author_id: Text, comment_id: Text = "new") {
   }
 
   db.comments.put((id, comment_id), comment)
+}
+
+fn take_down(edit db: State, id: Text) {
+  db.threads.remove(id)
+  db.seals.remove(id)
+  db.impressions.remove((id, "bo"))
+  db.comments.remove((id, "bos"))
 }
 
 fn end(edit db: State, id: Str) {
@@ -173,4 +183,22 @@ test "a comment is in its author's name, never changes, and only they or a tutor
 
   expect is_allowed(each("bo", "tess"), db => db.comments.remove(("over", "bos")))
   expect not is_allowed(each("ann", "cy"), db => db.comments.remove(("over", "bos")))
+}
+
+test "only a tutor takes a thread down, or its painter before anyone has responded" {
+  expect is_allowed("ann", db => take_down(edit db, "untouched"))
+  expect not is_allowed("bo", db => take_down(edit db, "untouched"))
+  for id in ["chosen", "discussed", "over"] {
+    expect is_allowed("tess", db => take_down(edit db, id))
+    expect not is_allowed("ann", role: each(Role.student, Role.admin), db => take_down(edit db, id))
+  }
+}
+
+test "a thread that's taken down leaves nothing" {
+  expect not is_allowed("tess", db => db.threads.remove("untouched"))
+  expect not is_allowed("tess", db => {
+    id = each("chosen", "discussed")
+    db.threads.remove(id)
+    db.seals.remove(id)
+  })
 }

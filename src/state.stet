@@ -155,6 +155,18 @@ pub State is saved_state.Stored {
     )
     proved require ending
 
+    taking_down = tx.keeps_rule(
+      "only a tutor takes a thread down, or its painter before anyone has responded",
+      rules.taking_down(before, after, by),
+    )
+    proved require taking_down
+
+    leaves_nothing = tx.keeps_rule(
+      "a thread that's taken down leaves nothing",
+      rules.leaves_nothing(before, after),
+    )
+    proved require leaves_nothing
+
     sealing = tx.keeps_rule("a seal never changes", rules.sealing(before, after))
     proved require sealing
 

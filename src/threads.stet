@@ -23,6 +23,7 @@ pub data Thread {
   seal: Seal?,
   seat: Seat,
   allowed: List<Action>,
+  may_take_down: Bool,
 }
 
 export query one(user: User, db: State, id: Text) -> Thread {
@@ -39,6 +40,7 @@ export query one(user: User, db: State, id: Text) -> Thread {
     seal: access.seal(db, user, id).map(it => Seal { statement: it.statement, words: it.words }),
     seat: access.seat(user, saved),
     allowed: access.allowed(user, saved),
+    may_take_down: access.take_down_refusal(db, user, id, saved) is none,
   }
 }
 
@@ -95,4 +97,12 @@ pub fn check_offered(thread: state.Thread, words: ThreeWords) {
 export mutation end_silence(user: User, edit db: State, edit tx: Tx, id: Text) {
   saved = access.thread(db, user, id, :end_silence)
   db.threads.put(id, state.Thread { ..saved, revealed_at: tx.now })
+}
+
+export mutation take_down(user: User, edit db: State, id: Text) {
+  access.check_may_take_down(db, user, id)
+  db.threads.remove(id)
+  db.seals.remove(id)
+  _ = db.impressions.remove_range(:under(id))
+  _ = db.comments.remove_range(:under(id))
 }

@@ -3,8 +3,9 @@ import server/scenarios { anonymous }
 import ./account { joined, signed_in }
 import ./main { play }
 import ./people { id_of }
-import ./studio { Studio, meant, opening, statement, student }
+import ./studio { Studio, meant, opening, saying, statement, student }
 import ./word_list
+import ./impressions
 
 test "only the painter sees a seal until the silence ends, and then the whole studio does"
     with scenarios {
@@ -73,7 +74,38 @@ test "three words are three different ones" {
   expect ThreeWords.of(["raw", "raw", "warm"]) is none
 }
 
+test "a painter can't withdraw once anyone has responded, or after the reveal" with scenarios {
+  play(() => {
+    Studio { tess, ann, bo, id } = Studio()
+    taking_down = Server.threads.take_down(id)
+    expect bo.send(taking_down) fails e and e.kind is :forbidden
+    match each(0..3) {
+      0 => bo.send(Server.impressions.choose(id, meant))
+      1 => bo.send(saying(id, "Hm."))
+      else => tess.send(Server.threads.end_silence(id))
+    }
+
+    expect not ann.send(Server.threads.one(id)).may_take_down
+    expect ann.send(taking_down) fails e and e.message.starts_with("The critique has begun")
+    tess.send(taking_down)
+    expect bo.send(saying(id, "Hm.")) fails e and e.message == "That thread has been taken down."
+  })
+}
+
 // ## Through the page
+
+test "a painter withdraws a thread, and a classmate who was looking is told"
+    with scenarios, test_tabs {
+  play(() => {
+    Studio { ann, bo, id, .. } = Studio()
+    (painter, classmate) = (ann.open_tab("/threads/{id}"), bo.open_tab("/threads/{id}"))
+    expect not classmate.is_visible("Take this thread down")
+    painter.click("Withdraw this thread")
+    painter.click("Delete")
+    expect painter.is_visible("No painting is waiting to be looked at.")
+    expect becomes_true(2s, () => classmate.is_visible("That thread has been taken down."))
+  })
+}
 
 test "a painter seals a statement, which a classmate reads as soon as the tutor ends the silence"
     with scenarios, test_tabs {

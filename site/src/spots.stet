@@ -42,7 +42,7 @@ pub view SpotChooser(thread_id: Str, on.choose: Spot, on.close) {
 
   <dialog.Dialog class="chooser" aria-label="Point to a spot" on.close={on.close()}>
     <h2>"Where do you mean?"</h2>
-    <div class="target" aria-hidden="true" on.click={@spot = spot_at(event)}>
+    <div class="target" role="presentation" on.click={@spot = spot_at(event)}>
       <img src="/photos/{thread_id}" alt=""/>
       <span class="pin" style.left="{@spot.across}%" style.top="{@spot.down}%"></span>
     </div>

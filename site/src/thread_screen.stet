@@ -9,6 +9,7 @@ import ./transcript { Discussion }
 import ./findings { Findings }
 import ./painting { Painting }
 import ./seal { Envelope, OpenedSeal }
+import ./take_down { TakeDownButton }
 import ./tutor_panel { TutorPanel }
 
 view ThreadScreen(id: Text) at "/threads/{id}" in Shell {
@@ -28,6 +29,7 @@ view ThreadScreen(id: Text) at "/threads/{id}" in Shell {
     <div class="easel">
       <Painting thread={@thread} comments={if @is_folded { [] } else { @comments }}/>
       <WallLabel thread={@thread}/>
+      if @thread.may_take_down { <TakeDownButton thread={@thread}/> }
     </div>
     <div class="critique">
       if @thread.revealed_at is none {

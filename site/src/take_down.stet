@@ -1,0 +1,30 @@
+// The button with which a painter withdraws a thread, or a tutor takes one down.
+import icons { Icon }
+import router
+import widgets/dialog
+import widgets/toasts
+import ../../src/threads { Thread }
+
+pub view TakeDownButton(thread: Thread) {
+  <div>
+    <button class="link muted" on.click={await ask_and_take_down(thread)}>
+      <Icon name={icons.trash_2}/>
+      if thread.seat is :painter { "Withdraw this thread" } else { "Take this thread down" }
+    </button>
+  </div>
+}
+
+fn ask_and_take_down(thread: Thread) {
+  detail = if thread.seat is :painter {
+    "Nobody has responded yet, so you can still start again."
+  } else {
+    "The seal, everyone's words and the whole discussion will be deleted for good."
+  }
+
+  question = "Delete “{thread.label.title}”?"
+  if await dialog.confirm(question, detail: detail, accept: "Delete", is_destructive: true) {
+    await Server.threads.take_down(thread.id)
+    toasts.show("The thread has been deleted.")
+    router.replace("/")
+  }
+}
