@@ -6,7 +6,7 @@ import server/private_rows
 import server/store
 import ../share/codes { waiting_code }
 import ./roles
-import ./state { Comment, Seal, Seat, State, Term, Thread, ThreeWords }
+import ./state { Comment, Notes, Seal, Seat, State, Term, Thread, ThreeWords }
 
 fn check_let_in(user: User) {
   claim succeeds == roles.is_let_in(user.role)
@@ -37,7 +37,7 @@ pub fn seat(user: User, saved: Thread) -> Seat {
   if roles.is_tutor(user.role) { :tutor } else { :classmate }
 }
 
-pub type Action = read | choose_words | comment | end_silence
+pub type Action = read | choose_words | comment | keep_notes | end_silence
 
 // Says why an action isn't allowed, or none if it is. The first row that matches wins.
 table refusal(action: Action, place: Seat, is_silent: Bool) -> Str? {
@@ -48,6 +48,8 @@ table refusal(action: Action, place: Seat, is_silent: Bool) -> Str? {
   :choose_words | :tutor     | _     => "Only classmates choose words."
   :comment      | :painter   | true  => "You can't post until the tutor ends your silence."
   :comment      | _          | _     => none
+  :keep_notes   | :painter   | _     => none
+  :keep_notes   | _          | _     => "That notebook is the painter's."
   :end_silence  | :tutor     | true  => none
   :end_silence  | :tutor     | false => "The silence has already been ended."
   :end_silence  | :painter   | _     => "You can't end the silence on your own painting."
@@ -152,7 +154,15 @@ pub fn impression(db: State, user: User, thread_id: Text, classmate_id: Text) ->
   stored.read(private_rows.read_as(stored.owner))?.words
 }
 
-// Whatever is hidden in a thread is its owner's alone, until the silence ends.
+// The reveal doesn't open a notebook.
+pub fn notes(db: State, user: User, thread_id: Str) -> Notes? {
+  claim if result is not none { db.notebooks.row(thread_id)?.owner == user.id }
+
+  stored = try db.notebooks.get(thread_id)
+  stored.read(private_rows.read_as(user.id))?.text
+}
+
+// A seal or a classmate's words are their owner's alone until the silence ends.
 fn may_see_secret(db: State, user: User, thread_id: Str, owner_id: Str) -> Bool {
   saved = db.threads.get(thread_id) else return false
   roles.is_let_in(user.role) and (owner_id == user.id or not saved.is_silent())

@@ -1,12 +1,14 @@
+import calls { Edit }
 import server/access_test { Customer }
 import server/scenarios { anonymous }
 import server/two_worlds
 import ./account { joined, signed_in }
 import ./discussion { Spot }
 import ./main { play }
+import ./notebook { Notes }
 import ./people { invited }
 import ./photos { picture, upload }
-import ./studio { Studio, meant, opening, student }
+import ./studio { Studio, meant, opening, saying, student }
 import ./word_list
 import ./threads
 import ./impressions
@@ -91,6 +93,19 @@ test "nobody can tell which words a classmate has chosen, not even the painter" 
   )
 }
 
+test "nobody can tell that a painter has kept notes, even after the reveal" with scenarios {
+  set_time_limit(5m)
+  two_worlds.run(play, worlds => {
+    Studio { tess, ann, bo, id } = Studio()
+    _ = worlds.secretly(owner: ann, outsiders: [copy tess, copy bo], () => {
+      ann.post_call(Server.notebook.save(id, Edit.of("", "Bo has missed the point.")))
+    })
+
+    tess.send(Server.threads.end_silence(id))
+    bo.send(saying(id, "Now I see it."))
+  })
+}
+
 // List what a lower role may use after `except`, so that a route that's added later is refused too.
 const only_for_admins = """
   /_calls/people/* except /_calls/people/list /_calls/people/invite /_calls/people/withdraw
@@ -115,7 +130,10 @@ fn set_up_users(name: Str) -> Customer {
   expect signed_out.post("/_calls/sign_out", "").status() == 204
   ((clerk, _), (leaver, leaver_id)) =
     (invited("clerk-{name}", :tutor), invited("left-{name}", :tutor))
-  _ = user.send(opening("Harbor by {name}", photo: upload(picture())))
+  own_thread = user.send(opening("Harbor by {name}", photo: upload(picture())))
+  _ = user.send(
+    Server.notebook.save(own_thread, Edit.of("", Notes.of("Notes by {name}") else never))
+  )
   classmates_thread =
     student("mate-{name}").send(opening("Window by {name}", photo: upload(picture())))
   user.send(Server.impressions.choose(classmates_thread, meant))

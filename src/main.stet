@@ -19,7 +19,12 @@ import ./state { database }
 
 // Nothing else can look inside a private row, and each function in access.stet has a claim about
 // whom it shows one to. This doesn't cover a copy.
-claim never uses private_rows.read_as except [access.seal, access.impression, state.State.rules]
+claim never uses private_rows.read_as except [
+  access.seal,
+  access.impression,
+  access.notes,
+  state.State.rules,
+]
 
 fn main() {
   system.private_file_modes()  // so that this machine's other users can't read what it saves

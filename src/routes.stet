@@ -9,6 +9,7 @@ import ./wall
 import ./word_list
 import ./discussion
 import ./impressions
+import ./notebook
 import ./people
 import ./photos
 import ./reset
@@ -31,6 +32,7 @@ pub fn add(edit router: backend.Router) {
   word_list.add_routes(edit router)
   discussion.add_routes(edit router)
   impressions.add_routes(edit router)
+  notebook.add_routes(edit router)
   people.add_routes(edit router)
   reset.add_routes(edit router)
   router.stream("GET /photos/:id", photos.send)

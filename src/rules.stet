@@ -55,7 +55,8 @@ pub fn taking_down(before: State, after: State, by: Author) -> Bool {
 
 pub fn leaves_nothing(before: State, after: State) -> Bool {
   after.threads.all_changes(before.threads, (id, _, new_thread) => {
-    new_thread is not none or not (after.seals.has(id) or has_responses(after, id))
+    new_thread is not none
+      or not (after.seals.has(id) or after.notebooks.has(id) or has_responses(after, id))
   })
 }
 
@@ -127,5 +128,14 @@ pub fn commenting(before: State, after: State, by: Author) -> Bool {
       (some(removed), none) => removed.author_id == by.id or by.is_tutor_of(thread)
       else => false
     }
+  })
+}
+
+// ## Notebooks
+
+pub fn note_taking(before: State, after: State, by: Author) -> Bool {
+  after.notebooks.all_changes(before.notebooks, (id, _, notebook) => {
+    stored = notebook else return not after.threads.has(id)
+    stored.owner == by.id and before.threads.get(id)?.painter_id == by.id
   })
 }

@@ -3,7 +3,7 @@
 import server/private_rows { Private }
 import server/saved_state
 import ./roles { Role }
-import ./state { Comment, Impression, Label, Seal, Term, ThreeWords, Word }
+import ./state { Comment, Impression, Label, Notebook, Seal, Term, ThreeWords, Word }
 
 const listed: List<Word> = ["bold", "raw", "still", "warm"]
 
@@ -19,7 +19,8 @@ fn sample() -> State {
     post(edit db, id, "bo", comment_id: "bos")
   }
 
-  for id in ["untouched", "chosen", "discussed"] { open(edit db, id, "ann") }
+  for id in ["untouched", "noted", "chosen", "discussed"] { open(edit db, id, "ann") }
+  note(edit db, "noted", "ann")
   choose(edit db, "chosen", "bo")
   post(edit db, "discussed", "bo", comment_id: "bos")
   end(edit db, "over")
@@ -59,9 +60,14 @@ fn post(edit db: State, id: Text, author_id: Text, comment_id: Text = "new") {
   db.comments.put((id, comment_id), comment)
 }
 
+fn note(edit db: State, id: Text, owner_id: Text) {
+  db.notebooks.put(id, Private(owner_id, Notebook { text: "Too blue?" }))
+}
+
 fn take_down(edit db: State, id: Text) {
   db.threads.remove(id)
   db.seals.remove(id)
+  db.notebooks.remove(id)
   db.impressions.remove((id, "bo"))
   db.comments.remove((id, "bos"))
 }
@@ -197,8 +203,15 @@ test "only a tutor takes a thread down, or its painter before anyone has respond
 test "a thread that's taken down leaves nothing" {
   expect not is_allowed("tess", db => db.threads.remove("untouched"))
   expect not is_allowed("tess", db => {
-    id = each("chosen", "discussed")
+    id = each("noted", "chosen", "discussed")
     db.threads.remove(id)
     db.seals.remove(id)
   })
+}
+
+test "only the painter writes in their notebook" {
+  expect is_allowed("ann", db => note(edit db, "silent", "ann"))
+  expect not is_allowed("ann", db => note(edit db, "silent", "bo"))
+  expect not is_allowed("tess", db => note(edit db, "silent", each("ann", "tess")))
+  expect not is_allowed("tess", db => db.notebooks.remove("noted"))
 }

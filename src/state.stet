@@ -94,6 +94,10 @@ pub data Comment {
   spot: Spot? = none,
 }
 
+pub type Notes = Text where it.char_count() <= 10_000, "Keep your notes to 10,000 characters."
+
+pub data Notebook { text: Notes }
+
 // Only access.stet and the rules can look inside a private row (see main.stet).
 pub type State {
   // By user id. Show these to others, and not email addresses.
@@ -104,7 +108,8 @@ pub type State {
 
   // By thread id and then the classmate's id, so that nobody counts twice.
   pub impressions: store.Table<(Text, Text), Private<Impression>> = store.Table(),
-  pub comments: store.Table<(Text, Text), Comment> = store.Table(),  // by thread id and id
+  pub comments: store.Table<(Text, Text), Comment> = store.Table(),     // by thread id and id
+  pub notebooks: store.Table<Text, Private<Notebook>> = store.Table(),  // by thread id
 }
 
 pub State is store.Tables
@@ -134,7 +139,16 @@ pub State is saved_state.Stored {
   // nothing is saved. `stet prove` shows that no mutation breaks one that has a `proved require`.
   fn rules(before: State, after: State, edit tx: saved_state.Tx) {
     // A new table won't compile until it's listed here. Give it a rule too.
-    State { names: _, word_list: _, threads: _, seals: _, impressions: _, comments: _ } = after
+    State {
+      names: _,
+      word_list: _,
+      threads: _,
+      seals: _,
+      impressions: _,
+      comments: _,
+      notebooks: _,
+    } = after
+
     by = Author { id: tx.user_id, rank: tx.role }
 
     tx.guard_rule("only a tutor changes a name", rules.names(before, after, by))
@@ -192,5 +206,11 @@ pub State is saved_state.Stored {
       rules.commenting(before, after, by),
     )
     proved require commenting
+
+    note_taking = tx.keeps_rule(
+      "only the painter writes in their notebook",
+      rules.note_taking(before, after, by),
+    )
+    proved require note_taking
   }
 }

@@ -103,6 +103,7 @@ export mutation take_down(user: User, edit db: State, id: Text) {
   access.check_may_take_down(db, user, id)
   db.threads.remove(id)
   db.seals.remove(id)
+  db.notebooks.remove(id)
   _ = db.impressions.remove_range(:under(id))
   _ = db.comments.remove_range(:under(id))
 }

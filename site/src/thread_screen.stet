@@ -7,6 +7,7 @@ import ./choosing { Choosers, MyWords }
 import ./layout { Shell }
 import ./transcript { Discussion }
 import ./findings { Findings }
+import ./notebook_form { Notebook }
 import ./painting { Painting }
 import ./seal { Envelope, OpenedSeal }
 import ./take_down { TakeDownButton }
@@ -44,6 +45,7 @@ view ThreadScreen(id: Text) at "/threads/{id}" in Shell {
         is_folded={@is_folded}
         on.unfold={@has_asked_to_read = true}
       />
+      if @thread.allowed.has(:keep_notes) { <Notebook thread_id={id}/> }
     </div>
   </div>
 }
