@@ -56,3 +56,5 @@ Once a silence has ended, the whole studio sees that thread's seal and everyone'
 - Words that were chosen still count if their chooser later leaves or becomes a tutor.
 - A painter who becomes a tutor is still only the painter in their own threads.
 - Until a classmate has chosen words, the page folds the discussion away, so that their first impression is their own. They can unfold it.
+- A painter's page, which the whole studio can open, adds up their revealed threads. It leaves out any in which nobody chose words.
+- A photo is optional. The page shrinks it to 2,000 pixels a side, which also drops its record of where it was taken.

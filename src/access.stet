@@ -96,6 +96,12 @@ pub fn silent_threads(db: State, user: User) -> List<Text> {
   db.threads.all_by(it => it.silent).reversed().keys()
 }
 
+// Returns their ids, with the newest first.
+pub fn threads_by(db: State, user: User, painter_id: Str) -> List<Text> {
+  check_let_in(user)
+  db.threads.all_with_key(it => it.painter, painter_id).reversed().keys()
+}
+
 const page_size = 24
 
 // Returns a page of their ids, with the last to be revealed first.

@@ -25,6 +25,7 @@ test "each route keeps users apart" with scenarios {
     :shared("/_calls/word_list/list"),
     :shared("/_calls/threads/one"),
     :shared("/_calls/wall/cards"),
+    :shared("/_calls/portfolio/of_painter"),
     :shared("/photos/*"),
     :shared("/_calls/discussion/list"),
     :shared("/_calls/discussion/post"),
@@ -139,6 +140,8 @@ fn set_up_users(name: Str) -> Customer {
   user.send(Server.impressions.choose(classmates_thread, meant))
   spot = Spot { across: 10, down: 20 }
   user.send(Server.discussion.post(classmates_thread, none, spot, "Hello from {name}"))
+  hello = copy user.send(Server.discussion.list(classmates_thread))[0].id
+  user.send(Server.discussion.post(classmates_thread, hello, none, "More from {name}"))
   clerk.send(Server.threads.end_silence(user.send(opening("Field by {name}"))))
   Customer {
     people: [user],

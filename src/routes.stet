@@ -12,6 +12,7 @@ import ./impressions
 import ./notebook
 import ./people
 import ./photos
+import ./portfolio
 import ./reset
 import ./results
 import ./state { database }
@@ -34,6 +35,7 @@ pub fn add(edit router: backend.Router) {
   impressions.add_routes(edit router)
   notebook.add_routes(edit router)
   people.add_routes(edit router)
+  portfolio.add_routes(edit router)
   reset.add_routes(edit router)
   router.stream("GET /photos/:id", photos.send)
   backend.add_sign_out(edit router, database)

@@ -56,10 +56,15 @@ pub fn Thread.is_silent(self) -> Bool { @revealed_at is none }
 
 pub fn Thread.offers(self, word: Str) -> Bool { @terms.any(term => term.word == word) }
 
-pub data ThreadIndexes { silent: store.Index<Moment>, revealed: store.Index<Moment> }
+pub data ThreadIndexes {
+  painter: store.Index<Text>,
+  silent: store.Index<Moment>,
+  revealed: store.Index<Moment>,
+}
 
 pub ThreadIndexes is store.Indexes<Text, Thread> {
   fn add_keys(edit self, _id: Text, thread: Thread) {
+    @painter.add(thread.painter_id)
     if thread.revealed_at is some(at) { @revealed.add(at) } else { @silent.add(thread.opened_at) }
   }
 }

@@ -32,7 +32,7 @@ export query cards(user: User, db: State, before: Text?) -> Wall {
   }
 }
 
-fn card(db: State, user: User, id: Str) -> Card {
+pub fn card(db: State, user: User, id: Str) -> Card {
   thread = access.thread(db, user, id, :read)
   choosers = access.choosers(db, user, id)
   Card {

@@ -6,6 +6,7 @@ import ./account_screen
 import ./layout { Layout }
 import ./open_screen
 import ./people_screen
+import ./portfolio_screen
 import ./reset_screens
 import ./sign_in { Welcome }
 import ./thread_screen

@@ -43,6 +43,11 @@ pub view Shell(children: view()) in Layout {
         <NavLink href="/" is_current={@section is "" | "threads" | "open"}>
           <Icon name={icons.images}/>"Wall"
         </NavLink>
+        if @me.role is :student {
+          <NavLink href="/painters/{@me.id}" is_current={router.segments().last() == @me.id}>
+            <Icon name={icons.palette}/>"My work"
+          </NavLink>
+        }
         <NavLink href="/words" is_current={@section == "words"}>
           <Icon name={icons.book_open}/>"Word list"
         </NavLink>

@@ -62,7 +62,7 @@ view DuringSilence(thread: Thread, impressions: List<Impression>) {
 view WallLabel(thread: Thread) {
   <div class="wall-label">
     <h1>{thread.label.title}</h1>
-    <p><strong>{thread.painter}</strong></p>
+    <p><a href="/painters/{thread.painter_id}">{thread.painter}</a></p>
     for i, detail in [thread.label.medium, thread.label.place] key i {
       if not detail.is_blank() { <p class="muted">{detail}</p> }
     }
