@@ -1,5 +1,6 @@
 import test_tabs { css, wait }
 import server/scenarios
+import ./account { joined, signed_in }
 import ./main { play }
 import ./studio { Studio, meant, opening, student }
 import ./threads
@@ -58,5 +59,17 @@ test "a card says who is being waited for, and how many have chosen" with scenar
     expect student("cy").open_tab("/").texts(badges) == ["Needs your words", "1 chosen"]
     expect ann.open_tab("/").texts(badges) == ["You're silent", "1 chosen"]
     for other in [bo, tess] { expect other.open_tab("/").texts(badges) == ["1 chosen"] }
+  })
+}
+
+test "a tutor is reminded to write the list and to let people in" with scenarios, test_tabs {
+  play(() => {
+    _ = (joined("ann"), joined("bo"), student("cy"))
+    tab = signed_in("admin").open_tab("/")
+    expect tab.has_text(css("main"), "2 people are waiting at the door.")
+    tab.click("Write the list")
+    tab.click("Start with suggested words")
+    tab.click("Wall")
+    expect tab.count(css(".alert")) == 1
   })
 }

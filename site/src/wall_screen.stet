@@ -1,11 +1,14 @@
 // The first screen has the paintings whose painters are silent, and then those that were revealed.
 import icons { Icon }
+import ../../src/account
 import ../../src/wall
 import ./cards { Cards }
 import ./layout { Shell }
+import ./reminders { TutorReminders }
 
 view WallScreen(before: Text? = none) at "/" in Shell {
   live hung = await Server.wall.cards(before)
+  live me = await Server.account.me()
 
   <title>"The studio wall"</title>
   <header>
@@ -14,6 +17,7 @@ view WallScreen(before: Text? = none) at "/" in Shell {
       <a class="button primary" href="/open"><Icon name={icons.plus}/>"Open a thread"</a>
     }
   </header>
+  if @me.is_tutor { <TutorReminders/> }
   if before is none {
     <section aria-label="In silence">
       <h2 class="eyebrow">"In silence"</h2>
