@@ -1,5 +1,6 @@
 import calls { Edit }
 import server/access_test { Customer }
+import server/request_search
 import server/scenarios { anonymous }
 import server/two_worlds
 import ./account { joined, signed_in }
@@ -105,6 +106,11 @@ test "nobody can tell that a painter has kept notes, even after the reveal" with
     tess.send(Server.threads.end_silence(id))
     bo.send(saying(id, "Now I see it."))
   })
+}
+
+test "no request, however odd, breaks a rule or panics" (seed: request_search.Seed) with scenarios {
+  set_time_limit(10m)
+  request_search.run(play_with_words, seed, set_up_users)
 }
 
 // List what a lower role may use after `except`, so that a route that's added later is refused too.

@@ -15,6 +15,7 @@ import server/saved_state
 import ./access
 import ./people
 import ./routes
+import ./secrecy  // so that its proofs are checked
 import ./state { database }
 
 // Nothing else can look inside a private row, and each function in access.stet has a claim about

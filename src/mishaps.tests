@@ -1,0 +1,124 @@
+// What happens between people, and when the network or the server fails them.
+import tasks
+import test_tabs { css, wait }
+import server/scenarios { kill, start }
+import ./account { signed_in }
+import ./impressions
+import ./main { play }
+import ./results
+import ./studio { Studio, meant, opening, saying, statement, student }
+import ./threads
+import ./wall
+
+test "of classmates who choose as the silence ends, just those who were told so are counted"
+    with scenarios {
+  play(() => {
+    simulate(only: [], () => {
+      Studio { tess, ann, bo, id } = Studio()
+      classmates = [bo, student("cy"), student("di")]
+      replies = tasks.map_index(4, i => match classmates.get(i) {
+        some(classmate) => classmate.post_call(Server.impressions.choose(id, meant))
+        none => tess.post_call(Server.threads.end_silence(id))
+      })
+
+      accepted = replies[..3].count(reply => reply.status() == 200)
+      expect accepted + replies.count(reply => reply.status() == 403) == 3
+      expect ann.send(Server.results.of_thread(id))?.chooser_count == accepted
+    })
+  })
+}
+
+test "of two tutors who end a silence at once, one does" with scenarios {
+  play(() => {
+    simulate(only: [], () => {
+      Studio { tess, id, .. } = Studio()
+      tutors = [tess, signed_in("admin")]
+      replies = tasks.map_index(2, i => tutors[i].post_call(Server.threads.end_silence(id)))
+      expect replies.map(reply => reply.status()).sorted() == [200, 403]
+    })
+  })
+}
+
+test "a painter can't withdraw a thread from under a classmate's words" with scenarios {
+  play(() => {
+    simulate(only: [], () => {
+      Studio { ann, bo, id, .. } = Studio()
+      replies = tasks.map_index(2, i => if i == 0 {
+        ann.post_call(Server.threads.take_down(id))
+      } else {
+        bo.post_call(Server.impressions.choose(id, meant))
+      })
+
+      expect replies.count(reply => reply.status() == 200) == 1
+    })
+  })
+}
+
+test "a thread is opened once, whatever the network does" with scenarios, test_tabs {
+  play(() => {
+    Studio { bo, .. } = Studio()
+    tab = bo.open_tab("/open")
+    tab.type("Title", "Field")
+    tab.type("Your statement", "June.")
+    for word in meant { tab.click(word) }
+    tab.set_network(each(:lost_request(1), :lost_reply(1), :repeat(5s)))
+    tab.click("Seal and fall silent")
+    wait(45s)
+    expect tab.is_visible("You're keeping silent")
+    expect bo.send(Server.wall.cards(none)).silent.count(card => card.is_mine) == 1
+  })
+}
+
+test "a comment is posted once, whatever the network does" with scenarios, test_tabs {
+  play(() => {
+    Studio { tess, id, .. } = Studio()
+    tab = tess.open_tab("/threads/{id}")
+    tab.type("Your comment", "Look again.")
+    tab.set_network(each(:lost_request(1), :lost_reply(1), :repeat(5s)))
+    tab.click("Post")
+    wait(45s)
+    expect tab.texts(css(".comment .text")) == ["Look again."] and tab.value("Your comment") == ""
+  })
+}
+
+test "a comment that's being typed outlasts the reveal" with scenarios, test_tabs {
+  play(() => {
+    Studio { tess, bo, id, .. } = Studio()
+    bo.send(Server.impressions.choose(id, meant))
+    tab = bo.open_tab("/threads/{id}")
+    tab.type("Your comment", "I was about to say")
+    tess.send(Server.threads.end_silence(id))
+    wait(2s)
+    expect tab.is_visible("All three came across")
+    expect tab.value("Your comment") == "I was about to say"
+  })
+}
+
+test "a silence outlasts a restart and a week, since only a tutor ends it"
+    with test_tabs, scenarios {
+  play(() => {
+    Studio { tess, ann, bo, id } = Studio()
+    bo.send(Server.impressions.choose(id, meant))
+    kill()
+    wait(168h)
+    start([])
+    expect bo.send(Server.threads.one(id)).seal is none
+    expect ann.send(saying(id, "Hello?")) fails e and e.kind is :forbidden
+
+    tess.send(Server.threads.end_silence(id))
+    expect bo.send(Server.threads.one(id)).seal?.statement == statement
+    expect bo.send(Server.results.of_thread(id))?.came_across.size == 3
+  })
+}
+
+test "a thread is saved once and with its seal, even if the server crashes or its disk fails"
+    with scenarios {
+  play(() => {
+    Studio { bo, .. } = Studio()
+    same_call = bo.with_header("idempotency-key", "first-thread")
+    _ = simulate(() => same_call.post_call(opening("Field")))
+    id = same_call.send(opening("Field"))
+    expect bo.send(Server.wall.cards(none)).silent.count(card => card.is_mine) == 1
+    expect bo.send(Server.threads.one(id)).seal?.words == meant
+  })
+}
