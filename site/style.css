@@ -23,6 +23,7 @@ h3 { font-size: 1.2rem }
 
 /* Every screen spaces its parts with a grid's gap. */
 :where(main :is(h2, h3, p, ul, ol):not(.flow > *)) { margin-block: 0 }
+hgroup > p { margin-top: .3rem }
 main.flow > section { display: grid; gap: 1rem; padding-top: 1rem; border-top: 1px solid var(--border) }
 
 .brand { font-family: var(--font-heading); font-size: 1.15rem; font-weight: 500 }
@@ -39,6 +40,7 @@ main.flow > section { display: grid; gap: 1rem; padding-top: 1rem; border-top: 1
 
 /* Whatever the painter seals is on this paper. */
 .paper { padding: 1.4rem; border: 1px solid var(--border); border-radius: var(--radius); background: var(--paper) }
+.paper button { background: var(--card); box-shadow: 0 0 0 1px var(--border) }
 
 .wax {
   display: inline-block;
@@ -53,6 +55,7 @@ main.flow > section { display: grid; gap: 1rem; padding-top: 1rem; border-top: 1
 }
 .wax.large { --size: 3.5rem }
 
+td.word { font-size: 1.15rem }
 .short-form { max-width: 28rem }
 .dead-end { padding-top: 20vh; text-align: center }
 

@@ -56,9 +56,9 @@ test "a card says who is being waited for, and how many have chosen" with scenar
     Studio { tess, ann, bo, id } = Studio()
     bo.send(Server.impressions.choose(id, meant))
     badges = css(".turnout span")
-    expect student("cy").open_tab("/").texts(badges) == ["Needs your words", "1 chosen"]
-    expect ann.open_tab("/").texts(badges) == ["You're silent", "1 chosen"]
-    for other in [bo, tess] { expect other.open_tab("/").texts(badges) == ["1 chosen"] }
+    expect student("cy").open_tab("/").texts(badges) == ["Needs your words", "1 has chosen"]
+    expect ann.open_tab("/").texts(badges) == ["You're silent", "1 has chosen"]
+    for other in [bo, tess] { expect other.open_tab("/").texts(badges) == ["1 has chosen"] }
   })
 }
 

@@ -34,7 +34,7 @@ view Turnout(card: Card) {
   <p class="row turnout">
     if card.needs_my_words { <span class="badge primary">"Needs your words"</span> }
     if card.is_mine { <span class="badge">"You're silent"</span> }
-    <span class="muted">"{card.chooser_count} chosen"</span>
+    <span class="muted">{card.chooser_count.with_noun("has chosen", "have chosen")}</span>
   </p>
 }
 

@@ -21,7 +21,7 @@ view NotebookForm(thread_id: Text, notes: Notes) {
     <h2 class="eyebrow"><Icon name={icons.lock}/>"Your notebook"</h2>
     <textarea
       aria-label="Your notes"
-      placeholder="What do you want to answer, or to remember? Only you will ever see this."
+      placeholder="What do you want to answer, or to remember? Only you can see this."
       value={edit @draft}
     ></textarea>
     <div class="row">

@@ -20,4 +20,5 @@
 .blank .word { font-size: 1.35rem }
 
 .close-up { width: 96vw; max-width: none; height: 94dvh; max-height: none; padding: 0; overflow: hidden }
+.close-up img { width: 96vw; height: 94dvh; object-fit: contain }
 .close { position: absolute; inset: .75rem .75rem auto auto }

@@ -30,7 +30,7 @@ view PeopleScreen() at "/people" in Shell {
       <p>"Give students this site's address, and let each one in here. Or invite them by email."</p>
     </hgroup>
   </header>
-  <data_table.Table table={@table} label="People" style.max-height="70vh">
+  <data_table.Table table={@table} label="People">
     view cell(person, field) {
       match field {
         "role" => <RoleBadges person={person}/>

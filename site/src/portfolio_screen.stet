@@ -33,19 +33,13 @@ view WordHistory(records: List<WordRecord>) {
   <section aria-label="Word by word">
     <h2 class="eyebrow">"Word by word"</h2>
     <hgroup>
-      <h3 class="summary">
+      <h3>
         "{records.sum(it => it.came_across)} of {records.sum(it => it.meant)} intentions came across"
       </h3>
       <p class="muted">
         "Each number counts paintings. A thread is counted once it's revealed, if anyone chose words."
       </p>
     </hgroup>
-    <data_table.Table
-      table={@table}
-      label="Words"
-      cards={false}
-      style.max-height="70vh"
-      style.max-width="44rem"
-    />
+    <data_table.Table table={@table} label="Words" style.max-width="44rem"/>
   </section>
 }

@@ -7,7 +7,7 @@ import ../../src/threads { Thread }
 
 pub view TakeDownButton(thread: Thread) {
   <div>
-    <button class="link muted" on.click={await ask_and_take_down(thread)}>
+    <button class="small" on.click={await ask_and_take_down(thread)}>
       <Icon name={icons.trash_2}/>
       if thread.seat is :painter { "Withdraw this thread" } else { "Take this thread down" }
     </button>

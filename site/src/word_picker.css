@@ -18,7 +18,7 @@ legend { padding: 0; margin-bottom: .6rem }
 .choices input { position: absolute; inset: 0; width: 100%; height: 100%; margin: 0; opacity: 0; cursor: inherit }
 .choices label:hover { border-color: var(--primary) }
 .choices label:has(:checked) { border-color: var(--primary); background: var(--primary); color: var(--primary-foreground) }
-.choices label:has(:disabled) { border-color: var(--border); opacity: .5; cursor: not-allowed }
+.choices label:has(:disabled) { border-color: var(--border); opacity: .65; cursor: not-allowed }
 .choices label:has(:focus-visible) { outline: 2px solid var(--ring); outline-offset: 2px }
 
 .explained { display: grid; grid-template-columns: repeat(auto-fill, minmax(9.5rem, 1fr)) }
