@@ -57,7 +57,7 @@ main.flow > section { display: grid; gap: 1rem; padding-top: 1rem; border-top: 1
 
 td.word { font-size: 1.15rem }
 .short-form { max-width: 28rem }
-.dead-end { padding-top: 20vh; text-align: center }
+.dead-end { display: grid; justify-items: center; gap: 1rem; padding: 18vh 1rem 0; text-align: center }
 
 .welcome {
   display: grid;

@@ -22,6 +22,13 @@ pub fn is_let_in(rank: Int) -> Bool { rank >= Role.student.rank() }
 pub fn is_tutor(rank: Int) -> Bool { rank >= Role.tutor.rank() }
 pub fn is_student(rank: Int) -> Bool { is_let_in(rank) and not is_tutor(rank) }
 
+// The rules and access.stet both use those three, so only this would notice a mistake in one.
+claim every role: Role {
+  is_let_in(role.rank()) == (role is not :waiting)
+    and is_student(role.rank()) == (role is :student)
+    and is_tutor(role.rank()) == (role is :tutor | :admin)
+}
+
 pub fn check_at_least(rank: Int, least: Role) {
   if rank < least.rank() { fail calls.forbidden("You aren't allowed to do that.") }
 }

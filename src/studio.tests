@@ -4,7 +4,7 @@ import server/scenarios { TestClient }
 import ./account { joined, signed_in }
 import ./people { id_of, invited }
 import ./state { CommentText, Label, Statement, ThreeWords, Title }
-import ./threads { Photo, Seal }
+import ./threads { NewThread, Photo, Seal }
 import ./word_list
 import ./discussion
 
@@ -25,7 +25,7 @@ pub fn opening(
   photo: Photo? = none,
 ) -> ExportCall<Text> {
   label = Label { title, medium: "Oil on linen", place: "North wall" }
-  Server.threads.open(photo, label, Seal { statement: text, words })
+  Server.threads.open(photo, NewThread { label, seal: Seal { statement: text, words } })
 }
 
 pub fn saying(thread_id: Text, text: CommentText) -> ExportCall<()> {

@@ -44,13 +44,15 @@ export query one(user: User, db: State, id: Text) -> Thread {
   }
 }
 
+pub data NewThread { label: Label, seal: Seal }
+
 pub type Photo = calls.Upload<8_000_000>
 
 // Returns the new thread's id. The photo is stored first, and then Opening's `save` is the
 // transaction.
-export mutation open(user: User, photo: Photo?, label: Label, seal: Seal) -> After<Opening, Text> {
+export mutation open(user: User, photo: Photo?, thread: NewThread) -> After<Opening, Text> {
   access.check_may_open_thread(user)  // so that a stranger's file isn't even stored
-  After(Opening { photo, label, seal })
+  After(Opening { photo, label: thread.label, seal: thread.seal })
 }
 
 data Opening { photo: Photo?, label: Label, seal: Seal }
@@ -90,7 +92,7 @@ Opening is backend_uploads.Change {
 
 pub fn check_offered(thread: state.Thread, words: ThreeWords) {
   if words.first_where(word => not thread.offers(word)) is some(stray) {
-    fail calls.invalid("“{stray}” isn't on the tutor's list. Choose another word.", field: "words")
+    fail calls.invalid("“{stray}” isn't on the tutor's list. Choose another word.")
   }
 }
 

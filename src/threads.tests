@@ -145,3 +145,16 @@ test "a painter chooses again if the tutor takes one of their words off the list
     expect tab.is_visible("2 of 3 chosen") and tab.is_enabled("warm")
   })
 }
+
+test "a half-written statement and its words come back after a reload" with scenarios, test_tabs {
+  play(() => {
+    Studio { bo, .. } = Studio()
+    tab = bo.open_tab("/open")
+    tab.type("Your statement", "June.")
+    for word in ["warm", "airy"] { tab.click(word) }
+    wait(2s)
+    tab.reload()
+    expect tab.is_checked("warm") and tab.is_checked("airy")
+    expect tab.value("Your statement") == "June." and tab.is_visible("2 of 3 chosen")
+  })
+}

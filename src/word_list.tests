@@ -45,3 +45,22 @@ test "the suggested words start an empty list, which then fills up at 60" with s
     expect tutor.send(Server.word_list.add("more", "")) fails e and e.message.contains("is full")
   })
 }
+
+test "a word that's removed by mistake comes back with its meaning" with scenarios, test_tabs {
+  play(() => {
+    tab = signed_in("admin").open_tab("/words")
+    tab.click("Start with suggested words")
+    tab.click("Remove restless")
+    expect not tab.is_visible("Never lets the eye settle")
+    tab.click("Undo")
+    expect tab.is_visible("Never lets the eye settle")
+  })
+}
+
+test "a student can't change the list" with scenarios {
+  play(() => {
+    ann = student("ann")
+    expect ann.send(Server.word_list.add("loud", "")) fails e and e.kind is :forbidden
+    expect ann.send(Server.word_list.remove("loud")) fails e and e.kind is :forbidden
+  })
+}

@@ -26,9 +26,9 @@ view ErrorPage(error: CallError) at else in Layout {
   } else if error.code == waiting_code {
     <WaitingRoom/>
   } else {
-    <main class="flow narrow dead-end">
+    <div class="dead-end">
       <h1>{error.message}</h1>
       <p><a class="button" href="/">"Back to the studio"</a></p>
-    </main>
+    </div>
   }
 }

@@ -1,5 +1,6 @@
 // A classmate's three words, and who has chosen theirs so far.
 import avatar { Avatar }
+import editing { Draft }
 import locale
 import ../../src/impressions { Impression, ThreeWords }
 import ../../src/threads { Thread }
@@ -23,8 +24,12 @@ pub view MyWords(thread: Thread, chosen: ThreeWords?) {
 }
 
 view ChoosingForm(thread: Thread, chosen: ThreeWords?, on.close) {
-  // allow(unchecked-edit): It replaces only the person's own three words, and the last three count.
+  var draft =
+    Draft<ThreeWords>.blank().preset((edit new) => if chosen is some(words) { new.set(words) })
+
   <form
+    edits={edit @draft}
+    key={thread.id}
     on.submit={
       await Server.impressions.choose(thread.id, form)
       on.close()
@@ -33,7 +38,7 @@ view ChoosingForm(thread: Thread, chosen: ThreeWords?, on.close) {
     <WordPicker
       legend="Look, then choose three. They're shown with your name only at the reveal."
       terms={thread.terms}
-      initial={chosen?.map(word => Text(word)) else []}
+      words={edit @draft}
     />
     <footer>
       <button class="primary">"These are my words"</button>

@@ -10,6 +10,7 @@ pub view Composer(thread: Thread, edit replying_to: Comment?) {
   var is_pointing = false
 
   <form
+    key={thread.id}
     on.submit={
       await Server.discussion.post(thread.id, @replying_to?.id, @spot, form)
       form.reset()

@@ -1,8 +1,10 @@
 // Where a student hangs a painting and seals what they meant by it.
+import drafts
+import editing { Draft }
 import router
 import widgets/toasts
 import ../../share/limits { fewest_listed_words }
-import ../../src/threads
+import ../../src/threads { NewThread }
 import ../../src/word_list { Term }
 import ./layout { Field, Shell }
 import ./photo_chooser { PhotoChooser }
@@ -26,12 +28,14 @@ view OpenScreen() at "/open" in Shell {
 }
 
 view OpenForm(terms: List<Term>) {
+  var draft = Draft<NewThread>.blank()
   var photo: File? = none
   var is_preparing_photo = false
 
-  // allow(unchecked-edit): It opens a new thread, so it replaces nothing.
   <form
     class="open"
+    edits={edit @draft}
+    key={1}
     on.submit={
       id = await Server.threads.open(@photo, form)
       toasts.show("Sealed. Your silence has begun.")
@@ -40,9 +44,17 @@ view OpenForm(terms: List<Term>) {
   >
     <div class="card stack">
       <hgroup><h2>"The painting"</h2><p class="muted">"Everyone sees this."</p></hgroup>
-      <Field label="Title" name="title" required autocomplete="off"/>
-      <Field label="Medium and size" name="medium" placeholder="Oil on linen, 60 × 80 cm"/>
-      <Field label="Where it hangs" name="place" placeholder="North wall, by the sink"/>
+      <Field label="Title" value={edit @draft.label.title} required autocomplete="off"/>
+      <Field
+        label="Medium and size"
+        value={edit @draft.label.medium}
+        placeholder="Oil on linen, 60 × 80 cm"
+      />
+      <Field
+        label="Where it hangs"
+        value={edit @draft.label.place}
+        placeholder="North wall, by the sink"
+      />
       <PhotoChooser photo={edit @photo} is_preparing={edit @is_preparing_photo}/>
     </div>
     <div class="paper stack">
@@ -54,15 +66,20 @@ view OpenForm(terms: List<Term>) {
         <label>
           "Your statement"
           <textarea
-            name="statement"
+            value={edit @draft.seal.statement}
             rows="5"
             required
             placeholder="What were you after?"
           ></textarea>
         </label>
       </div>
-      <WordPicker legend="Three words that you hope will come across" terms={terms}/>
+      <WordPicker
+        legend="Three words that you hope will come across"
+        terms={terms}
+        words={edit @draft.seal.words}
+      />
     </div>
+    <drafts.Autosave name="new thread"/>
     <footer>
       <p class="muted">"Once it's sealed you can't change it, or post until your tutor says so."</p>
       <button class="primary" disabled={@is_preparing_photo}>"Seal and fall silent"</button>

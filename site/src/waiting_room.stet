@@ -11,10 +11,10 @@ pub view WaitingRoom() {
     }
   }
 
-  <main class="flow narrow dead-end">
+  <div class="dead-end">
     <title>"Waiting to be let in"</title>
+    <span class="wax large" aria-hidden="true"></span>
     <h1>"You're at the studio door"</h1>
     <p class="muted">"Ask your tutor to let you in. This page opens by itself once they have."</p>
-    <p><button on.click={Server.sign_out("/")}>"Sign out"</button></p>
-  </main>
+  </div>
 }

@@ -1,33 +1,32 @@
 // The control with which a painter or a classmate chooses three words.
+import editing { Draft }
+import ../../src/impressions { ThreeWords }
 import ../../src/word_list { Term }
 
-// A form reads the ticked words as `words`. `initial` is what's ticked to begin with.
-pub view WordPicker(legend: Str, terms: List<Term>, initial: List<Text> = []) {
-  var ticked = copy initial
+pub view WordPicker(legend: Str, terms: List<Term>, edit words: Draft<ThreeWords>) {
   var shows_meanings = false
+  live chosen = @words.map(word => word.text())
 
   // The tutor may take a ticked word off the list while a painter is still writing.
-  live chosen = terms.filter(term => @ticked.has(term.word)).map(term => Text(term.word))
+  task drop_unlisted {
+    restart on terms, @chosen
 
-  fn set_ticked(word: Text, is_ticked: Bool) {
-    @ticked = @chosen.filter(other => other != word)
-    if is_ticked { @ticked.push(word) }
+    if not @chosen.all(word => is_listed(terms, word)) {
+      @words.retain(word => is_listed(terms, word.text()))
+    }
   }
 
-  <fieldset name="words">
+  <fieldset>
     <legend>{legend}</legend>
     <div class="choices" class.explained={@shows_meanings}>
       for term in terms {
-        is_chosen = @chosen.has(term.word)
         <label>
           <input
             type="checkbox"
-            name="words"
             value={term.word}
             aria-label={term.word}
-            checked={is_chosen}
-            disabled={@chosen.size >= 3 and not is_chosen}
-            on.change={set_ticked(term.word, checked)}
+            checked={edit @words}
+            disabled={@chosen.size >= 3 and not @chosen.has(term.word)}
           />
           <span class="word">{term.word}</span>
           if @shows_meanings { <small>{term.meaning}</small> }
@@ -46,9 +45,11 @@ pub view WordPicker(legend: Str, terms: List<Term>, initial: List<Text> = []) {
   </fieldset>
 }
 
-// Words that have been chosen.
+fn is_listed(terms: [Term], word: Str) -> Bool { terms.any(term => term.word == word) }
+
+// Words that have been chosen. The order in which they were ticked means nothing.
 pub view Words(words: [Text], ...ul) {
   <ul class="words" ...>
-    for word in words { <li class="word">{word}</li> }
+    for word in words.sorted() { <li class="word">{word}</li> }
   </ul>
 }

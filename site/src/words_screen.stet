@@ -1,6 +1,7 @@
 // The tutor's list of words. Everyone reads it, and a tutor edits it.
 import editing { Draft }
 import icons { Icon }
+import widgets/toasts
 import ../../share/limits { fewest_listed_words }
 import ../../src/account
 import ../../src/word_list { Term }
@@ -66,15 +67,20 @@ view TermRow(term: Term, may_edit: Bool) {
       <button class="ghost icon small" aria-label="Edit {term.word}" on.click={@is_editing = true}>
         <Icon name={icons.pencil}/>
       </button>
-      <button
-        class="ghost icon small"
-        aria-label="Remove {term.word}"
-        on.click={await Server.word_list.remove(term.word)}
-      >
+      <button class="ghost icon small" aria-label="Remove {term.word}" on.click={remove(term)}>
         <Icon name={icons.x}/>
       </button>
     }
   </li>
+}
+
+action remove(term: Term) {
+  overlap if running
+
+  await Server.word_list.remove(term.word)
+  if await toasts.show_with_button("“{term.word}” has been removed.", "Undo") {
+    await Server.word_list.add(term.word, term.meaning)
+  }
 }
 
 view MeaningEditor(term: Term, on.close) {
