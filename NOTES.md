@@ -58,3 +58,4 @@ Once a silence has ended, the whole studio sees that thread's seal and everyone'
 - Until a classmate has chosen words, the page folds the discussion away, so that their first impression is their own. They can unfold it.
 - A painter's page, which the whole studio can open, adds up their revealed threads. It leaves out any in which nobody chose words.
 - A photo is optional. The page shrinks it to 2,000 pixels a side, which also drops its record of where it was taken.
+- A half-written statement is kept on the painter's device until it's sealed or they sign out.
