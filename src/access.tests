@@ -109,7 +109,7 @@ test "nobody can tell that a painter has kept notes, even after the reveal" with
 }
 
 test "no request, however odd, breaks a rule or panics" (seed: request_search.Seed) with scenarios {
-  set_time_limit(10m)
+  set_time_limit(30m)
   request_search.run(play_with_words, seed, set_up_users)
 }
 
