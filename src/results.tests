@@ -70,3 +70,16 @@ test "the tutor is warned before ending a silence in which nobody chose" with sc
       and tab.count(css(".verdicts .word"), showing: "Harbor") == 0
   })
 }
+
+test "one of two classmates is enough" with scenarios, test_tabs {
+  play(() => {
+    Studio { tess, ann, bo, id } = Studio()
+    bo.send(Server.impressions.choose(id, ["bold", "raw", "tender"]))
+    student("cy").send(Server.impressions.choose(id, ["bold", "raw", "warm"]))
+    tess.send(Server.threads.end_silence(id))
+    tab = ann.open_tab("/threads/{id}")
+    expect tab.is_visible("One of the three came across")
+    expect tab.texts(css(".across .word, .across .number")) == ["tender", "1 of 2"]
+    expect tab.texts(css(".missed small")) == ["Nobody", "Nobody"]
+  })
+}
