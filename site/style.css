@@ -59,6 +59,8 @@ td.word { font-size: 1.15rem }
 .short-form { max-width: 28rem }
 .dead-end { display: grid; justify-items: center; gap: 1rem; padding: 18vh 1rem 0; text-align: center }
 
+.dead-end > * { margin: 0 }
+
 .welcome {
   display: grid;
   grid-template-columns: repeat(auto-fit, minmax(min(20rem, 100%), 1fr));

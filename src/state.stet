@@ -52,9 +52,18 @@ pub data Thread {
   revealed_at: Moment? = none,
 }
 
-pub fn Thread.is_silent(self) -> Bool { @revealed_at is none }
+// The rules and the mutations both call these two, so only their claims would notice a mistake.
+pub fn Thread.is_silent(self) -> Bool {
+  claim result == (@revealed_at is none)
 
-pub fn Thread.offers(self, word: Str) -> Bool { @terms.any(term => term.word == word) }
+  @revealed_at is none
+}
+
+pub fn Thread.offers(self, word: Str) -> Bool {
+  claim result == any term in @terms { term.word == word }
+
+  @terms.any(term => term.word == word)
+}
 
 pub data ThreadIndexes {
   painter: store.Index<Text>,
@@ -127,7 +136,7 @@ pub const store_options: saved_state.Options = saved_state.Options {
     token_transport: :cookie,
     names: :confirmed_emails,
     // So that an admin who leaves can be removed by another. Any admin can then demote or disable
-    // the rest, so say that in your README.
+    // the rest.
     top_role: Role.admin.rank(),
   },
   // This is several hundred photos, and keeps one student from filling the disk.

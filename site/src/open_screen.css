@@ -1,6 +1,6 @@
 .open { display: grid; align-items: start; gap: 1.5rem; max-width: none }
 .open > footer { align-items: center; justify-content: end; grid-column: 1 / -1 }
-.open > footer > p { flex: 1 1 18rem }
+.open > footer > p { flex: 1 1 18rem; max-width: none }
 .open textarea { min-height: 7rem }
 
 @media (min-width: 56rem) {
