@@ -73,10 +73,12 @@ pub fn thread(db: State, user: User, id: Str, action: Action) -> Thread {
 }
 
 // Withdrawing a thread and opening another would change the sealed words. So the painter may only
-// while there's no response to learn from.
+// while there has been no response to learn from.
 pub fn take_down_refusal(db: State, user: User, id: Text, saved: Thread) -> Str? {
-  is_untouched =
-    saved.is_silent() and db.impressions.count_under(id) == 0 and db.comments.count_under(id) == 0
+  is_untouched = saved.is_silent()
+    and db.impressions.count_under(id) == 0
+    and db.comments.count_under(id) == 0
+    and not saved.has_lost_comment
   match seat(user, saved) {
     :tutor => none
     :painter if is_untouched => none

@@ -73,5 +73,8 @@ export mutation post(
 // A comment never changes, so its id is enough to say what the person saw.
 export mutation remove(user: User, edit db: State, thread_id: Text, id: Text) {
   access.check_may_remove_comment(db, user, thread_id, id)
+  if not db.comments.has((thread_id, id)) { return }
+
   db.comments.remove((thread_id, id))
+  _ = db.threads.update(thread_id, thread => { thread.has_lost_comment = true })
 }

@@ -39,18 +39,59 @@ pub fn opening(before: State, after: State, by: Author) -> Bool {
 pub fn ending(before: State, after: State, by: Author) -> Bool {
   after.threads.all_changes(before.threads, (_, old_thread, new_thread) => {
     (some(was), some(now)) = (old_thread, new_thread) else return true
-    by.is_tutor_of(was)
-      and was.is_silent()
-      and now == Thread { ..was, revealed_at: now.revealed_at }
+    now.revealed_at == was.revealed_at or (by.is_tutor_of(was) and was.is_silent())
   })
+}
+
+// The two fields that may change have the rules `ending` and `remembering`.
+pub fn staying_put(before: State, after: State) -> Bool {
+  after.threads.all_changes(before.threads, (_, old_thread, new_thread) => {
+    (some(was), some(now)) = (old_thread, new_thread) else return true
+    now == Thread { ..was, revealed_at: now.revealed_at, has_lost_comment: now.has_lost_comment }
+  })
+}
+
+// The mark is set only as a comment goes, so nobody can use it to block a withdrawal.
+pub fn remembering(before: State, after: State) -> Bool {
+  is_marked_in_truth = after.threads.all_changes(before.threads, (id, old_thread, new_thread) => {
+    now = new_thread else return true
+    now.has_lost_comment
+      == (old_thread?.has_lost_comment == true
+        or after.comments.count_under(id) < before.comments.count_under(id))
+  })
+
+  is_marked_in_truth
+    and after.comments.all_changes(before.comments, ((thread_id, _), _, comment) => {
+      comment is not none or after.threads.get(thread_id)?.has_lost_comment != false
+    })
 }
 
 pub fn taking_down(before: State, after: State, by: Author) -> Bool {
   after.threads.all_changes(before.threads, (id, old_thread, new_thread) => {
     (some(was), none) = (old_thread, new_thread) else return true
     by.is_tutor_of(was)
-      or (was.painter_id == by.id and was.is_silent() and not has_responses(before, id))
+      or (was.painter_id == by.id and was.is_silent() and not has_had_response(before, id))
   })
+}
+
+// This is the harm that `choosing` and `remembering` prevent: if a response could vanish without a
+// trace, the painter could read it and then withdraw.
+pub fn staying_answered(before: State, after: State) -> Bool {
+  after.threads.all_changes(before.threads, (id, _, _) => stays_answered(before, after, id))
+    and after.impressions.all_changes(before.impressions, ((id, _), _, _) => {
+      stays_answered(before, after, id)
+    })
+    and after.comments.all_changes(before.comments, ((id, _), _, _) => {
+      stays_answered(before, after, id)
+    })
+}
+
+fn stays_answered(before: State, after: State, id: Text) -> Bool {
+  not has_had_response(before, id) or has_had_response(after, id) or not after.threads.has(id)
+}
+
+fn has_had_response(db: State, id: Text) -> Bool {
+  has_responses(db, id) or db.threads.get(id)?.has_lost_comment == true
 }
 
 pub fn leaves_nothing(before: State, after: State) -> Bool {

@@ -19,10 +19,11 @@ fn sample() -> State {
     post(edit db, id, "bo", comment_id: "bos")
   }
 
-  for id in ["untouched", "noted", "chosen", "discussed"] { open(edit db, id, "ann") }
+  for id in ["untouched", "noted", "chosen", "discussed", "erased"] { open(edit db, id, "ann") }
   note(edit db, "noted", "ann")
   choose(edit db, "chosen", "bo")
   post(edit db, "discussed", "bo", comment_id: "bos")
+  mark(edit db, "erased")
   end(edit db, "over")
   db
 }
@@ -58,6 +59,15 @@ fn post(edit db: State, id: Text, author_id: Text, comment_id: Text = "new") {
   }
 
   db.comments.put((id, comment_id), comment)
+}
+
+fn mark(edit db: State, id: Str, has_lost_comment: Bool = true) {
+  _ = db.threads.update(id, thread => { thread.has_lost_comment = has_lost_comment })
+}
+
+fn remove_comment(edit db: State, id: Text) {
+  db.comments.remove((id, "bos"))
+  mark(edit db, id)
 }
 
 fn note(edit db: State, id: Text, owner_id: Text) {
@@ -125,15 +135,42 @@ test "a student opens a thread in their own name, silent and sealed" {
   })
 }
 
-test "all that changes in a thread is that a tutor who didn't paint it ends its silence" {
+test "only a tutor who didn't paint it ends a thread's silence, once" {
   expect is_allowed("tess", db => end(edit db, "silent"))
   expect not is_allowed(each("ann", "bo"), db => end(edit db, "silent"))
   expect not is_allowed("ann", role: :admin, db => end(edit db, "silent"))
   expect not is_allowed("tess", db => _ =
     db.threads.update("over", it => { it.revealed_at = none }))
+}
+
+test "a thread's painter, label, photo and list never change" {
   expect not is_allowed(each("ann", "tess"), db => {
-    _ = db.threads.update("silent", it => { it.label.title = "Grief" })
+    _ = db.threads.update(each("silent", "over"), it => match each(0..3) {
+      0 => it.label.title = "Grief"
+      1 => it.painter_id = "bo"
+      else => it.terms.truncate(3)
+    })
   })
+}
+
+test "a thread remembers that it has lost a comment" {
+  user_id = each("bo", "tess")
+  expect is_allowed(user_id, db => remove_comment(edit db, "discussed"))
+  expect not is_allowed(user_id, db => db.comments.remove((each("discussed", "silent"), "bos")))
+  expect not is_allowed(user_id, db => mark(edit db, "erased", has_lost_comment: false))
+  expect not is_allowed(user_id, db => mark(edit db, "untouched"))
+}
+
+// `remembering` and `choosing` refuse these too, so this asks the one rule.
+test "a thread that has had a response never looks untouched again" {
+  var after = sample()
+  match each(0..3) {
+    0 => after.comments.remove(("discussed", "bos"))
+    1 => after.impressions.remove(("chosen", "bo"))
+    else => mark(edit after, "erased", has_lost_comment: false)
+  }
+
+  expect not staying_answered(sample(), after)
 }
 
 test "a seal never changes" {
@@ -173,7 +210,7 @@ test "the painter stays silent" {
   role = each(Role.student, Role.admin)
   expect is_allowed("ann", role: role, db => post(edit db, "over", "ann"))
   expect not is_allowed("ann", role: role, db => post(edit db, "silent", "ann"))
-  expect not is_allowed("ann", role: role, db => db.comments.remove(("silent", "bos")))
+  expect not is_allowed("ann", role: role, db => remove_comment(edit db, "silent"))
 }
 
 test "a comment is in its author's name, never changes, and only they or a tutor removes it" {
@@ -187,14 +224,14 @@ test "a comment is in its author's name, never changes, and only they or a tutor
     _ = db.comments.update(("over", "new"), it => { it.is_before_reveal = true })
   })
 
-  expect is_allowed(each("bo", "tess"), db => db.comments.remove(("over", "bos")))
-  expect not is_allowed(each("ann", "cy"), db => db.comments.remove(("over", "bos")))
+  expect is_allowed(each("bo", "tess"), db => remove_comment(edit db, "over"))
+  expect not is_allowed(each("ann", "cy"), db => remove_comment(edit db, "over"))
 }
 
 test "only a tutor takes a thread down, or its painter before anyone has responded" {
   expect is_allowed("ann", db => take_down(edit db, "untouched"))
   expect not is_allowed("bo", db => take_down(edit db, "untouched"))
-  for id in ["chosen", "discussed", "over"] {
+  for id in ["chosen", "discussed", "erased", "over"] {
     expect is_allowed("tess", db => take_down(edit db, id))
     expect not is_allowed("ann", role: each(Role.student, Role.admin), db => take_down(edit db, id))
   }

@@ -50,6 +50,7 @@ pub data Thread {
   terms: List<Term>,
   opened_at: Moment,
   revealed_at: Moment? = none,
+  has_lost_comment: Bool = false,  // The painter may have read one that's since been removed.
 }
 
 // The rules and the mutations both call these two, so only their claims would notice a mistake.
@@ -178,10 +179,28 @@ pub State is saved_state.Stored {
     proved require opening
 
     ending = tx.keeps_rule(
-      "all that changes in a thread is that a tutor who didn't paint it ends its silence",
+      "only a tutor who didn't paint it ends a thread's silence, once",
       rules.ending(before, after, by),
     )
     proved require ending
+
+    staying_put = tx.keeps_rule(
+      "a thread's painter, label, photo and list never change",
+      rules.staying_put(before, after),
+    )
+    proved require staying_put
+
+    remembering = tx.keeps_rule(
+      "a thread remembers that it has lost a comment",
+      rules.remembering(before, after),
+    )
+    proved require remembering
+
+    staying_answered = tx.keeps_rule(
+      "a thread that has had a response never looks untouched again",
+      rules.staying_answered(before, after),
+    )
+    proved require staying_answered
 
     taking_down = tx.keeps_rule(
       "only a tutor takes a thread down, or its painter before anyone has responded",

@@ -1,11 +1,12 @@
 import test_tabs { becomes_true, css, wait }
-import server/scenarios { anonymous }
+import server/scenarios { anonymous, kill, start }
 import ./account { joined, signed_in }
 import ./main { play }
 import ./people { id_of }
 import ./studio { Studio, meant, opening, saying, statement, student }
 import ./word_list
 import ./impressions
+import ./discussion
 
 test "only the painter sees a seal until the silence ends, and then the whole studio does"
     with scenarios {
@@ -89,6 +90,32 @@ test "a painter can't withdraw once anyone has responded, or after the reveal" w
     expect ann.send(taking_down) fails e and e.message.starts_with("The critique has begun")
     tess.send(taking_down)
     expect bo.send(saying(id, "Hm.")) fails e and e.message == "That thread has been taken down."
+  })
+}
+
+test "a painter can't withdraw after reading a comment that's then removed" with scenarios {
+  play(() => {
+    Studio { tess, ann, bo, id } = Studio()
+    bo.send(saying(id, "It's so cheerful."))
+    comment_id = copy ann.send(Server.discussion.list(id))[0].id
+    each(copy bo, copy tess).send(Server.discussion.remove(id, comment_id))
+    kill()
+    start([])
+
+    expect ann.send(Server.discussion.list(id)).is_empty()
+    expect not ann.send(Server.threads.one(id)).may_take_down
+    expect ann.send(Server.threads.take_down(id)) fails e
+      and e.message.starts_with("The critique has begun")
+    tess.send(Server.threads.take_down(id))
+  })
+}
+
+test "removing a comment that was never there doesn't stop a withdrawal" with scenarios {
+  play(() => {
+    Studio { ann, bo, id, .. } = Studio()
+    bo.send(Server.discussion.remove(id, "made-up"))
+    ann.send(Server.threads.take_down(id))
+    expect bo.send(Server.threads.one(id)) fails e and e.kind is :not_found
   })
 }
 
