@@ -46,6 +46,7 @@ Once a silence has ended, the whole studio sees that thread's seal and everyone'
 
 ### The rest
 - Nobody posts in someone else's name, and nobody rewrites a comment. Only its author or a tutor removes one.
+- A comment is labeled with the seat that its author had when they posted it: painter, classmate or tutor.
 - Nobody but the painter ever sees their notebook.
 - Only a tutor changes the word list, or a name that has been given.
 

@@ -28,6 +28,23 @@ test "the painter can't post or reply until the silence ends, even as an admin" 
   })
 }
 
+test "a comment keeps the seat that its author had when they posted it" with scenarios {
+  play(() => {
+    Studio { tess, ann, bo, id } = Studio()
+    admin = signed_in("admin")
+    tess.send(Server.threads.end_silence(id))
+    bo.send(saying(id, "Hm."))
+    for name in ["ann", "bo"] {
+      admin.send(Server.people.set_role(id_of(admin, name), :tutor))
+    }
+
+    bo.send(saying(id, "Look again."))
+    ann.send(saying(id, "I have."))
+    expect tess.send(Server.discussion.list(id)).map(it => "{it.author} {it.seat.name}")
+      == ["bo classmate", "bo tutor", "ann painter"]
+  })
+}
+
 test "a painter's silence is only in their own thread" with scenarios {
   play(() => {
     Studio { ann, bo, id, .. } = Studio()

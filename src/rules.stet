@@ -172,6 +172,19 @@ pub fn commenting(before: State, after: State, by: Author) -> Bool {
   })
 }
 
+// The page labels a comment by its seat, so a wrong one would put words in the painter's mouth.
+pub fn seating(before: State, after: State, by: Author) -> Bool {
+  after.comments.all_changes(before.comments, ((thread_id, _), _, comment) => {
+    added = comment else return true
+    thread = before.threads.get(thread_id) else return false
+    match added.seat {
+      :painter => added.author_id == thread.painter_id
+      :tutor => by.is_tutor_of(thread)
+      :classmate => roles.is_student(by.rank) and added.author_id != thread.painter_id
+    }
+  })
+}
+
 // ## Notebooks
 
 pub fn note_taking(before: State, after: State, by: Author) -> Bool {

@@ -3,7 +3,7 @@
 import server/private_rows { Private }
 import server/saved_state
 import ./roles { Role }
-import ./state { Comment, Impression, Label, Notebook, Seal, Term, ThreeWords, Word }
+import ./state { Comment, Impression, Label, Notebook, Seal, Seat, Term, ThreeWords, Word }
 
 const listed: List<Word> = ["bold", "raw", "still", "warm"]
 
@@ -48,15 +48,15 @@ fn choose(
   db.impressions.put((id, classmate_id), Private(classmate_id, Impression { words }))
 }
 
-fn post(edit db: State, id: Text, author_id: Text, comment_id: Text = "new") {
+fn post(
+  edit db: State,
+  id: Text,
+  author_id: Text,
+  comment_id: Text = "new",
+  seat: Seat = :classmate,
+) {
   is_before_reveal = db.threads.get(id)?.is_silent() == true
-  comment = Comment {
-    author_id,
-    seat: :classmate,
-    text: "Hm.",
-    posted_at: Moment.epoch(),
-    is_before_reveal,
-  }
+  comment = Comment { author_id, seat, text: "Hm.", posted_at: Moment.epoch(), is_before_reveal }
 
   db.comments.put((id, comment_id), comment)
 }
@@ -208,14 +208,14 @@ test "chosen words come from the thread's list" {
 
 test "the painter stays silent" {
   role = each(Role.student, Role.admin)
-  expect is_allowed("ann", role: role, db => post(edit db, "over", "ann"))
-  expect not is_allowed("ann", role: role, db => post(edit db, "silent", "ann"))
+  expect is_allowed("ann", role: role, db => post(edit db, "over", "ann", seat: :painter))
+  expect not is_allowed("ann", role: role, db => post(edit db, "silent", "ann", seat: :painter))
   expect not is_allowed("ann", role: role, db => remove_comment(edit db, "silent"))
 }
 
 test "a comment is in its author's name, never changes, and only they or a tutor removes it" {
   expect is_allowed("cy", db => post(edit db, "silent", "cy"))
-  expect not is_allowed("cy", db => post(edit db, "silent", "ann"))
+  expect not is_allowed("cy", db => post(edit db, "silent", each("ann", "bo")))
   expect not is_allowed("wes", db => post(edit db, "silent", "wes"))
   expect not is_allowed("bo", db => _ =
     db.comments.update(("over", "bos"), it => { it.text = "I knew." }))
@@ -226,6 +226,23 @@ test "a comment is in its author's name, never changes, and only they or a tutor
 
   expect is_allowed(each("bo", "tess"), db => remove_comment(edit db, "over"))
   expect not is_allowed(each("ann", "cy"), db => remove_comment(edit db, "over"))
+}
+
+test "a comment has the seat that its author had in the thread" {
+  authors: List<(Text, Role, Seat)> = [
+    ("ann", :student, :painter),
+    ("ann", :admin, :painter),
+    ("bo", :student, :classmate),
+    ("tess", :tutor, :tutor),
+    ("tess", :admin, :tutor),
+  ]
+
+  for (id, role, true_seat) in authors {
+    for claimed in Seat.all {
+      expect is_allowed(id, role: role, db => post(edit db, "over", id, seat: claimed))
+        == (claimed == true_seat)
+    }
+  }
 }
 
 test "only a tutor takes a thread down, or its painter before anyone has responded" {

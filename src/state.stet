@@ -166,7 +166,8 @@ pub State is saved_state.Stored {
 
     by = Author { id: tx.user_id, rank: tx.role }
 
-    tx.guard_rule("only a tutor changes a name", rules.names(before, after, by))
+    names = tx.keeps_rule("only a tutor changes a name", rules.names(before, after, by))
+    proved require names
 
     word_list =
       tx.keeps_rule("only a tutor changes the word list", rules.word_list(before, after, by))
@@ -239,6 +240,12 @@ pub State is saved_state.Stored {
       rules.commenting(before, after, by),
     )
     proved require commenting
+
+    seating = tx.keeps_rule(
+      "a comment has the seat that its author had in the thread",
+      rules.seating(before, after, by),
+    )
+    proved require seating
 
     note_taking = tx.keeps_rule(
       "only the painter writes in their notebook",
