@@ -3,6 +3,7 @@
 import calls
 import server/backend { User }
 import server/private_rows
+import server/private_rows { Private }
 import server/store
 import ../share/codes { waiting_code }
 import ./roles
@@ -63,6 +64,14 @@ pub fn allowed(user: User, saved: Thread) -> List<Action> {
 
 // Returns the thread if `user` may do `action` in it. Otherwise the page shows why they may not.
 pub fn thread(db: State, user: User, id: Str, action: Action) -> Thread {
+  claim if succeeds {
+    roles.is_let_in(user.role) and identical(db.threads.row(id), some(result))
+  }
+
+  claim if action is :read {
+    succeeds == (roles.is_let_in(user.role) and db.threads.has(id))
+  }
+
   check_let_in(user)
   saved = db.threads.get(id) else fail calls.not_found("That thread has been taken down.")
   if refusal(action, seat(user, saved), saved.is_silent()) is some(reason) {
@@ -138,11 +147,9 @@ pub fn check_may_remove_comment(db: State, user: User, thread_id: Text, id: Text
 
 // Returns none while the seal is someone else's secret.
 pub fn seal(db: State, user: User, thread_id: Str) -> Seal? {
-  claim if result is not none {
-    roles.is_let_in(user.role)
-      and (db.seals.row(thread_id)?.owner == user.id
-        or db.threads.row(thread_id)?.revealed_at is not none)
-  }
+  spec row = db.seals.row(thread_id)
+  claim (result is not none) == (row is some(it) and is_open_to(db, user, thread_id, it.owner))
+  claim if result is not none { result == inside(row) }
 
   stored = try db.seals.get(thread_id)
   if not may_see_secret(db, user, thread_id, stored.owner) { return none }
@@ -151,11 +158,9 @@ pub fn seal(db: State, user: User, thread_id: Str) -> Seal? {
 
 // Returns none if the classmate hasn't chosen words, or while those are someone else's secret.
 pub fn impression(db: State, user: User, thread_id: Text, classmate_id: Text) -> ThreeWords? {
-  claim if result is not none {
-    roles.is_let_in(user.role)
-      and (db.impressions.row((thread_id, classmate_id))?.owner == user.id
-        or db.threads.row(thread_id)?.revealed_at is not none)
-  }
+  spec row = db.impressions.row((thread_id, classmate_id))
+  claim (result is not none) == (row is some(it) and is_open_to(db, user, thread_id, it.owner))
+  claim if result is not none { result == inside(row)?.words }
 
   stored = try db.impressions.get((thread_id, classmate_id))
   if not may_see_secret(db, user, thread_id, stored.owner) { return none }
@@ -164,7 +169,9 @@ pub fn impression(db: State, user: User, thread_id: Text, classmate_id: Text) ->
 
 // The reveal doesn't open a notebook.
 pub fn notes(db: State, user: User, thread_id: Str) -> Notes? {
-  claim if result is not none { db.notebooks.row(thread_id)?.owner == user.id }
+  spec row = db.notebooks.row(thread_id)
+  claim (result is not none) == (row?.owner == user.id)
+  claim if result is not none { result == inside(row)?.text }
 
   stored = try db.notebooks.get(thread_id)
   stored.read(private_rows.read_as(user.id))?.text
@@ -174,4 +181,17 @@ pub fn notes(db: State, user: User, thread_id: Str) -> Notes? {
 fn may_see_secret(db: State, user: User, thread_id: Str, owner_id: Str) -> Bool {
   saved = db.threads.get(thread_id) else return false
   roles.is_let_in(user.role) and (owner_id == user.id or not saved.is_silent())
+}
+
+// The claims use this, so that they'd notice a mistake in `may_see_secret`.
+spec fn is_open_to(db: State, user: User, thread_id: Str, owner_id: Str) -> Bool {
+  roles.is_let_in(user.role)
+    and db.threads.row(thread_id) is some(saved)
+    and (owner_id == user.id or saved.revealed_at is not none)
+}
+
+// What a private row holds. Only a claim or a proof can call this.
+pub spec fn inside<T>(row: Private<T>?) -> T? {
+  stored = try row
+  stored.read(private_rows.read_as(stored.owner))
 }
