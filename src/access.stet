@@ -123,8 +123,19 @@ pub fn revealed_threads(db: State, user: User, cursor: Str) -> store.Page<Text> 
 
 // Returns the ids of the classmates who have chosen words. That they have is no secret.
 pub fn choosers(db: State, user: User, thread_id: Str) -> List<Text> {
+  claim if succeeds {
+    every id: Text { result.has(id) == db.impressions.has((thread_id, id)) }
+  }
+
+  claim if succeeds {
+    every i in 1..result.size { result[i - 1] < result[i] }
+  }
+
+  claim if succeeds { result.size == db.impressions.count_under(thread_id) }
+  claim succeeds == (roles.is_let_in(user.role) and db.threads.has(thread_id))
+
   _ = thread(db, user, thread_id, :read)
-  db.impressions.all().under(thread_id).keys().map(key => key.1)
+  db.impressions.keys_in(:under(thread_id)).map(key => key.1)
 }
 
 // ## Comments

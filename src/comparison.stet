@@ -26,8 +26,9 @@ pub fn compare(offered: [Text], meant: [Text], chosen: [List<Text>]) -> Comparis
     lists(result.missed, word) == (meant.has(word) and not lists(result.came_across, word))
   }
 
-  claim every word in offered {
-    lists(result.unprompted, word) == (not meant.has(word) and pickers(chosen, word) > 0)
+  claim every word: Text {
+    lists(result.unprompted, word)
+      == (offered.has(word) and not meant.has(word) and pickers(chosen, word) > 0)
   }
 
   // The counts that are shown are the true ones.
@@ -61,7 +62,7 @@ fn tallies(words: [Text], chosen: [List<Text>]) -> List<Tally> {
   counted.sorted_by(it => -it.picks)
 }
 
-spec fn lists(found: [Tally], word: Text) -> Bool {
+pub spec fn lists(found: [Tally], word: Text) -> Bool {
   any tally in found { tally.word == word }
 }
 

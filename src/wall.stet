@@ -33,6 +33,16 @@ export query cards(user: User, db: State, before: Text?) -> Wall {
 }
 
 pub fn card(db: State, user: User, id: Str) -> Card {
+  claim if succeeds {
+    result.id == id and result.chooser_count == db.impressions.count_under(id)
+  }
+
+  claim if succeeds {
+    (result.comparison is none) == (db.threads.row(id)?.revealed_at is none)
+  }
+
+  claim if succeeds and result.comparison is some(found) { results.is_true_to(found, db, id) }
+
   thread = access.thread(db, user, id, :read)
   choosers = access.choosers(db, user, id)
   Card {
