@@ -123,16 +123,24 @@ pub fn revealed_threads(db: State, user: User, cursor: Str) -> store.Page<Text> 
 
 // Returns the ids of the classmates who have chosen words. That they have is no secret.
 pub fn choosers(db: State, user: User, thread_id: Str) -> List<Text> {
-  claim if succeeds {
-    every id: Text { result.has(id) == db.impressions.has((thread_id, id)) }
-  }
-
-  claim if succeeds {
-    every i in 1..result.size { result[i - 1] < result[i] }
-  }
-
-  claim if succeeds { result.size == db.impressions.count_under(thread_id) }
   claim succeeds == (roles.is_let_in(user.role) and db.threads.has(thread_id))
+
+  // It lists each classmate who chose in this thread once, and nobody else.
+  claim if succeeds {
+    result.size == db.impressions.count_under(thread_id)
+      and every i in 1..result.size { result[i - 1] < result[i] }
+      and every id: Text { result.has(id) == db.impressions.has((thread_id, id)) }
+  }
+
+  // The proofs in secrecy.stet need the exact reply, and the exact refusal.
+  claim if succeeds {
+    db.impressions.keys_in(:under(thread_id)) returns _
+      and identical(result, db.impressions.keys_in(:under(thread_id)).map(key => key.1))
+  }
+
+  claim if fails reason {
+    thread(db, user, thread_id, :read) fails other and identical(reason, other)
+  }
 
   _ = thread(db, user, thread_id, :read)
   db.impressions.keys_in(:under(thread_id)).map(key => key.1)

@@ -15,7 +15,7 @@ pub WordRecord is fields.Fields
 pub data Portfolio { painter: Text, cards: List<Card>, words: List<WordRecord> }
 
 export query of_painter(user: User, db: State, painter_id: Text) -> Portfolio {
-  cards = access.threads_by(db, user, painter_id).map(id => wall.card(db, user, id))
+  cards = wall.cards_of(db, user, access.threads_by(db, user, painter_id))
   Portfolio {
     painter: db.names.get(painter_id) else fail calls.not_found("There's no such painter."),
     words: word_records(cards.filter_map(card => card.comparison)),

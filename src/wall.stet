@@ -4,6 +4,7 @@ import ./access
 import ./account
 import ./comparison { Comparison }
 import ./results
+import ./roles
 import ./state { Label, State, Thread }
 
 pub data Card {
@@ -25,14 +26,26 @@ pub data Wall { silent: List<Card>, revealed: List<Card>, earlier: Text?, may_op
 export query cards(user: User, db: State, before: Text?) -> Wall {
   revealed = access.revealed_threads(db, user, before else "")
   Wall {
-    silent: access.silent_threads(db, user).map(id => card(db, user, id)),
-    revealed: revealed.items.map(id => card(db, user, id)),
+    silent: cards_of(db, user, access.silent_threads(db, user)),
+    revealed: cards_of(db, user, revealed.items),
     earlier: revealed.next,
     may_open_thread: access.may_open_thread(user),
   }
 }
 
+pub fn cards_of(db: State, user: User, ids: [Text]) -> List<Card> {
+  claim succeeds == every id in ids { roles.is_let_in(user.role) and db.threads.has(id) }
+  claim if succeeds { result.size == ids.size }
+  claim if succeeds {
+    every i, id in ids { card(db, user, id) returns it and identical(it, result[i]) }
+  }
+
+  ids.map(id => card(db, user, id))
+}
+
+// A card has the results of its own thread, and none during the silence.
 pub fn card(db: State, user: User, id: Str) -> Card {
+  claim succeeds == (roles.is_let_in(user.role) and db.threads.has(id))
   claim if succeeds {
     result.id == id and result.chooser_count == db.impressions.count_under(id)
   }
