@@ -1,13 +1,13 @@
 import calls { Edit }
 import server/access_test { Customer }
 import server/request_search
-import server/scenarios { anonymous }
+import server/scenarios { TestClient, anonymous }
 import server/two_worlds
 import ./account { joined, signed_in }
 import ./discussion { Spot }
 import ./main { play }
 import ./notebook { Notes }
-import ./people { invited }
+import ./people { id_of, invited }
 import ./photos { picture, upload }
 import ./studio { Studio, meant, opening, saying, student }
 import ./word_list
@@ -41,24 +41,30 @@ test "only a tutor can tell what a member's email address is" with scenarios {
   set_time_limit(5m)
   two_worlds.run(play, worlds => {
     (admin, (bo, _)) = (signed_in("admin"), invited("bo"))
+    admin.send(Server.word_list.add_suggested())
+    classmates_thread = student("cy").send(opening("Window"))
     _ = worlds.secretly_either(
       owner: admin,
       outsiders: [bo, anonymous()],
       () => admin.post_call(Server.people.invite("Ann", "ann@example.com", :student)),
       () => admin.post_call(Server.people.invite("Ann", "amy@example.com", :student)),
     )
+    _ = bo.send(opening("Harbor"))
+    bo.send(Server.impressions.choose(classmates_thread, meant))
+    expect bo.send(Server.word_list.add_suggested()) fails e and e.kind is :forbidden
   })
 }
 
-test "nobody can tell what a painter has sealed, not even a tutor" with scenarios {
+test "nobody can tell what a painter has sealed, not even a tutor or an admin" with scenarios {
   set_time_limit(5m)
   two_worlds.run(
     play,
     worlds => {
       Studio { tess, ann, bo, .. } = Studio()
+      admin = signed_in("admin")
       _ = worlds.secretly_either(
         owner: ann,
-        outsiders: [copy tess, copy bo, anonymous()],
+        outsiders: [copy tess, copy admin, copy bo, anonymous()],
         () => ann.post_call(opening("Field", words: ["airy", "bold", "warm"], text: "It's June.")),
         () => ann.post_call(
           opening("Field", words: ["heavy", "raw", "tense"], text: "It's a grave.")
@@ -69,41 +75,60 @@ test "nobody can tell what a painter has sealed, not even a tutor" with scenario
       ]))
       _ = bo.send(opening("Window"))
       tess.send(Server.word_list.remove("airy"))
+      invite_and_withdraw([tess, admin])
     },
     except: ["POST /_calls/threads/end_silence"],
   )
 }
 
-test "nobody can tell which words a classmate has chosen, not even the painter" with scenarios {
+test "nobody can tell which words a classmate has chosen, not even the painter or an admin"
+    with scenarios {
   set_time_limit(5m)
   two_worlds.run(
     play,
     worlds => {
       Studio { tess, ann, bo, id } = Studio()
-      cy = student("cy")
+      (cy, admin) = (student("cy"), signed_in("admin"))
       _ = worlds.secretly_either(
         owner: bo,
-        outsiders: [copy tess, copy ann, copy cy],
+        outsiders: [copy tess, copy admin, copy ann, copy cy, anonymous()],
         () => bo.post_call(Server.impressions.choose(id, meant)),
         () => bo.post_call(Server.impressions.choose(id, ["bold", "raw", "warm"])),
       )
       cy.send(Server.impressions.choose(id, meant))
+      invite_and_withdraw([tess, admin])
     },
     except: ["POST /_calls/threads/end_silence"],
   )
 }
 
-test "nobody can tell that a painter has kept notes, even after the reveal" with scenarios {
+test "nobody can tell that a painter has kept notes, not even an admin after the reveal"
+    with scenarios {
   set_time_limit(5m)
   two_worlds.run(play, worlds => {
     Studio { tess, ann, bo, id } = Studio()
-    _ = worlds.secretly(owner: ann, outsiders: [copy tess, copy bo], () => {
-      ann.post_call(Server.notebook.save(id, Edit.of("", "Bo has missed the point.")))
-    })
+    admin = signed_in("admin")
+    _ = worlds.secretly(
+      owner: ann,
+      outsiders: [copy tess, copy admin, copy bo, anonymous()],
+      () => {
+        ann.post_call(Server.notebook.save(id, Edit.of("", "Bo has missed the point.")))
+      },
+    )
 
+    bo.send(Server.impressions.choose(id, meant))
     tess.send(Server.threads.end_silence(id))
     bo.send(saying(id, "Now I see it."))
+    invite_and_withdraw([tess, admin])
   })
+}
+
+// The tests can't make up a withdrawal, which needs an invitation that's still open.
+fn invite_and_withdraw(staff: [TestClient]) {
+  for tutor in staff {
+    tutor.send(Server.people.invite("Di", "di@example.com", :student))
+    tutor.send(Server.people.withdraw(id_of(tutor, "di")))
+  }
 }
 
 test "no request, however odd, breaks a rule or panics" (seed: request_search.Seed) with scenarios {
