@@ -158,8 +158,15 @@ fn play_with_words(scene: fn()) {
 fn set_up_users(name: Str) -> Customer {
   (user, signed_out, admin) = (student(name), joined("old-{name}"), signed_in("admin"))
   expect signed_out.post("/_calls/sign_out", "").status() == 204
-  ((clerk, _), (leaver, leaver_id)) =
-    (invited("clerk-{name}", :tutor), invited("left-{name}", :tutor))
+  (clerk, _) = invited("clerk-{name}", :tutor)
+
+  // Each of these has records of their own, so has something to lose.
+  (leaver, leaver_id) = painter_with_notes("left-{name}")
+  admin.send(Server.people.set_role(leaver_id, :tutor))
+  (sent_out, sent_out_id) = painter_with_notes("out-{name}")
+  (disabled, disabled_id) = painter_with_notes("gone-{name}")
+  admin.send(Server.people.set_disabled(disabled_id, true))
+
   own_thread = user.send(opening("Harbor by {name}", photo: upload(picture())))
   _ = user.send(
     Server.notebook.save(own_thread, Edit.of("", Notes.of("Notes by {name}") else never))
@@ -183,8 +190,20 @@ fn set_up_users(name: Str) -> Customer {
     refused: [
       (signed_out, "/_calls/account/me"),
       (joined("new-{name}"), only_once_let_in),
+      (disabled, only_once_let_in),
       (clerk, only_for_admins),
     ],
-    leavers: [(leaver, admin.new_call(Server.people.set_disabled(leaver_id, true)))],
+    leavers: [
+      (leaver, admin.new_call(Server.people.set_disabled(leaver_id, true))),
+      (sent_out, admin.new_call(Server.people.set_role(sent_out_id, :waiting))),
+    ],
   }
+}
+
+// Returns them, and their account's id.
+fn painter_with_notes(name: Str) -> (TestClient, Text) {
+  (painter, painter_id) = invited(name)
+  id = painter.send(opening("Sketch by {name}"))
+  _ = painter.send(Server.notebook.save(id, Edit.of("", Notes.of("Notes by {name}") else never)))
+  (painter, painter_id)
 }
