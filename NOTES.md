@@ -32,7 +32,7 @@ Once a silence has ended, the whole studio sees that thread's seal and everyone'
 - Only a tutor ends a silence, and never on a painting of their own.
 - A silence that has ended never starts again.
 - The painter can withdraw a thread only while it's silent and nobody has chosen words or commented, so can't read the response and start again with better words. A comment counts even after it's been removed. Otherwise only a tutor takes one down.
-- A thread that's taken down leaves nothing behind.
+- A thread that's taken down leaves nothing behind: its seal, words, comments, notebook and photo go with it. The server's own files can still hold its text for up to two days, and a backup for as long as that's kept.
 
 ### Classmates' words
 - A classmate chooses three different words from the list that the painter chose from, and counts once.

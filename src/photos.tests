@@ -1,12 +1,16 @@
 import calls
+import calls { Edit }
 import codec
 import test_tabs { becomes_true, css }
-import server/scenarios { anonymous }
+import server/scenarios { StoredRow, anonymous, count_files_containing, stored_rows, wait }
 import ./account { joined }
 import ./main { play }
-import ./studio { Studio, meant, opening }
+import ./studio { Studio, meant, opening, saying }
 import ./threads { Photo }
 import ./wall
+import ./discussion
+import ./impressions
+import ./notebook
 
 // This is a PNG of one pixel.
 pub fn picture() -> List<u8> {
@@ -28,6 +32,46 @@ test "a photo is sent to the studio, and to nobody else" with scenarios {
     expect joined("mal").get("/photos/{field}").status() == 403
     expect anonymous().get("/photos/{field}").status() == 401
   })
+}
+
+test "a thread that's taken down leaves nothing behind, not even its photo" with scenarios {
+  play(() => {
+    Studio { tess, ann, bo, id } = Studio()
+    bo.send(Server.impressions.choose(id, meant))
+    bo.send(saying(id, "This one stays."))
+    before = studio_rows()
+
+    field = ann.send(opening("Field", text: "It's June.", photo: upload(concat([
+      picture(), "a marked photo",
+    ]))))
+    _ = ann.send(Server.notebook.save(field, Edit.of("", "Too green?")))
+    for text in ["a marked photo", "It's June.", "Too green?"] {
+      expect count_files_containing(text) > 0
+    }
+
+    if each(true, false) {
+      ann.send(Server.threads.take_down(field))
+    } else {
+      bo.send(Server.impressions.choose(field, meant))
+      bo.send(saying(field, "So green."))
+      tess.send(Server.threads.end_silence(field))
+      tess.send(Server.threads.take_down(field))
+    }
+
+    for member in [ann, bo, tess] { expect member.get("/photos/{field}").status() == 404 }
+    expect studio_rows() == before
+    expect count_files_containing("a marked photo") == 0
+
+    // Stet keeps the reply to a save for a day, and may take another to erase it from its files.
+    texts = ["It's June.", "Too green?", "So green."]
+    wait(49h)
+    for text in texts { expect count_files_containing(text) == 0 }
+  })
+}
+
+// This has every table of State, including any that's added later, and none of Stet's own.
+fn studio_rows() -> List<StoredRow> {
+  stored_rows().filter(row => not row.table.starts_with("kit_"))
 }
 
 test "a file that isn't a picture opens no thread" with scenarios {
