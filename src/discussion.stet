@@ -3,6 +3,7 @@ import calls
 import server/backend { Tx, User }
 import ./access
 import ./account
+import ./roles
 import ./state { CommentText, Seat, State }
 
 pub type Spot = state.Spot
@@ -48,6 +49,14 @@ export mutation post(
   spot: Spot?,
   text: CommentText,
 ) {
+  // The silence binds only the painter, and only until it ends.
+  claim if reply_to is none and spot is none {
+    succeeds
+      == (roles.is_let_in(user.role)
+        and (old db).threads.row(thread_id) is some(saved)
+        and not (saved.painter_id == user.id and saved.is_silent()))
+  }
+
   thread = access.thread(db, user, thread_id, :comment)
   if reply_to is some(id) and not db.comments.has((thread_id, id)) {
     fail calls.invalid("The comment that you're replying to has been removed.")

@@ -8,7 +8,6 @@ import ./main { play }
 import ./studio { Studio, meant, opening, saying }
 import ./threads { Photo }
 import ./wall
-import ./discussion
 import ./impressions
 import ./notebook
 

@@ -6,6 +6,7 @@ import server/private_rows { Private }
 import ../share/limits { fewest_listed_words }
 import ./access { Action }
 import ./account
+import ./roles
 import ./state { Label, Seat, State, Statement, Term, ThreeWords }
 
 pub data Seal { statement: Statement, words: ThreeWords }
@@ -27,6 +28,8 @@ pub data Thread {
 }
 
 export query one(user: User, db: State, id: Text) -> Thread {
+  claim if succeeds and result.seal is some(shown) { is_sealed(db, id, shown) }
+
   saved = access.thread(db, user, id, :read)
   Thread {
     id,
@@ -59,6 +62,8 @@ data Opening { photo: Photo?, label: Label, seal: Seal }
 
 Opening is backend_uploads.Change {
   fn save(self, user: User, edit db: State, edit tx: Tx, file: SavedFile?) -> Text {
+    claim if succeeds { is_sealed(db, result, @seal) }
+
     access.check_may_open_thread(user)
     if file?.is_picture() == false {
       fail calls.invalid("Choose a photo that's a JPEG, PNG, GIF or WebP.")
@@ -90,6 +95,13 @@ Opening is backend_uploads.Change {
   }
 }
 
+// True if this is the statement, and these are the words, that are saved for the thread.
+spec fn is_sealed(db: State, id: Text, seal: Seal) -> Bool {
+  access.inside(db.seals.row(id)) is some(saved)
+    and saved.statement == seal.statement
+    and saved.words == seal.words
+}
+
 pub fn check_offered(thread: state.Thread, words: ThreeWords) {
   if words.first_where(word => not thread.offers(word)) is some(stray) {
     fail calls.invalid("“{stray}” isn't on the tutor's list. Choose another word.")
@@ -97,6 +109,13 @@ pub fn check_offered(thread: state.Thread, words: ThreeWords) {
 }
 
 export mutation end_silence(user: User, edit db: State, edit tx: Tx, id: Text) {
+  claim succeeds
+    == (roles.is_tutor(user.role)
+      and (old db).threads.row(id) is some(thread)
+      and thread.painter_id != user.id
+      and thread.is_silent())
+  claim if succeeds { db.threads.row(id)?.revealed_at is not none }
+
   saved = access.thread(db, user, id, :end_silence)
   db.threads.put(id, state.Thread { ..saved, revealed_at: tx.now })
 }
