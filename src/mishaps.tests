@@ -3,6 +3,7 @@ import tasks
 import test_tabs { css, wait }
 import server/scenarios { kill, start }
 import ./account { signed_in }
+import ./discussion
 import ./impressions
 import ./main { play }
 import ./results
@@ -50,6 +51,23 @@ test "a painter can't withdraw a thread from under a classmate's words" with sce
       })
 
       expect replies.count(reply => reply.status() == 200) == 1
+    })
+  })
+}
+
+test "a painter can't slip a withdrawal in as a comment is removed" with scenarios {
+  play(() => {
+    simulate(only: [], () => {
+      Studio { ann, bo, id, .. } = Studio()
+      bo.send(saying(id, "Hm."))
+      comment_id = copy ann.send(Server.discussion.list(id))[0].id
+      replies = tasks.map_index(2, i => if i == 0 {
+        bo.post_call(Server.discussion.remove(id, comment_id))
+      } else {
+        ann.post_call(Server.threads.take_down(id))
+      })
+
+      expect replies.map(reply => reply.status()) == [200, 403]
     })
   })
 }
