@@ -1,5 +1,7 @@
 // These tests break each rule on purpose. The mutations never do, so nothing else would notice if a
 // rule were weakened or removed.
+import server/attachments { fake_file }
+import server/backend_uploads { SavedFile }
 import server/private_rows { Private }
 import server/saved_state
 import ./roles { Role }
@@ -7,8 +9,8 @@ import ./state { Comment, Impression, Label, Notebook, Seal, Seat, Term, ThreeWo
 
 const listed: List<Word> = ["bold", "raw", "still", "warm"]
 
-// Ann has painted several pictures, and only the thread "over" has been revealed. Bo has both
-// chosen words and commented in that and in "silent".
+// Ann has painted several pictures, and only "over" and "unread" have been revealed. Bo has both
+// chosen words and commented in "over" and in "silent", and "erased" has lost its only comment.
 fn sample() -> State {
   var db = State {}
   db.names.put("ann", "Ann")
@@ -19,12 +21,15 @@ fn sample() -> State {
     post(edit db, id, "bo", comment_id: "bos")
   }
 
-  for id in ["untouched", "noted", "chosen", "discussed", "erased"] { open(edit db, id, "ann") }
+  for id in ["untouched", "noted", "chosen", "discussed", "erased", "unread"] {
+    open(edit db, id, "ann")
+  }
+
   note(edit db, "noted", "ann")
   choose(edit db, "chosen", "bo")
   post(edit db, "discussed", "bo", comment_id: "bos")
   mark(edit db, "erased")
-  end(edit db, "over")
+  for id in ["over", "unread"] { end(edit db, id) }
   db
 }
 
@@ -125,11 +130,12 @@ test "a student opens a thread in their own name, silent and sealed" {
 
   expect not is_allowed("bo", db => {
     open(edit db, "new", "bo")
-    match each(0..5) {
+    match each(0..6) {
       0 => end(edit db, "new")
       1 => db.seals.remove("new")
       2 => seal(edit db, "new", "ann", ["bold", "raw", "still"])
       3 => seal(edit db, "new", "bo", ["bold", "raw", "loud"])
+      4 => _ = db.threads.update("new", thread => { thread.painter_id = "ann" })
       else => _ = db.threads.update("new", thread => thread.terms.truncate(3))
     }
   })
@@ -145,9 +151,11 @@ test "only a tutor who didn't paint it ends a thread's silence, once" {
 
 test "a thread's painter, label, photo and list never change" {
   expect not is_allowed(each("ann", "tess"), db => {
-    _ = db.threads.update(each("silent", "over"), it => match each(0..3) {
+    _ = db.threads.update(each("silent", "over"), it => match each(0..5) {
       0 => it.label.title = "Grief"
       1 => it.painter_id = "bo"
+      2 => it.opened_at = Moment.epoch() + 1h
+      3 => it.photo = SavedFile { file: fake_file(), name: "a.png", media_type: "image/png" }
       else => it.terms.truncate(3)
     })
   })
@@ -193,7 +201,8 @@ test "only a classmate chooses words, for themselves, and before the reveal" {
 
   expect not is_allowed("cy", db => choose(edit db, "silent", "bo", words: changed))
   expect not is_allowed("bo", db => {
-    db.impressions.put(("silent", "twice"), Private("bo", Impression { words: changed }))
+    (key, owner) = each(("twice", "bo"), ("bo", "ann"))
+    db.impressions.put(("silent", key), Private(owner, Impression { words: changed }))
   })
 
   expect not is_allowed(
@@ -217,6 +226,7 @@ test "a comment is in its author's name, never changes, and only they or a tutor
   expect is_allowed("cy", db => post(edit db, "silent", "cy"))
   expect not is_allowed("cy", db => post(edit db, "silent", each("ann", "bo")))
   expect not is_allowed("wes", db => post(edit db, "silent", "wes"))
+  expect not is_allowed("ann", role: :waiting, db => post(edit db, "over", "ann", seat: :painter))
   expect not is_allowed("bo", db => _ =
     db.comments.update(("over", "bos"), it => { it.text = "I knew." }))
   expect not is_allowed("cy", db => {
@@ -248,7 +258,7 @@ test "a comment has the seat that its author had in the thread" {
 test "only a tutor takes a thread down, or its painter before anyone has responded" {
   expect is_allowed("ann", db => take_down(edit db, "untouched"))
   expect not is_allowed("bo", db => take_down(edit db, "untouched"))
-  for id in ["chosen", "discussed", "erased", "over"] {
+  for id in ["chosen", "discussed", "erased", "over", "unread"] {
     expect is_allowed("tess", db => take_down(edit db, id))
     expect not is_allowed("ann", role: each(Role.student, Role.admin), db => take_down(edit db, id))
   }
