@@ -14,6 +14,7 @@ import ./word_list
 import ./threads
 import ./impressions
 import ./wall
+import ./portfolio
 
 // This fails if a user can see or change what's another's, or use what's only for tutors. It finds
 // each export by itself. Whatever the whole studio is meant to share is listed here.
@@ -35,7 +36,34 @@ test "each route keeps users apart" with scenarios {
   ])
 }
 
-// The test above lets a `:shared` route send anything. The next four play a scene twice, changing
+// The first test doesn't try a leaver on their own notebook, or on a route that's `:shared`.
+test "someone who's disabled or sent back to wait loses even their own thread" with scenarios {
+  play_with_words(() => {
+    ((ann, ann_id), admin) = (painter_with_notes("ann"), signed_in("admin"))
+    id = copy ann.send(Server.wall.cards(none)).silent[0].id
+    classmates_thread = student("bo").send(opening("Window", photo: upload(picture())))
+    (leaving, refusal) = each(
+      (Server.people.set_disabled(ann_id, true), 401),
+      (Server.people.set_role(ann_id, :waiting), 403),
+    )
+
+    admin.send(leaving)
+    replies = [
+      ann.post_call(Server.threads.one(id)),
+      ann.post_call(Server.notebook.notes(id)),
+      ann.post_call(Server.notebook.save(id, Edit.of("Notes by ann", "Goodbye."))),
+      ann.post_call(Server.threads.take_down(id)),
+      ann.post_call(Server.portfolio.of_painter(ann_id)),
+      ann.post_call(Server.impressions.choose(classmates_thread, meant)),
+      ann.post_call(saying(classmates_thread, "I'm still here.")),
+      ann.get("/photos/{classmates_thread}"),
+    ]
+
+    for reply in replies { expect reply.status() == refusal }
+  })
+}
+
+// The first test lets a `:shared` route send anything. The next four play a scene twice, changing
 // only a secret, and fail if any route then sends an outsider something different.
 test "only a tutor can tell what a member's email address is" with scenarios {
   set_time_limit(5m)
@@ -179,6 +207,8 @@ fn set_up_users(name: Str) -> Customer {
   hello = copy user.send(Server.discussion.list(classmates_thread))[0].id
   user.send(Server.discussion.post(classmates_thread, hello, none, "More from {name}"))
   clerk.send(Server.threads.end_silence(user.send(opening("Field by {name}"))))
+  newcomer = joined("new-{name}")
+  invite_and_withdraw([copy clerk])
   Customer {
     people: [user],
     staff: [copy admin, copy clerk],  // They may see every user's data.
@@ -189,7 +219,7 @@ fn set_up_users(name: Str) -> Customer {
     ],
     refused: [
       (signed_out, "/_calls/account/me"),
-      (joined("new-{name}"), only_once_let_in),
+      (newcomer, only_once_let_in),
       (disabled, only_once_let_in),
       (clerk, only_for_admins),
     ],
