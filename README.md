@@ -17,30 +17,48 @@ The server starts without those two settings too, but then nobody can let anyone
     stet accept            # records the saved types, after they change
 
 ## What's proved
+The proofs are about calls that return, and trust Stet's store and its sign-in, which says who is calling and what their role is.
+
 **Of every change that the server can save** (src/rules.stet):
 - A thread is opened by a student in their own name, silent and sealed, with words from the tutor's list.
-- A seal never changes. All that changes in a thread is that a tutor who didn't paint it ends its silence, once.
-- The painter doesn't add or remove a comment in their thread during the silence. Nobody posts in another's name or rewrites a comment, and only its author or a tutor removes one.
+- A seal never changes, and nor does a thread's painter, label, photo or list. Only a tutor who didn't paint it ends its silence, once.
+- The painter doesn't add or remove a comment in their thread during the silence. Nobody posts in another's name or rewrites a comment, and only its author or a tutor removes one. A comment is saved with the seat that its author has in that thread.
 - Only a classmate chooses words, for themselves, from the thread's list, and before the reveal. They stay for as long as the thread does.
-- Only a tutor takes a thread down, or its painter while it's silent and has no words or comments. Its seal, words, comments and notebook go with it.
-- Only a tutor changes the word list, and only the painter writes in their notebook.
+- Only a tutor takes a thread down, or its painter while it's silent and has never had words or a comment, even one that's been removed. The rows of its seal, words, comments and notebook go with it.
+- Only a tutor changes the word list or a name that has been given, and only the painter writes in their notebook.
+
+These don't cover rows that an earlier release saved. In particular, a comment that was removed before threads remembered it doesn't stop a withdrawal.
+
+**That people can do the main things** (the claims on the mutations):
+- A classmate's words from the thread's list are accepted during the silence, and saved as they were sent.
+- A tutor can end the silence on someone else's painting.
+- Anyone in the studio but a silent painter can post a comment. One that's a reply, or points to a spot, is only tested.
+- If a thread is opened, its seal has the statement and the words that were sent.
 
 **Of secrets** (src/access.stet, src/main.stet and src/secrecy.stet):
-- Apart from the rules, only three functions can look inside a saved seal, a classmate's words or a notebook. They give a seal or words only to their owner until the reveal, and a notebook only to its owner.
-- The query that shows a thread gives anyone but the painter the same answer during the silence, whatever was sealed.
+- Apart from the rules, only three functions can look inside a saved seal, a classmate's words or a notebook. Each gives what's in the row that was asked for. They give a seal or words to their owner, and to the rest of the studio only after the reveal, and a notebook only to its owner.
+- During the silence, anyone else gets the same reply or the same refusal, whatever the painter has sealed and whichever words a classmate has chosen. That includes tutors and admins. The same goes, at any time, for whether a painter has a notebook and what's in it.
+- Someone who's waiting to be let in is refused, just as they would be by an empty studio.
+- The seal that a thread shows is its own, and the words that are listed for a classmate are theirs.
 
-**Of the comparison** (src/comparison.stet): given the sealed and the chosen words, an intention came across exactly when at least half of those who chose picked it, and at least one did. The other intentions were missed, every other listed word that was picked is unprompted, and each count is right. Gathering those words from the thread is only tested.
+The second and third cover the eight queries that read the studio: a thread, the wall, a painter's page, the results, the choosers, the discussion, the notebook and the word list. A new query isn't covered until it's added to `Query` in src/secrecy.stet. They say nothing of mutations, photos, or how long a reply takes.
+
+**Of the results** (src/results.stet, src/comparison.stet and src/wall.stet):
+- A thread's results, on its own screen or on its card, are withheld from everyone during the silence, and given to anyone in the studio after it.
+- They count each classmate who chose words in that thread once, and nobody else.
+- A sealed word came across exactly when at least half of those classmates picked it, and at least one did. The other sealed words were missed, every other listed word that was picked is unprompted, and each count is right.
 
 ## What's only tested
-- That people can do what they're allowed to, and that each refusal says why. The rules above would hold of a server that refused everything.
-- That no other route gives a secret away. Tests play a scene twice with different secrets, and compare what everyone else is sent.
-- That visitors, and people who are waiting, see nothing of the studio.
+- That people can do the rest of what they're allowed to, such as opening or withdrawing a thread, and that each refusal says why. src/model.tests plays generated steps on the server and on a plain model of the rules.
+- That no mutation or other route gives a secret away, and that only tutors see email addresses. Tests play a scene twice with different secrets, and compare what a classmate, a tutor, an admin and a visitor are sent.
+- That visitors and disabled accounts see nothing of the studio, and that someone who's waiting gets no photo.
+- That a thread's photo is deleted when it's taken down, and that its text has left the server's files two days later.
 - Races, lost replies, crashes and restarts (src/mishaps.tests).
-- Everything on the page, the order of each list, and the totals on a painter's page.
+- Everything on the page, which threads the wall and a painter's page list, the order of each list, and the totals on a painter's page.
 
-That only a tutor changes a name, and that three words are three different ones, are checked on every call.
+That three words are three different ones is checked on every call.
 
-The app can't stop a painter from talking in the room, or in someone else's thread. Whoever can read the server's disk can read the seals.
+The app can't stop a painter from talking in the room or in someone else's thread, or from opening a second thread about the same painting. Whoever can read the server's disk can read the seals.
 
 ## The code
 Start at src/state.stet, which has the data, and src/access.stet, which says who may see and do what. Most other files in src/ export what the screens in site/src/ call. src/studio.tests sets up the tests' scenes.

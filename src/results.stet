@@ -24,6 +24,7 @@ export query of_thread(user: User, db: State, thread_id: Text) -> Comparison? {
     as_texts(access.impression(db, user, thread_id, id) else panic("so are its classmates' words"))
   })
 
+  // `chosen` has the words of this thread's rows, one for one, so counting either gives the same.
   spec keys = db.impressions.keys_in(:under(thread_id))
   prove chosen.size == keys.size
   prove every i in 0..keys.size { keys[i] == (thread_id, keys[i].1) }
