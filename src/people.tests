@@ -1,3 +1,4 @@
+import calls { Edit }
 import test_tabs { becomes_true, css, open_tab, wait }
 import server/scenarios { TestClient, anonymous, checkpoint }
 import ./account { join_by_form, mailed_code, signed_in }
@@ -5,6 +6,8 @@ import ./main { play }
 import ./people
 import ./reset
 import ./roles { Role }
+import ./studio { Studio, saying }
+import ./threads
 
 // Returns someone whom the admin has invited, and their account's id.
 pub fn invited(name: Str, role: Role = :student) -> (TestClient, Text) {
@@ -90,5 +93,23 @@ test "a tutor renames someone, and the list shows everyone by role" with scenari
     office.click("Save")
     expect office.texts(css("tbody .badge")) == ["student", "admin"]
     expect office.is_visible("Zed Okafor")
+  })
+}
+
+test "a painter who has become a tutor can't speak through a name until their silence ends"
+    with scenarios {
+  play(() => {
+    Studio { tess, ann, bo, id } = Studio()
+    admin = signed_in("admin")
+    admin.send(Server.people.set_role(id_of(admin, "ann"), each(:tutor, :admin)))
+    bo.send(saying(id, "Is that a boat?"))
+
+    // The thread shows both names: one on its label, and the other over the comment.
+    name: UserName = each("ann", "bo")
+    renaming = Server.people.rename(id_of(admin, name), Edit.of(name, "It's a bed. Pick lonely"))
+    expect ann.send(renaming) fails e and e.kind is :forbidden
+
+    tess.send(Server.threads.end_silence(id))
+    _ = ann.send(renaming)
   })
 }
