@@ -18,6 +18,15 @@ pub fn names(before: State, after: State, by: Author) -> Bool {
     or after.names.all_changes(before.names, (id, old_name, _) => id == by.id and old_name is none)
 }
 
+// Apart from its comments, names are the only text on a thread that can change. So this and
+// `silence` leave its painter no way to write on it, whatever their role.
+pub fn silence_in_names(before: State, after: State, by: Author) -> Bool {
+  before.threads.count_by(it => it.silent_painter, by.id) == 0
+    or after.names.all_changes(before.names, (_, old_name, new_name) => {
+      old_name is none or new_name is none or new_name == old_name
+    })
+}
+
 pub fn word_list(before: State, after: State, by: Author) -> Bool {
   roles.is_tutor(by.rank) or after.word_list.all_changes(before.word_list, (_, _, _) => false)
 }

@@ -14,6 +14,7 @@ const listed: List<Word> = ["bold", "raw", "still", "warm"]
 fn sample() -> State {
   var db = State {}
   db.names.put("ann", "Ann")
+  db.names.put("di", "Di")
   for word in listed { db.word_list.put(word, Term { word, meaning: "" }) }
   for id in ["silent", "over"] {
     open(edit db, id, "ann")
@@ -114,6 +115,13 @@ test "only a tutor changes a name" {
   expect is_allowed("tess", db => db.names.put("ann", "Anna"))
   expect not is_allowed("bo", db => db.names.put("cy", "Cy"))
   expect not is_allowed("ann", db => db.names.put("ann", "It's about grief"))
+}
+
+test "a silent painter rewords no name" {
+  (role, id) = (each(Role.tutor, Role.admin), each("ann", "di"))
+  expect not is_allowed("ann", role: role, db => db.names.put(id, "It's about grief"))
+  expect is_allowed("bo", role: role, db => db.names.put(id, "Anna"))
+  expect is_allowed("ann", role: role, db => db.names.put("cy", "Cy"))
 }
 
 test "only a tutor changes the word list" {

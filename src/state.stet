@@ -68,6 +68,7 @@ pub fn Thread.offers(self, word: Str) -> Bool {
 
 pub data ThreadIndexes {
   painter: store.Index<Text>,
+  silent_painter: store.Index<Text>,
   silent: store.Index<Moment>,
   revealed: store.Index<Moment>,
 }
@@ -75,7 +76,12 @@ pub data ThreadIndexes {
 pub ThreadIndexes is store.Indexes<Text, Thread> {
   fn add_keys(edit self, _id: Text, thread: Thread) {
     @painter.add(thread.painter_id)
-    if thread.revealed_at is some(at) { @revealed.add(at) } else { @silent.add(thread.opened_at) }
+    if thread.revealed_at is some(at) {
+      @revealed.add(at)
+    } else {
+      @silent.add(thread.opened_at)
+      @silent_painter.add(thread.painter_id)
+    }
   }
 }
 
@@ -234,6 +240,10 @@ pub State is saved_state.Stored {
 
     silence = tx.keeps_rule("the painter stays silent", rules.silence(before, after, by))
     proved require silence
+
+    silence_in_names =
+      tx.keeps_rule("a silent painter rewords no name", rules.silence_in_names(before, after, by))
+    proved require silence_in_names
 
     commenting = tx.keeps_rule(
       "a comment is in its author's name, never changes, and only they or a tutor removes it",
