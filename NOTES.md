@@ -29,6 +29,7 @@ Once a silence has ended, the whole studio sees that thread's seal and everyone'
 
 ### The silence
 - The painter can't post in their thread during the silence, or change its label or its photo.
+- A silent painter who has become a tutor can't change anyone's name, since their thread shows names.
 - Only a tutor ends a silence, and never on a painting of their own.
 - A silence that has ended never starts again.
 - The painter can withdraw a thread only while it's silent and nobody has chosen words or commented, so can't read the response and start again with better words. A comment counts even after it's been removed. Otherwise only a tutor takes one down.

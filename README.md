@@ -22,7 +22,7 @@ The proofs are about calls that return, and trust Stet's store and its sign-in, 
 **Of every change that the server can save** (src/rules.stet):
 - A thread is opened by a student in their own name, silent and sealed, with words from the tutor's list.
 - A seal never changes, and nor does a thread's painter, label, photo or list. Only a tutor who didn't paint it ends its silence, once.
-- The painter doesn't add or remove a comment in their thread during the silence. Nobody posts in another's name or rewrites a comment, and only its author or a tutor removes one. A comment is saved with the seat that its author has in that thread.
+- During the silence, the painter doesn't add or remove a comment in their thread, or reword anyone's name, even as a tutor. Nobody posts in another's name or rewrites a comment, and only its author or a tutor removes one. A comment is saved with the seat that its author has in that thread.
 - Only a classmate chooses words, for themselves, from the thread's list, and before the reveal. They stay for as long as the thread does.
 - Only a tutor takes a thread down, or its painter while it's silent and has never had words or a comment, even one that's been removed. The rows of its seal, words, comments and notebook go with it.
 - Only a tutor changes the word list or a name that has been given, and only the painter writes in their notebook.

@@ -23,6 +23,13 @@ pub fn word_list(db: State, user: User) -> List<Term> {
   db.word_list.all().values()
 }
 
+// A thread shows people's names, so a tutor who is a silent painter could speak through one.
+pub fn check_may_rename(db: State, tutor_id: Str) {
+  if db.threads.count_by(it => it.silent_painter, tutor_id) > 0 {
+    fail calls.forbidden("You can't change a name until the silence on your own painting ends.")
+  }
+}
+
 // ## Threads
 
 pub fn may_open_thread(user: User) -> Bool { roles.is_student(user.role) }

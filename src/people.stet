@@ -1,6 +1,6 @@
 // What tutors and admins do to other people's accounts. Each can change those of a lower rank, and
 // admins can also demote or disable each other. Nobody can change their own, so an admin is always
-// left.
+// left. Names are the exception: a tutor can change anyone's.
 //
 // Nothing here sets a password or an address, since whoever can do that can sign in as anyone, and
 // read what's private to them. People choose their own passwords, by a link that's mailed to them.
@@ -9,6 +9,7 @@ import fields
 import server/backend { After, Staff, Tx }
 import server/members
 import server/password_reset
+import ./access
 import ./account
 import ./account { UserName }
 import ./account_mail
@@ -68,7 +69,7 @@ Invitation is backend.Change {
     if @role is not :student { roles.check_at_least(staff.role, :admin) }
     member = password_reset.invite(edit tx, @email, members.as_staff(staff), database)
     members.set_role(edit tx, member.id, @role.rank(), members.as_staff(staff), database)
-    db.names.put(member.id, @name)
+    set_name(edit db, tx, member.id, @name)
   }
 }
 
@@ -86,10 +87,21 @@ export mutation let_in(staff: Staff, edit _db: State, edit tx: Tx, id: Text) {
 }
 
 // Students can't rename themselves, since a new name would be a way to speak during a silence.
-export mutation rename(_: Staff, edit db: State, id: Text, change: Edit<UserName>) -> UserName {
+export mutation rename(
+  _: Staff,
+  edit db: State,
+  edit tx: Tx,
+  id: Text,
+  change: Edit<UserName>,
+) -> UserName {
   name = change.over(db.names.get(id) else fail calls.not_found("That account has been removed."))
-  db.names.put(id, name)
+  set_name(edit db, tx, id, name)
   name
+}
+
+fn set_name(edit db: State, tx: Tx, id: Text, name: UserName) {
+  if db.names.get(id) is some(given) and given != name { access.check_may_rename(db, tx.user_id) }
+  db.names.put(id, name)
 }
 
 export mutation set_role(staff: Staff, edit _db: State, edit tx: Tx, id: Text, role: Role) {

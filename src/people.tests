@@ -113,3 +113,19 @@ test "a painter who has become a tutor can't speak through a name until their si
     _ = ann.send(renaming)
   })
 }
+
+test "a silent painter who is a tutor can still invite someone, but not again by a new name"
+    with scenarios {
+  play(() => {
+    Studio { ann, .. } = Studio()
+    admin = signed_in("admin")
+    admin.send(Server.people.set_role(id_of(admin, "ann"), :tutor))
+    for _ in 0..2 {
+      ann.send(Server.people.invite("Di", "di@example.com", :student))
+    }
+
+    expect ann.send(Server.people.invite("Pick lonely", "di@example.com", :student)) fails e
+      and e.kind is :forbidden
+    ann.send(Server.people.withdraw(id_of(ann, "di")))
+  })
+}
