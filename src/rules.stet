@@ -1,7 +1,9 @@
 // The rules that every change has to follow. `State.rules` gives each one its name, and passes it
 // the State as it was before and after the change. They don't use access.stet, so a mistake there
 // can't also be a mistake here.
+import time
 import server/private_rows
+import ../share/limits { most_comments_in_day, most_comments_in_thread, most_silent_threads }
 import ./roles
 import ./state { State, Thread }
 
@@ -200,5 +202,28 @@ pub fn note_taking(before: State, after: State, by: Author) -> Bool {
   after.notebooks.all_changes(before.notebooks, (id, _, notebook) => {
     stored = notebook else return not after.threads.has(id)
     stored.owner == by.id and before.threads.get(id)?.painter_id == by.id
+  })
+}
+
+// ## Quotas
+// A student's other rows are at most one for each thread, so these bound all that they can add.
+// They only test a new row, so someone who is over a quota can still remove one.
+
+pub fn thread_quota(before: State, after: State) -> Bool {
+  after.threads.all_changes(before.threads, (_, old_thread, new_thread) => {
+    (none, some(opened)) = (old_thread, new_thread) else return true
+    after.threads.count_by(it => it.silent_painter, opened.painter_id) <= most_silent_threads
+  })
+}
+
+// A comment that had another day's date wouldn't count toward today's.
+pub fn comment_quota(before: State, after: State, now: Moment) -> Bool {
+  after.comments.all_changes(before.comments, ((thread_id, _), _, comment) => {
+    added = comment else return true
+    in_thread = after.comments.count_by(it => it.in_thread, (added.author_id, thread_id))
+    today = after.comments.count_by(it => it.on_day, (added.author_id, time.date(now)))
+    added.posted_at == now
+      and in_thread <= most_comments_in_thread
+      and today <= most_comments_in_day
   })
 }

@@ -287,3 +287,26 @@ test "only the painter writes in their notebook" {
   expect not is_allowed("tess", db => note(edit db, "silent", each("ann", "tess")))
   expect not is_allowed("tess", db => db.notebooks.remove("noted"))
 }
+
+test "a painter has only so many silent threads" {
+  count = each(30, 31)
+  expect is_allowed("bo", db => for number in 0..count { open(edit db, "new {number}", "bo") })
+    == (count == 30)
+}
+
+test "a person has only so many comments in a thread, and in a day" {
+  ids: List<Text> = ["silent", "over", "untouched", "noted", "chosen", "discussed"]
+  (count, thread_count, is_within) =
+    each((200, 1, true), (201, 1, false), (1_000, 6, true), (1_001, 6, false))
+  expect is_within == is_allowed(
+    "cy",
+    db => for number in 0..count {
+      post(edit db, ids[number % thread_count], "cy", comment_id: "{number}")
+    },
+  )
+
+  expect not is_allowed("cy", db => {
+    post(edit db, "over", "cy")
+    _ = db.comments.update(("over", "new"), it => { it.posted_at = Moment.epoch() + 48h })
+  })
+}

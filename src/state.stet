@@ -1,6 +1,7 @@
 // What the server saves, and the rules that it follows. Rows are held in memory, and each change is
 // synced to a log on disk before the reply is sent.
 import json { Json }
+import time
 import server/attachments
 import server/backend_uploads { SavedFile }
 import server/members
@@ -115,6 +116,19 @@ pub data Comment {
   spot: Spot? = none,
 }
 
+// Each key begins with the author's id. It's followed by the thread's, or by the date in UTC.
+pub data CommentIndexes {
+  in_thread: store.Index<(Text, Text)>,
+  on_day: store.Index<(Text, time.Date)>,
+}
+
+pub CommentIndexes is store.Indexes<(Text, Text), Comment> {
+  fn add_keys(edit self, key: (Text, Text), comment: Comment) {
+    @in_thread.add((comment.author_id, key.0))
+    @on_day.add((comment.author_id, time.date(comment.posted_at)))
+  }
+}
+
 pub type Notes = Text where it.char_count() <= 10_000, "Keep your notes to 10,000 characters."
 
 pub data Notebook { text: Notes }
@@ -129,7 +143,9 @@ pub type State {
 
   // By thread id and then the classmate's id, so that nobody counts twice.
   pub impressions: store.Table<(Text, Text), Private<Impression>> = store.Table(),
-  pub comments: store.Table<(Text, Text), Comment> = store.Table(),     // by thread id and id
+
+  // By thread id and then id.
+  pub comments: store.Table<(Text, Text), Comment, store.InMemory, CommentIndexes> = store.Table(),
   pub notebooks: store.Table<Text, Private<Notebook>> = store.Table(),  // by thread id
 }
 
@@ -262,5 +278,15 @@ pub State is saved_state.Stored {
       rules.note_taking(before, after, by),
     )
     proved require note_taking
+
+    thread_quota =
+      tx.keeps_rule("a painter has only so many silent threads", rules.thread_quota(before, after))
+    proved require thread_quota
+
+    comment_quota = tx.keeps_rule(
+      "a person has only so many comments in a thread, and in a day",
+      rules.comment_quota(before, after, tx.now),
+    )
+    proved require comment_quota
   }
 }
