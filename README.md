@@ -26,13 +26,14 @@ The proofs are about calls that return, and trust Stet's store and its sign-in, 
 - Only a classmate chooses words, for themselves, from the thread's list, and before the reveal. They stay for as long as the thread does.
 - Only a tutor takes a thread down, or its painter while it's silent and has never had words or a comment, even one that's been removed. The rows of its seal, words, comments and notebook go with it.
 - Only a tutor changes the word list or a name that has been given, and only the painter writes in their notebook.
+- Nobody goes over the quotas on silent threads and comments that NOTES.md gives.
 
 These don't cover rows that an earlier release saved. In particular, a comment that was removed before threads remembered it doesn't stop a withdrawal.
 
 **That people can do the main things** (the claims on the mutations):
 - A classmate's words from the thread's list are accepted during the silence, and saved as they were sent.
 - A tutor can end the silence on someone else's painting.
-- Anyone in the studio but a silent painter can post a comment. One that's a reply, or points to a spot, is only tested.
+- Anyone in the studio but a silent painter can post a comment, unless they've reached a quota. One that's a reply, or points to a spot, is only tested.
 - If a thread is opened, its seal has the statement and the words that were sent.
 
 **Of secrets** (src/access.stet, src/main.stet and src/secrecy.stet):

@@ -1,6 +1,8 @@
 // What's said in a thread. The painter joins in only once the silence has ended.
 import calls
+import time
 import server/backend { Tx, User }
+import ../share/limits { most_comments_in_day, most_comments_in_thread }
 import ./access
 import ./account
 import ./roles
@@ -54,7 +56,9 @@ export mutation post(
     succeeds
       == (roles.is_let_in(user.role)
         and (old db).threads.row(thread_id) is some(saved)
-        and not (saved.painter_id == user.id and saved.is_silent()))
+        and not (saved.painter_id == user.id and saved.is_silent())
+        and (old db).comments.count_by(it => it.in_thread, (user.id, thread_id)) < most_comments_in_thread
+        and (old db).comments.count_by(it => it.on_day, (user.id, time.date((old tx).now))) < most_comments_in_day)
   }
 
   thread = access.thread(db, user, thread_id, :comment)
@@ -65,6 +69,8 @@ export mutation post(
   if spot is not none and thread.photo is none {
     fail calls.invalid("This thread has no photo to point to.")
   }
+
+  check_quotas(db, user, thread_id, tx.now)
 
   comment = state.Comment {
     author_id: user.id,
@@ -77,6 +83,18 @@ export mutation post(
   }
 
   db.comments.insert((thread_id, tx.new_id()), comment)
+}
+
+fn check_quotas(db: State, user: User, thread_id: Text, now: Moment) {
+  if db.comments.count_by(it => it.in_thread, (user.id, thread_id)) >= most_comments_in_thread {
+    fail calls.invalid("You have {most_comments_in_thread} comments here. Remove one to make room.")
+  }
+
+  if db.comments.count_by(it => it.on_day, (user.id, time.date(now))) >= most_comments_in_day {
+    fail calls.invalid(
+      "You've posted {most_comments_in_day.with_commas()} comments today. Try again tomorrow."
+    )
+  }
 }
 
 // A comment never changes, so its id is enough to say what the person saw.

@@ -3,7 +3,7 @@ import calls
 import server/backend { After, Tx, User }
 import server/backend_uploads { SavedFile }
 import server/private_rows { Private }
-import ../share/limits { fewest_listed_words }
+import ../share/limits { fewest_listed_words, most_silent_threads }
 import ./access { Action }
 import ./account
 import ./roles
@@ -67,6 +67,12 @@ Opening is backend_uploads.Change {
     access.check_may_open_thread(user)
     if file?.is_picture() == false {
       fail calls.invalid("Choose a photo that's a JPEG, PNG, GIF or WebP.")
+    }
+
+    if db.threads.count_by(it => it.silent_painter, user.id) >= most_silent_threads {
+      fail calls.invalid(
+        "You have {most_silent_threads} paintings in silence. Wait for your tutor to end one."
+      )
     }
 
     terms = db.word_list.all().values()
