@@ -35,6 +35,17 @@ test "a word is listed once, however it's typed" with scenarios {
   })
 }
 
+test "a word is listed once, even if it's pasted with a hidden mark or a ligature" with scenarios {
+  play(() => {
+    tutor = signed_in("admin")
+    tutor.send(Server.word_list.add("fierce", ""))
+    expect tutor.send(
+      Server.word_list.add(each("fierce\u{200b}", "fier\u{ad}ce", "\u{fb01}erce"), "")
+    ) fails e and e.message == "“fierce” is already on the list."
+    expect tutor.send(Server.word_list.add("\u{ad}", "")) fails e and e.kind is :invalid
+  })
+}
+
 test "the suggested words start an empty list, which then fills up at 60" with scenarios {
   play(() => {
     tutor = signed_in("admin")
