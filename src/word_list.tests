@@ -46,6 +46,62 @@ test "a word is listed once, even if it's pasted with a hidden mark or a ligatur
   })
 }
 
+// Each of these changes a word's bytes, and leaves it the same word to a reader.
+type Disguise = capitals | split_accents | ligatures | full_width | padding | hidden(Int, Int)
+type Disguises = List<Disguise> where it.size <= 4
+
+// These have to stay apart. The last is Persian, in which a hidden mark is part of the spelling.
+const different_words: List<Word> = [
+  "fierce",
+  "fiercer",
+  "naïve",
+  "naive",
+  "maße",
+  "masse",
+  "far off",
+  "faroff",
+  "بی\u{200c}قرار",
+]
+
+// Soft hyphens, joiners, direction marks, variation selectors and so on.
+const hidden_marks: List<Char> = List
+  .filled_by(0x1_0000, code => code)
+  .filter_map(code => Char.of(code))
+  .filter(mark => unicode.is_default_ignorable(mark))
+
+fn Disguise.over(self, word: Str) -> Text {
+  match self {
+    :capitals => word.replace("f", "F").replace("a", "A")
+    :split_accents => unicode.nfd(word)
+    :ligatures => word.replace("fi", "\u{fb01}").replace("ff", "\u{fb00}")
+    :full_width => word.replace("e", "ｅ")
+    :padding => " {word}\u{a0}"
+    :hidden(mark, place) => {
+      start = unicode.first_graphemes(word, place.floor_mod(8))
+      "{start}{hidden_marks[mark.floor_mod(hidden_marks.size)]}{word[start.size..]}"
+    }
+  }
+}
+
+test "the list has each word that a reader can tell apart, once" (
+  first: Disguises,
+  second: Disguises,
+) with scenarios {
+  play(() => {
+    tutor = signed_in("admin")
+    for (disguises, status) in [(first, 200), (second, 400)] {
+      for word in different_words {
+        var typed = Text(word)
+        for disguise in disguises { typed = disguise.over(typed) }
+        adding = Server.word_list.add(Word.of(typed) else panic("that's short enough"), "")
+        expect tutor.post_call(adding).status() == status
+      }
+    }
+
+    expect tutor.send(Server.word_list.list()).size == different_words.size
+  })
+}
+
 test "the suggested words start an empty list, which then fills up at 60" with scenarios {
   play(() => {
     tutor = signed_in("admin")
