@@ -54,6 +54,7 @@ Once a silence has ended, the whole studio sees that thread's seal and everyone'
 ## Other rules that you'd notice
 - A thread keeps the word list as it was when it opened. Later changes to the list are for later threads.
 - A thread can't be opened until the list has six words, or the sealed three would be too easy to guess. The list holds up to 60.
+- A word is listed in lower case, and only once, even if a second copy has hidden marks or ligatures.
 - So that nobody can flood the studio, a painter has at most 30 silent threads, and a person at most 200 comments in one thread and 1,000 from one day (in UTC). Removing one makes room.
 - A classmate can change their words until the silence ends, and the last three count.
 - Words that were chosen still count if their chooser later leaves or becomes a tutor.

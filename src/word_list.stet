@@ -14,8 +14,10 @@ export query list(user: User, db: State) -> List<Term> { access.word_list(db, us
 
 export mutation add(_: Staff, edit db: State, word: Word, meaning: Meaning) {
   listed = as_listed(word)
-  if db.word_list.has(listed) {
-    fail calls.invalid("“{listed}” is already on the list.", field: "word")
+  reading = as_read(listed)
+  if reading.is_empty() { fail calls.invalid(not_a_word, field: "word") }
+  if db.word_list.all().keys().first_where(other => as_read(other) == reading) is some(other) {
+    fail calls.invalid("“{other}” is already on the list.", field: "word")
   }
 
   if db.word_list.size() >= most_listed_words {
@@ -25,11 +27,21 @@ export mutation add(_: Staff, edit db: State, word: Word, meaning: Meaning) {
   db.word_list.insert(listed, Term { word: listed, meaning })
 }
 
-// "Tender" and "tender " are one word, or they would split the class's count between them.
+const not_a_word = "Enter a word of up to 24 letters."
+
+// `unicode.words` would take a byte order mark for a space, and cut the word in two.
 fn as_listed(typed: Word) -> Word {
-  Word.of(unicode.lower(unicode.nfc(unicode.words(typed).join(" "))))
-    else fail calls.invalid("Enter a word of up to 24 letters.", field: "word")
+  Word.of(tidied(typed.replace("\u{feff}", ""))) else fail calls.invalid(not_a_word, field: "word")
 }
+
+// Two words that read the same would split the class's count between them. This is only for
+// comparing, since some scripts need their hidden marks to be drawn properly.
+fn as_read(word: Str) -> Text {
+  visible = unicode.split_where(word, unicode.is_default_ignorable).join("")
+  tidied(unicode.nfkc(visible))
+}
+
+fn tidied(word: Str) -> Text { unicode.lower(unicode.nfc(unicode.words(word).join(" "))) }
 
 export mutation set_meaning(
   _: Staff,

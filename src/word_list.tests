@@ -40,7 +40,10 @@ test "a word is listed once, even if it's pasted with a hidden mark or a ligatur
     tutor = signed_in("admin")
     tutor.send(Server.word_list.add("fierce", ""))
     expect tutor.send(
-      Server.word_list.add(each("fierce\u{200b}", "fier\u{ad}ce", "\u{fb01}erce"), "")
+      Server.word_list.add(
+        each("fierce\u{200b}", "fier\u{ad}ce", "f\u{feff}ierce", "\u{fb01}erce"),
+        "",
+      )
     ) fails e and e.message == "“fierce” is already on the list."
     expect tutor.send(Server.word_list.add("\u{ad}", "")) fails e and e.kind is :invalid
   })
