@@ -57,8 +57,20 @@ export mutation post(
       == (roles.is_let_in(user.role)
         and (old db).threads.row(thread_id) is some(saved)
         and not (saved.painter_id == user.id and saved.is_silent())
-        and (old db).comments.count_by(it => it.in_thread, (user.id, thread_id)) < most_comments_in_thread
-        and (old db).comments.count_by(it => it.on_day, (user.id, time.date((old tx).now))) < most_comments_in_day)
+        and (old db).comments.count_by(it => it.in_thread, (user.id, thread_id))
+          < most_comments_in_thread
+        and (old db).comments.count_by(it => it.on_day, (user.id, time.date((old tx).now)))
+          < most_comments_in_day)
+  }
+
+  claim if succeeds {
+    any id: Text {
+      not (old db).comments.has((thread_id, id))
+        and db.comments.row((thread_id, id)) is some(posted)
+        and posted.text == text
+        and posted.reply_to == reply_to
+        and posted.spot == spot
+    }
   }
 
   thread = access.thread(db, user, thread_id, :comment)

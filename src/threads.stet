@@ -29,6 +29,9 @@ pub data Thread {
 
 export query one(user: User, db: State, id: Text) -> Thread {
   claim if succeeds and result.seal is some(shown) { is_sealed(db, id, shown) }
+  claim if succeeds and db.threads.row(id)?.revealed_at is not none {
+    (result.seal is not none) == db.seals.has(id)
+  }
 
   saved = access.thread(db, user, id, :read)
   Thread {
@@ -54,6 +57,8 @@ pub type Photo = calls.Upload<8_000_000>
 // Returns the new thread's id. The photo is stored first, and then Opening's `save` is the
 // transaction.
 export mutation open(user: User, photo: Photo?, thread: NewThread) -> After<Opening, Text> {
+  claim if succeeds { result.value.seal == thread.seal }
+
   access.check_may_open_thread(user)  // so that a stranger's file isn't even stored
   After(Opening { photo, label: thread.label, seal: thread.seal })
 }
