@@ -3,10 +3,21 @@
 ## Open questions
 The brief leaves these open. Each has the answer that the app gives today.
 
+### To settle before a release
+Each of these answers lets someone do harm.
+
+- **Does the silence bind a painter outside their own thread?** No. They can explain their painting in a classmate's thread, or in the title of a new thread, which they can then withdraw. One who has become a tutor can also edit the word list's meanings. The alternative is that a silent painter posts and opens nothing, but then nobody could discuss anything on a day when the whole class has work up.
+- **Can a painter open a second thread about the same painting?** Yes, even with the same title, after reading the first one's discussion, and so seal better words. The first thread stays. The alternatives are one silent thread for each painter, or a tutor's approval of each.
+- **Is withdrawing a thread and opening it again a change to the sealed words?** It's allowed until someone has responded in the app, though the painter may have heard talk in the room. Nor is it stopped by a comment that was removed before threads remembered that. The alternative is that only a tutor takes a thread down.
+- **Is an account a person?** The app assumes so. Two people can have the same name, and a tutor can invite a second address of their own, which then counts as a classmate. A tutor can also rename anyone, even an admin. The alternative is that names are unique, and only an admin lets people in or renames them.
+- **Must a thread that's taken down be erased at once?** Its text can stay in the server's files for two days. Most of that is the day for which Stet keeps replies, so that a save isn't made twice.
+
+### The others
 - **Can a classmate choose words after the reveal?** No. They couldn't count, and by then the sealed words are on the screen. A latecomer can still join the discussion.
 - **What if nobody chose words?** Half of nobody is nobody, so the brief's rule alone would let every intention come across. Here none does, and the page says that there's nothing to compare.
 - **Is the tutor a classmate?** No. A tutor joins the discussion, but doesn't choose words and isn't counted.
 - **Does "nobody else" include the tutor?** Yes, and the admin too.
+- **How much may one person post?** The quotas below are guesses at far more than a class needs. They're in share/limits.stet.
 - **Is there more than one class?** No. One server is one studio, with one word list.
 
 ## Rules that always hold
@@ -62,4 +73,4 @@ Once a silence has ended, the whole studio sees that thread's seal and everyone'
 - Until a classmate has chosen words, the page folds the discussion away, so that their first impression is their own. They can unfold it.
 - A painter's page, which the whole studio can open, adds up their revealed threads. It leaves out any in which nobody chose words.
 - A photo is optional. The page shrinks it to 2,000 pixels a side, which also drops its record of where it was taken.
-- A half-written statement is kept on the painter's device until it's sealed or they sign out.
+- A half-written statement is kept on the painter's device until it's sealed or they sign out. Its photo isn't, and has to be chosen again after they leave the form.

@@ -28,19 +28,21 @@ The proofs are about calls that return, and trust Stet's store and its sign-in, 
 - Only a tutor changes the word list or a name that has been given, and only the painter writes in their notebook.
 - Nobody goes over the quotas on silent threads and comments that NOTES.md gives.
 
-These don't cover rows that an earlier release saved. In particular, a comment that was removed before threads remembered it doesn't stop a withdrawal.
+The quotas, and whether someone who changes a name is silent, are read from the tables' indexes. That those count the right rows is only tested.
+
+The rules don't cover rows that an earlier release saved. In particular, a comment that was removed before threads remembered it doesn't stop a withdrawal.
 
 **That people can do the main things** (the claims on the mutations):
 - A classmate's words from the thread's list are accepted during the silence, and saved as they were sent.
 - A tutor can end the silence on someone else's painting.
-- Anyone in the studio but a silent painter can post a comment, unless they've reached a quota. One that's a reply, or points to a spot, is only tested.
+- Anyone in the studio but a silent painter can post a comment, unless they've reached a quota. That a reply, or one that points to a spot, is accepted is only tested. Any that's accepted is saved as it was sent.
 - If a thread is opened, its seal has the statement and the words that were sent.
 
 **Of secrets** (src/access.stet, src/main.stet and src/secrecy.stet):
 - Apart from the rules, only three functions can look inside a saved seal, a classmate's words or a notebook. Each gives what's in the row that was asked for. They give a seal or words to their owner, and to the rest of the studio only after the reveal, and a notebook only to its owner.
 - During the silence, anyone else gets the same reply or the same refusal, whatever the painter has sealed and whichever words a classmate has chosen. That includes tutors and admins. The same goes, at any time, for whether a painter has a notebook and what's in it.
 - Someone who's waiting to be let in is refused, just as they would be by an empty studio.
-- The seal that a thread shows is its own, and the words that are listed for a classmate are theirs.
+- The seal that a thread shows is its own, and it's shown after the reveal. The words that are listed for a classmate are theirs.
 
 The second and third cover the eight queries that read the studio: a thread, the wall, a painter's page, the results, the choosers, the discussion, the notebook and the word list. A new query isn't covered until it's added to `Query` in src/secrecy.stet. They say nothing of mutations, photos, or how long a reply takes.
 
@@ -54,12 +56,13 @@ The second and third cover the eight queries that read the studio: a thread, the
 - That no mutation or other route gives a secret away, and that only tutors see email addresses. Tests play a scene twice with different secrets, and compare what a classmate, a tutor, an admin and a visitor are sent.
 - That visitors and disabled accounts see nothing of the studio, and that someone who's waiting gets no photo.
 - That a thread's photo is deleted when it's taken down, and that its text has left the server's files two days later.
+- That the word list has no two words that differ only in case, spacing, hidden marks or ligatures.
 - Races, lost replies, crashes and restarts (src/mishaps.tests).
 - Everything on the page, which threads the wall and a painter's page list, the order of each list, and the totals on a painter's page.
 
 That three words are three different ones is checked on every call.
 
-The app can't stop a painter from talking in the room or in someone else's thread, or from opening a second thread about the same painting. Whoever can read the server's disk can read the seals.
+The app can't stop a painter from talking in the room or in someone else's thread, or from opening a second thread about the same painting (see NOTES.md's open questions). Whoever can read the server's disk can read the seals.
 
 ## The code
 Start at src/state.stet, which has the data, and src/access.stet, which says who may see and do what. Most other files in src/ export what the screens in site/src/ call. src/studio.tests sets up the tests' scenes.
