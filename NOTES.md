@@ -1,24 +1,11 @@
 # Notes
 
 ## Open questions
-The brief leaves these open. Each has the answer that the app gives today.
+The ticket on crits leaves these open. Each has the answer that the app gives today, and none holds up a release.
 
-### To settle before a release
-Each of these answers lets someone do harm.
-
-- **Does the silence bind a painter outside their own thread?** No. They can explain their painting in a classmate's thread, or in the title of a new thread, which they can then withdraw. One who has become a tutor can also edit the word list's meanings. The alternative is that a silent painter posts and opens nothing, but then nobody could discuss anything on a day when the whole class has work up.
-- **Can a painter open a second thread about the same painting?** Yes, even with the same title, after reading the first one's discussion, and so seal better words. The first thread stays. The alternatives are one silent thread for each painter, or a tutor's approval of each.
-- **Is withdrawing a thread and opening it again a change to the sealed words?** It's allowed until someone has responded in the app, though the painter may have heard talk in the room. Nor is it stopped by a comment that was removed before threads remembered that. The alternative is that only a tutor takes a thread down.
-- **Is an account a person?** The app assumes so. Two people can have the same name, and a tutor can invite a second address of their own, which then counts as a classmate. A tutor can also rename anyone, even an admin. The alternative is that names are unique, and only an admin lets people in or renames them.
-- **Must a thread that's taken down be erased at once?** Its text can stay in the server's files for two days. Most of that is the day for which Stet keeps replies, so that a save isn't made twice.
-
-### The others
-- **Can a classmate choose words after the reveal?** No. They couldn't count, and by then the sealed words are on the screen. A latecomer can still join the discussion.
-- **What if nobody chose words?** Half of nobody is nobody, so the brief's rule alone would let every intention come across. Here none does, and the page says that there's nothing to compare.
-- **Is the tutor a classmate?** No. A tutor joins the discussion, but doesn't choose words and isn't counted.
-- **Does "nobody else" include the tutor?** Yes, and the admin too.
-- **How much may one person post?** The quotas below are guesses at far more than a class needs. They're in share/limits.stet.
-- **Is there more than one class?** No. One server is one studio, with one word list.
+- **Does a painting that's hung at the last moment stop a crit from closing?** No. It's revealed with the rest. The confirmation follows the crit while it's open, but can't name a painting that arrives after the tutor has pressed.
+- **What happens to someone on a roll who's disabled or made a tutor?** They stay on it until a tutor takes them off, and count toward its 2 to 60, but nobody waits for them. The same goes for an invitation that's withdrawn.
+- **Who may see a roll?** Only tutors. A student is told whether they're on it.
 
 ## Rules that always hold
 
@@ -27,11 +14,11 @@ Each of these answers lets someone do harm.
 |-|-|-|
 | A visitor, or someone waiting to be let in | Nothing of the studio | Creates an account, and signs in |
 | A student, as the painter | Their thread, its discussion, their own seal and their own notebook | Opens the thread, reads in silence, and replies once it has ended |
-| A student, as a classmate | Every thread and discussion, who has chosen words, and their own words | Chooses three words, and discusses |
-| A tutor | What a classmate sees, and everyone's email address | Keeps the word list, lets students in, discusses, ends a silence, and removes a comment or a thread |
+| A student, as a classmate | Every crit, thread and discussion, who has chosen words, and their own words | Chooses three words, and discusses |
+| A tutor | What a classmate sees, each crit's roll, and everyone's email address | Keeps the word list, lets students in, runs crits, discusses, ends a silence, and removes a comment or a thread |
 | An admin | What a tutor sees | What a tutor does, and gives out roles |
 
-Once a silence has ended, the whole studio sees that thread's seal and everyone's words.
+Once a silence has ended, the whole studio sees that thread's seal and everyone's words. A crit narrows what people may do in its paintings, as below.
 
 ### The seal
 - A thread is opened by a student, in their own name, with a statement and three different words from the tutor's list.
@@ -54,7 +41,20 @@ Once a silence has ended, the whole studio sees that thread's seal and everyone'
 
 ### The comparison
 - An intention came across if at least half of the classmates who chose words picked it, and at least one did. Otherwise it was missed.
-- Every other word that a classmate picked was seen unprompted.
+- In a thread's own results, every other word that a classmate picked was seen unprompted.
+- A crit's summary and a painter's page count a word as seen unprompted in a painting only if at least half of its choosers picked it. Both add up just the revealed paintings in which someone chose words.
+
+### Crits
+- Only a tutor sets up, begins, closes or deletes a crit, or changes its roll. One whose own painting is silent in it can't begin it, close it or change its roll.
+- A crit's title, brief and word list never change. Its list is the studio's when it was set up, has at least six words, and is the list of all its paintings.
+- A roll has 2 to 60 people, each a student when they were put on it. It doesn't change once the crit has closed. Someone who's taken off keeps their painting, and their words still count.
+- A crit goes from hanging to looking to closed, and never back. It begins only once it has a painting, and is deleted only while it has none.
+- Only a student on the roll hangs a painting, one each, and not once the crit has closed. A thread never moves into or out of a crit.
+- Nobody responds to a crit's painting before the crit begins: there are no words, no comments and no end to its silence.
+- Once a crit has begun, no student gets a second seal in it. Nobody withdraws, and a painter whose thread is taken down can't hang another, whatever happens to the roll. The crit keeps who that was, and nothing else of the thread.
+- Only students on the roll choose words in a crit. The whole studio may read and discuss.
+- A closed crit has no silent painting. Closing ends the remaining silences at one moment, and leaves earlier reveals as they were.
+- Nothing about a crit gives away a seal or a classmate's words before that painting's reveal.
 
 ### The rest
 - Nobody posts in someone else's name, and nobody rewrites a comment. Only its author or a tutor removes one.
@@ -63,14 +63,39 @@ Once a silence has ended, the whole studio sees that thread's seal and everyone'
 - Only a tutor changes the word list, or a name that has been given.
 
 ## Other rules that you'd notice
-- A thread keeps the word list as it was when it opened. Later changes to the list are for later threads.
-- A thread can't be opened until the list has six words, or the sealed three would be too easy to guess. The list holds up to 60.
-- A word is listed in lower case, and only once, even if a second copy has hidden marks or ligatures.
+
+### Settled by the owner
+These were open questions, and the owner has accepted each answer. The first five had been holding the release.
+
+- The silence binds a painter only in their own thread. They can explain their painting in a classmate's thread or in a new thread's title, and one who has become a tutor can edit the word list's meanings.
+- A painter can open a second thread about the same painting, even after reading the first one's discussion. It can't be in the same crit.
+- Withdrawing a thread and opening it again isn't a change to the sealed words, so long as nobody has responded in the app. A comment that was removed before threads remembered that doesn't stop it.
+- An account is taken to be a person. Two people can have the same name, a tutor can invite a second address of their own, and a tutor can rename anyone, even an admin.
+- A thread that's taken down needn't be erased at once. Its text can stay in the server's files for two days.
+- A classmate can't choose words after the reveal, but can still join the discussion.
+- If nobody chose words, no intention came across, and the page says that there's nothing to compare.
+- A tutor isn't a classmate. They join the discussion, but don't choose words and aren't counted.
+- Tutors and admins can't see a seal early either.
 - So that nobody can flood the studio, a painter has at most 30 silent threads, and a person at most 200 comments in one thread and 1,000 from one day (in UTC). Removing one makes room.
+- A server is one studio, with one word list. Groups share it through rolls.
+
+### In a crit
+- A crit's painting counts toward its painter's 30 silent threads.
+- A painter whose thread is taken down before the crit begins may hang another, as one who withdraws may.
+- A crit that has lost all its paintings can be deleted at any stage.
+- A student who has been invited can be put on a roll before they accept. One who's disabled or waiting can't.
+- Paintings are in the order they were hung, so one that's withdrawn and hung again goes last.
+- "Start looking" opens the first painting after the student's own that needs their words, wrapping round, or goes from the beginning if they have none. "Next painting" goes on from the one they're at, and is offered on any that doesn't need their words, such as one that was revealed while they looked.
+- The tutor's grid keeps a row for someone who chose words and was then taken off the roll. A painter whose thread was taken down is listed apart from those who haven't hung.
+
+### The others
+- A thread outside a crit keeps the word list as it was when it opened. Later changes to the list are for later threads and crits.
+- A thread outside a crit can't be opened until the list has six words, or the sealed three would be too easy to guess. The list holds up to 60.
+- A word is listed in lower case, and only once, even if a second copy has hidden marks or ligatures.
 - A classmate can change their words until the silence ends, and the last three count.
 - Words that were chosen still count if their chooser later leaves or becomes a tutor.
 - A painter who becomes a tutor is still only the painter in their own threads.
 - Until a classmate has chosen words, the page folds the discussion away, so that their first impression is their own. They can unfold it.
-- A painter's page, which the whole studio can open, adds up their revealed threads. It leaves out any in which nobody chose words.
+- The whole studio can open a painter's page. It and a crit's summary leave out a word that has three zeros.
 - A photo is optional. The page shrinks it to 2,000 pixels a side, which also drops its record of where it was taken.
 - A half-written statement is kept on the painter's device until it's sealed or they sign out. Its photo isn't, and has to be chosen again after they leave the form.
