@@ -89,7 +89,11 @@ fn Critique.verdict(self, word: Text) -> Text {
     return if picks > 0 { "unprompted" } else { "" }
   }
 
-  if picks > 0 and picks >= @choices.size - picks { "across" } else { "missed" }
+  if picks > 0 and @is_widely_seen(word) { "across" } else { "missed" }
+}
+
+fn Critique.is_widely_seen(self, word: Text) -> Bool {
+  @picks(word) >= @choices.size - @picks(word)
 }
 
 fn expect_same_thread(client: TestClient, person: Person, seat: Text, critique: Critique) {
@@ -133,9 +137,9 @@ fn expect_same_thread(client: TestClient, person: Person, seat: Text, critique: 
 fn expect_same_totals(client: TestClient, painter_id: Text, model: Model) {
   counted = model.critiques.filter(it => it.is_up and not it.is_silent and it.choices.size > 0)
   expected = words_in_play.filter_map(word => {
-    [across, missed, unprompted] = ["across", "missed", "unprompted"].map(
-      verdict => counted.count(it => it.verdict(word) == verdict)
-    ) else never
+    across = counted.count(it => it.verdict(word) == "across")
+    missed = counted.count(it => it.verdict(word) == "missed")
+    unprompted = counted.count(it => it.verdict(word) == "unprompted" and it.is_widely_seen(word))
     if across + missed + unprompted == 0 { return none }
     some("{word} {across + missed} {across} {unprompted}")
   })
