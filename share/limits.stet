@@ -9,3 +9,6 @@ pub const most_listed_words = 60
 pub const most_silent_threads = 30
 pub const most_comments_in_thread = 200
 pub const most_comments_in_day = 1_000
+
+pub const fewest_on_roll = 2
+pub const most_on_roll = 60

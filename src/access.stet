@@ -7,7 +7,7 @@ import server/private_rows { Private }
 import server/store
 import ../share/codes { waiting_code }
 import ./roles
-import ./state { Comment, Notes, Seal, Seat, State, Term, Thread, ThreeWords }
+import ./state { Comment, Crit, Notes, Roll, Seal, Seat, State, Term, Thread, ThreeWords }
 
 fn check_let_in(user: User) {
   claim succeeds == roles.is_let_in(user.role)
@@ -151,6 +151,40 @@ pub fn choosers(db: State, user: User, thread_id: Str) -> List<Text> {
 
   _ = thread(db, user, thread_id, :read)
   db.impressions.keys_in(:under(thread_id)).map(key => key.1)
+}
+
+// ## Crits
+
+pub fn check_may_set_up_crit(user: User) {
+  check_let_in(user)
+  if not roles.is_tutor(user.role) { fail calls.forbidden("Only a tutor can set up a crit.") }
+}
+
+pub type CritAction = read | change_roll | delete
+
+// Says why an action isn't allowed, or none if it is.
+fn crit_refusal(user: User, _saved: Crit, action: CritAction) -> Str? {
+  if action is :read { return none }
+  if not roles.is_tutor(user.role) { return "Only a tutor runs a crit." }
+  none
+}
+
+// As with a thread, the page offers just these.
+pub fn allowed_in_crit(user: User, saved: Crit) -> List<CritAction> {
+  CritAction.all.filter(action => crit_refusal(user, saved, action) is none)
+}
+
+// Returns the crit if `user` may do `action` to it. Otherwise the page shows why they may not.
+pub fn crit(db: State, user: User, id: Text, action: CritAction) -> Crit {
+  check_let_in(user)
+  saved = db.crits.get(id) else fail calls.not_found("That crit has been deleted.")
+  if crit_refusal(user, saved, action) is some(reason) { fail calls.forbidden(reason) }
+  saved
+}
+
+// Returns none to anyone but a tutor.
+pub fn roll(user: User, saved: Crit) -> Roll? {
+  if roles.is_tutor(user.role) { saved.roll } else { none }
 }
 
 // ## Comments

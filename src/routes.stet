@@ -4,6 +4,7 @@ import server/http
 import server/verbs { Verbs }
 import ./account
 import ./account_mail
+import ./crits
 import ./threads
 import ./wall
 import ./word_list
@@ -27,6 +28,7 @@ pub fn config() -> http.Config {
 // A file's add_routes serves its queries and mutations.
 pub fn add(edit router: backend.Router) {
   account.add_routes(edit router)
+  crits.add_routes(edit router)
   results.add_routes(edit router)
   threads.add_routes(edit router)
   wall.add_routes(edit router)

@@ -11,7 +11,7 @@ const listed: List<Word> = ["bold", "raw", "still", "warm"]
 
 // Ann has painted several pictures, and only "over" and "unread" have been revealed. Bo has both
 // chosen words and commented in "over" and in "silent", and "erased" has lost its only comment.
-fn sample() -> State {
+pub fn sample() -> State {
   var db = State {}
   db.names.put("ann", "Ann")
   db.names.put("di", "Di")
@@ -34,7 +34,7 @@ fn sample() -> State {
   db
 }
 
-fn open(edit db: State, id: Str, painter_id: Str) {
+pub fn open(edit db: State, id: Str, painter_id: Str) {
   label = Label { title: "Harbor", medium: "", place: "" }
   terms = db.word_list.all().values()
   db.threads.put(id, Thread { painter_id, label, terms, opened_at: Moment.epoch() })
@@ -45,7 +45,7 @@ fn seal(edit db: State, id: Str, painter_id: Str, words: ThreeWords) {
   db.seals.put(id, Private(painter_id, Seal { statement: "Home.", words }))
 }
 
-fn choose(
+pub fn choose(
   edit db: State,
   id: Text,
   classmate_id: Text,
@@ -54,7 +54,7 @@ fn choose(
   db.impressions.put((id, classmate_id), Private(classmate_id, Impression { words }))
 }
 
-fn post(
+pub fn post(
   edit db: State,
   id: Text,
   author_id: Text,
@@ -80,7 +80,7 @@ fn note(edit db: State, id: Text, owner_id: Text) {
   db.notebooks.put(id, Private(owner_id, Notebook { text: "Too blue?" }))
 }
 
-fn take_down(edit db: State, id: Text) {
+pub fn take_down(edit db: State, id: Text) {
   db.threads.remove(id)
   db.seals.remove(id)
   db.notebooks.remove(id)
@@ -88,12 +88,21 @@ fn take_down(edit db: State, id: Text) {
   db.comments.remove((id, "bos"))
 }
 
-fn end(edit db: State, id: Str) {
+pub fn end(edit db: State, id: Str) {
   _ = db.threads.update(id, thread => { thread.revealed_at = Moment.epoch() })
 }
 
 // Tess is a tutor, Wes is waiting to be let in, and the rest are students, unless `role` is given.
 fn is_allowed(user_id: Str, role: Role? = none, make_edit: fn(edit State)) -> Bool {
+  is_allowed_from(sample(), user_id, role, make_edit)
+}
+
+pub fn is_allowed_from(
+  before: State,
+  user_id: Str,
+  role: Role?,
+  make_edit: fn(edit State),
+) -> Bool {
   usual: Role = if user_id == "tess" {
     :tutor
   } else if user_id == "wes" {
@@ -102,7 +111,6 @@ fn is_allowed(user_id: Str, role: Role? = none, make_edit: fn(edit State)) -> Bo
     :student
   }
 
-  before = sample()
   var after = copy before
   var tx = saved_state.fake_tx(user_id, Moment.epoch(), (role else usual).rank())
   make_edit(edit after)

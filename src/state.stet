@@ -8,6 +8,8 @@ import server/members
 import server/private_rows { Private }
 import server/saved_state
 import server/store
+import ../share/limits { fewest_on_roll, most_on_roll }
+import ./crit_rules
 import ./roles { Role }
 import ./rules { Author }
 
@@ -42,6 +44,25 @@ pub type Statement = Text
 pub data Label { title: Title, medium: Detail, place: Detail }
 
 pub Label is Json
+
+pub type Brief = Text where it.char_count() <= 2_000, "Keep the brief to 2,000 characters."
+
+// The ids of the students who take part in a crit.
+pub type Roll = List<Text>
+  where fewest_on_roll <= it.size <= most_on_roll and Set.of(it).size == it.size,
+    "Put 2 to 60 different students on the roll."
+
+pub type Stage = hanging | looking | closed
+
+// Each painting in a crit starts with a copy of its `terms`.
+pub data Crit {
+  title: Title,
+  brief: Brief,
+  terms: List<Term>,
+  roll: Roll,
+  set_up_at: Moment,
+  stage: Stage = :hanging,
+}
 
 // A thread has its own copy of the word list, so that everyone in it chooses from the same words.
 pub data Thread {
@@ -138,6 +159,7 @@ pub type State {
   // By user id. Show these to others, and not email addresses.
   pub names: store.Table<Text, UserName> = store.Table(),
   pub word_list: store.Table<Text, Term> = store.Table(),  // by word
+  pub crits: store.Table<Text, Crit> = store.Table(),  // by id
   pub threads: store.Table<Text, Thread, store.InMemory, ThreadIndexes> = store.Table(),  // by id
   pub seals: store.Table<Text, Private<Seal>> = store.Table(),  // by thread id
 
@@ -179,6 +201,7 @@ pub State is saved_state.Stored {
     State {
       names: _,
       word_list: _,
+      crits: _,
       threads: _,
       seals: _,
       impressions: _,
@@ -288,5 +311,29 @@ pub State is saved_state.Stored {
       rules.comment_quota(before, after, tx.now),
     )
     proved require comment_quota
+
+    setting_up = tx.keeps_rule(
+      "a tutor sets up a crit, with the studio's list",
+      crit_rules.setting_up(before, after, by),
+    )
+    proved require setting_up
+
+    crit_staying_put = tx.keeps_rule(
+      "a crit's title, brief and list never change",
+      crit_rules.staying_put(before, after),
+    )
+    proved require crit_staying_put
+
+    running = tx.keeps_rule(
+      "only a tutor who isn't silent in a crit changes its stage or its roll",
+      crit_rules.running(before, after, by),
+    )
+    proved require running
+
+    deleting = tx.keeps_rule(
+      "only a tutor deletes a crit, and only one that has no paintings",
+      crit_rules.deleting(before, after, by),
+    )
+    proved require deleting
   }
 }

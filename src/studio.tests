@@ -1,9 +1,10 @@
 // Helpers that set a studio up for the other files' scenes.
-import calls { ExportCall }
+import calls { Edit, ExportCall }
 import server/scenarios { TestClient }
 import ./account { joined, signed_in }
+import ./crits { NewCrit, Roll }
 import ./people { id_of, invited }
-import ./state { CommentText, Label, Statement, ThreeWords, Title }
+import ./state { CommentText, Label, Statement, ThreeWords, Title, Word }
 import ./threads { NewThread, Photo, Seal }
 import ./word_list
 import ./discussion
@@ -41,4 +42,43 @@ pub fn Studio.new() -> Studio {
   tess.send(Server.word_list.add_suggested())
   id = ann.send(opening("Harbor"))
   Studio { tess, ann, bo: student("bo"), id }
+}
+
+// ## Crits
+
+pub fn setting_up(title: Title, ids: List<Text>) -> ExportCall<Text> {
+  roll = Roll.of(ids) else panic("that isn't a roll")
+  Server.crits.set_up(NewCrit { title, brief: "Paint what you see after dark.", roll })
+}
+
+pub fn roll_of(tutor: TestClient, names: [Str]) -> Roll {
+  Roll.of(names.map(name => id_of(tutor, name))) else panic("that isn't a roll")
+}
+
+// Tess is the tutor, and has set up the crit `id`, called Night. Everyone but Fay is on its roll.
+pub data Class {
+  tess: TestClient,
+  ann: TestClient,
+  ben: TestClient,
+  cat: TestClient,
+  dev: TestClient,
+  eve: TestClient,
+  fay: TestClient,
+  id: Text,
+}
+
+pub fn Class.new() -> Class {
+  tess = invited("tess", :tutor).0
+  listed: List<Word> = ["airy", "bold", "heavy", "lonely", "raw", "restless", "still", "tender"]
+  for word in listed { tess.send(Server.word_list.add(word, "")) }
+
+  (ann, ben, cat) = (student("ann"), student("ben"), student("cat"))
+  (dev, eve, fay) = (student("dev"), student("eve"), student("fay"))
+  id = tess.send(setting_up("Night", roll_of(tess, ["ann", "ben", "cat", "dev", "eve"])))
+  Class { tess, ann, ben, cat, dev, eve, fay, id }
+}
+
+pub fn Class.changing_roll(self, names: [Str]) -> ExportCall<Roll> {
+  saved = @tess.send(Server.crits.one(@id)).roll else panic("a tutor sees the roll")
+  Server.crits.change_roll(@id, Edit.of(saved, roll_of(@tess, names)))
 }

@@ -1,0 +1,88 @@
+// A crit is the critique of a whole class's paintings, which a tutor runs.
+import calls
+import calls { Edit }
+import server/backend { Tx, User }
+import ../share/limits { fewest_listed_words }
+import ./access
+import ./access { CritAction }
+import ./roles
+import ./state { Brief, Stage, State, Term, Title }
+
+pub type Roll = state.Roll
+
+// `roll` is none for anyone but a tutor.
+pub data Crit {
+  id: Text,
+  title: Title,
+  brief: Brief,
+  stage: Stage,
+  terms: List<Term>,
+  roll: Roll?,
+  allowed: List<CritAction>,
+}
+
+export query one(user: User, db: State, id: Text) -> Crit {
+  saved = access.crit(db, user, id, :read)
+  Crit {
+    id,
+    title: saved.title,
+    brief: saved.brief,
+    stage: saved.stage,
+    terms: saved.terms,
+    roll: access.roll(user, saved),
+    allowed: access.allowed_in_crit(user, saved),
+  }
+}
+
+pub data NewCrit { title: Title, brief: Brief, roll: Roll }
+
+// Returns the new crit's id.
+export mutation set_up(user: User, edit db: State, edit tx: Tx, crit: NewCrit) -> Text {
+  access.check_may_set_up_crit(user)
+  terms = db.word_list.all().values()
+  if terms.size < fewest_listed_words {
+    fail calls.invalid("A crit needs {fewest_listed_words} words. Add to the word list first.")
+  }
+
+  check_are_students(tx, crit.roll)
+
+  id = tx.new_id()
+  db.crits.insert(id, state.Crit {
+    title: crit.title,
+    brief: crit.brief,
+    terms,
+    roll: crit.roll,
+    set_up_at: tx.now,
+  })
+
+  id
+}
+
+// Someone who has left since they were put on the roll may stay on it, so they don't block a
+// change.
+export mutation change_roll(
+  user: User,
+  edit db: State,
+  edit tx: Tx,
+  id: Text,
+  change: Edit<Roll>,
+) -> Roll {
+  saved = access.crit(db, user, id, :change_roll)
+  roll = change.over(saved.roll)
+  check_are_students(tx, roll.filter(student_id => not saved.roll.has(student_id)))
+  db.crits.put(id, state.Crit { ..saved, roll })
+  roll
+}
+
+fn check_are_students(tx: Tx, ids: [Text]) {
+  for id in ids {
+    if not (tx.members.get(id) is some(it) and roles.is_student(it.role) and not it.disabled) {
+      fail calls.invalid("Only the studio's students can be put on a roll.")
+    }
+  }
+}
+
+export mutation delete(user: User, edit db: State, id: Text) {
+  _ = access.crit(db, user, id, :delete)
+  db.crits.remove(id)
+}

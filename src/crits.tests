@@ -1,0 +1,82 @@
+import calls { Edit }
+import server/scenarios
+import ./account { joined, signed_in }
+import ./main { play }
+import ./people { id_of, invited }
+import ./studio { Class, roll_of, setting_up }
+import ./word_list
+
+test "only a tutor sets up a crit, of students, once the list has six words" with scenarios {
+  play(() => {
+    ((tess, tess_id), (ann, ann_id)) = (invited("tess", :tutor), invited("ann"))
+    ((_, ben_id), (_, left_id), _) = (invited("ben"), invited("left"), joined("wes"))
+    tess.send(Server.people.set_disabled(left_id, true))
+    for word in ["lonely", "restless", "tender", "warm", "raw"] {
+      tess.send(Server.word_list.add(word, ""))
+    }
+
+    night = setting_up("Night", [ann_id, ben_id])
+    expect tess.send(night) fails e and e.message.starts_with("A crit needs 6 words")
+    tess.send(Server.word_list.add("still", ""))
+    expect ann.send(night) fails e and e.kind is :forbidden
+    for other in [tess_id, left_id, id_of(tess, "wes"), "made-up"] {
+      expect tess.send(setting_up("Night", [ann_id, other])) fails e and e.kind is :invalid
+    }
+
+    id = tess.send(night)
+    expect tess.send(Server.crits.one(id)).roll == Roll.of([ann_id, ben_id])
+    shown = ann.send(Server.crits.one(id))
+    expect shown.title == "Night" and shown.stage is :hanging and shown.roll is none
+  })
+}
+
+test "a roll has 2 to 60 different people, and a brief up to 2,000 characters" {
+  (size, fits) = each((0, false), (1, false), (2, true), (60, true), (61, false))
+  expect (Roll.of(List.filled_by(size, i => "{i}")) is not none) == fits
+  expect Roll.of(["ann", "ben", "ann"]) is none
+  expect Brief.of("") is not none and Brief.of("é".repeat(2_000)) is not none
+  expect Brief.of("é".repeat(2_001)) is none
+}
+
+test "a crit keeps the list that it was set up with" with scenarios {
+  play(() => {
+    Class { tess, ann, id, .. } = Class()
+    listed = ann.send(Server.word_list.list())
+    tess.send(Server.word_list.remove("airy"))
+    tess.send(Server.word_list.add("warm", ""))
+    expect ann.send(Server.crits.one(id)).terms == listed
+  })
+}
+
+test "only a tutor changes a roll, on which a leaver may stay but not be put" with scenarios {
+  play(() => {
+    class = Class()
+    (tess, id) = (copy class.tess, copy class.id)
+    expect class.ann.send(class.changing_roll(["ann", "ben"])) fails e and e.kind is :forbidden
+
+    signed_in("admin").send(Server.people.set_role(id_of(tess, "eve"), :tutor))
+    _ = tess.send(class.changing_roll(["ann", "eve", "fay"]))
+    expect tess.send(Server.crits.one(id)).roll == roll_of(tess, ["ann", "eve", "fay"])
+    _ = tess.send(class.changing_roll(["ann", "fay"]))
+    expect tess.send(class.changing_roll(["ann", "eve"])) fails e and e.kind is :invalid
+  })
+}
+
+test "a change to a roll doesn't undo another tutor's" with scenarios {
+  play(() => {
+    class = Class()
+    stale = class.changing_roll(["ann", "ben"])
+    _ = signed_in("admin").send(class.changing_roll(["cat", "fay"]))
+    expect class.tess.send(stale) fails _
+    expect class.tess.send(Server.crits.one(class.id)).roll == roll_of(class.tess, ["cat", "fay"])
+  })
+}
+
+test "only a tutor deletes a crit" with scenarios {
+  play(() => {
+    Class { tess, ann, id, .. } = Class()
+    expect ann.send(Server.crits.delete(id)) fails e and e.kind is :forbidden
+    tess.send(Server.crits.delete(id))
+    expect ann.send(Server.crits.one(id)) fails e and e.message == "That crit has been deleted."
+  })
+}
