@@ -155,9 +155,11 @@ pub fn choosers(db: State, user: User, thread_id: Str) -> List<Text> {
 
 // ## Crits
 
+pub fn may_set_up_crit(user: User) -> Bool { roles.is_tutor(user.role) }
+
 pub fn check_may_set_up_crit(user: User) {
   check_let_in(user)
-  if not roles.is_tutor(user.role) { fail calls.forbidden("Only a tutor can set up a crit.") }
+  if not may_set_up_crit(user) { fail calls.forbidden("Only a tutor can set up a crit.") }
 }
 
 pub type CritAction = read | change_roll | delete
@@ -180,6 +182,12 @@ pub fn crit(db: State, user: User, id: Text, action: CritAction) -> Crit {
   saved = db.crits.get(id) else fail calls.not_found("That crit has been deleted.")
   if crit_refusal(user, saved, action) is some(reason) { fail calls.forbidden(reason) }
   saved
+}
+
+// Returns their ids, with the newest first.
+pub fn crits(db: State, user: User) -> List<Text> {
+  check_let_in(user)
+  db.crits.all().reversed().keys()
 }
 
 // Returns none to anyone but a tutor.

@@ -1,4 +1,5 @@
 import calls { Edit }
+import test_tabs { becomes_true, css }
 import server/scenarios
 import ./account { joined, signed_in }
 import ./main { play }
@@ -78,5 +79,55 @@ test "only a tutor deletes a crit" with scenarios {
     expect ann.send(Server.crits.delete(id)) fails e and e.kind is :forbidden
     tess.send(Server.crits.delete(id))
     expect ann.send(Server.crits.one(id)) fails e and e.message == "That crit has been deleted."
+  })
+}
+
+// ## Through the page
+
+test "a tutor sets up a crit, which the wall lists first" with scenarios, test_tabs {
+  play(() => {
+    Class { tess, fay, .. } = Class()
+    (tab, wall) = (tess.open_tab("/"), fay.open_tab("/"))
+    expect not wall.is_visible("Set up a crit")
+    tab.click("Set up a crit")
+    tab.type("Title", "Dawn")
+    tab.type("Brief (optional)", "Be there by five.")
+    tab.type("Roll", "fa")
+    tab.click(css("[role=option]", text: "fay"))
+    tab.click("Set it up")
+    expect tab.is_visible("Put 2 to 60 different students on the roll.")
+    tab.click("Add every student")
+    expect tab.is_visible("6 on the roll")
+    tab.click("Set it up")
+    expect tab.texts(css("h1, .brief")) == ["Dawn", "Be there by five."]
+
+    listed = css(".crits a, .crits .badge")
+    expect becomes_true(2s, () => wall.texts(listed) == ["Dawn", "Hanging", "Night", "Hanging"])
+    wall.click("Dawn")
+    expect wall.is_visible("Be there by five.") and not wall.is_visible("Change the roll")
+  })
+}
+
+test "a tutor takes a withdrawn invitation off a roll, and deletes the crit"
+    with scenarios, test_tabs {
+  play(() => {
+    class = Class()
+    tess = copy class.tess
+    tess.send(Server.people.invite("Gus", "gus@example.com", :student))
+    _ = tess.send(class.changing_roll(["ann", "ben", "gus"]))
+    tess.send(Server.people.withdraw(id_of(tess, "gus")))
+
+    tab = tess.open_tab("/crits/{class.id}")
+    tab.click("Change the roll")
+    expect tab.has_text(css("dialog"), "A withdrawn invitation")
+    tab.press_in("Roll", "backspace")
+    tab.type("Roll", "fa")
+    tab.click(css("[role=option]", text: "fay"))
+    tab.click("Save")
+    expect tess.send(Server.crits.one(class.id)).roll == roll_of(tess, ["ann", "ben", "fay"])
+
+    tab.click("Delete this crit")
+    tab.click("Delete")
+    expect tab.is_visible("The studio wall") and not tab.is_visible("Night")
   })
 }

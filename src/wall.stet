@@ -1,11 +1,11 @@
-// The studio wall, which has a card for each thread.
+// The studio wall, which lists the crits and has a card for each thread.
 import server/backend { User }
 import ./access
 import ./account
 import ./comparison { Comparison }
 import ./results
 import ./roles
-import ./state { Label, State, Thread }
+import ./state { Label, State, Thread, Title }
 
 pub data Card {
   key id: Text,
@@ -20,17 +20,35 @@ pub data Card {
   comparison: Comparison?,
 }
 
+pub type Stage = state.Stage
+
+pub data ListedCrit { key id: Text, title: Title, stage: Stage, set_up_at: Moment }
+
 // `earlier` is what to pass as `before` for the next page of revealed threads, if there is one.
-pub data Wall { silent: List<Card>, revealed: List<Card>, earlier: Text?, may_open_thread: Bool }
+pub data Wall {
+  crits: List<ListedCrit>,
+  silent: List<Card>,
+  revealed: List<Card>,
+  earlier: Text?,
+  may_open_thread: Bool,
+  may_set_up_crit: Bool,
+}
 
 export query cards(user: User, db: State, before: Text?) -> Wall {
   revealed = access.revealed_threads(db, user, before else "")
   Wall {
+    crits: access.crits(db, user).map(id => listed_crit(db, user, id)),
     silent: cards_of(db, user, access.silent_threads(db, user)),
     revealed: cards_of(db, user, revealed.items),
     earlier: revealed.next,
     may_open_thread: access.may_open_thread(user),
+    may_set_up_crit: access.may_set_up_crit(user),
   }
+}
+
+fn listed_crit(db: State, user: User, id: Text) -> ListedCrit {
+  crit = access.crit(db, user, id, :read)
+  ListedCrit { id, title: crit.title, stage: crit.stage, set_up_at: crit.set_up_at }
 }
 
 pub fn cards_of(db: State, user: User, ids: [Text]) -> List<Card> {

@@ -3,11 +3,13 @@ import calls { CallError }
 import site
 import ../../share/codes { waiting_code }
 import ./account_screen
+import ./crit_screen
 import ./layout { Layout }
 import ./open_screen
 import ./people_screen
 import ./portfolio_screen
 import ./reset_screens
+import ./set_up_screen
 import ./sign_in { Welcome }
 import ./thread_screen
 import ./waiting_room { WaitingRoom }

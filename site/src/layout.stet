@@ -41,7 +41,7 @@ pub view Shell(children: view()) in Layout {
     <header>
       <a class="brand" href="/"><span class="wax" aria-hidden="true"></span>{app_name}</a>
       <nav>
-        <NavLink href="/" is_current={@section is "" | "threads" | "open"}>
+        <NavLink href="/" is_current={@section is "" | "threads" | "open" | "crits" | "set-up"}>
           <Icon name={icons.images}/>"Wall"
         </NavLink>
         if @me.role is :student {

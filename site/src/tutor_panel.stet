@@ -4,6 +4,7 @@ import widgets/dialog
 import ../../src/impressions { Impression }
 import ../../src/people { Person }
 import ../../src/threads { Thread }
+import ./roll_picker { is_in_class }
 
 pub view TutorPanel(thread: Thread, impressions: List<Impression>) {
   live everyone = Server.people.list()
@@ -28,8 +29,7 @@ pub view TutorPanel(thread: Thread, impressions: List<Impression>) {
 }
 
 fn is_awaited(person: Person, thread: Thread, impressions: [Impression]) -> Bool {
-  person.role is :student
-    and not person.is_disabled
+  is_in_class(person)
     and person.id != thread.painter_id
     and not impressions.any(it => it.classmate_id == person.id)
 }

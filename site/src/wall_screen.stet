@@ -1,8 +1,9 @@
-// The first screen has the paintings whose painters are silent, and then those that were revealed.
+// The first screen has the crits, the silent paintings, and then those that were revealed.
 import icons { Icon }
 import ../../src/account
 import ../../src/wall
 import ./cards { Cards }
+import ./crit_list { CritList }
 import ./layout { Shell }
 import ./reminders { TutorReminders }
 
@@ -16,8 +17,17 @@ view WallScreen(before: Text? = none) at "/" in Shell {
     if @hung.may_open_thread {
       <a class="button primary" href="/open"><Icon name={icons.plus}/>"Open a thread"</a>
     }
+    if @hung.may_set_up_crit {
+      <a class="button primary" href="/set-up"><Icon name={icons.plus}/>"Set up a crit"</a>
+    }
   </header>
   if @me.is_tutor { <TutorReminders/> }
+  if before is none and not @hung.crits.is_empty() {
+    <section aria-label="Crits">
+      <h2 class="eyebrow">"Crits"</h2>
+      <CritList crits={@hung.crits}/>
+    </section>
+  }
   if before is none {
     <section aria-label="In silence">
       <h2 class="eyebrow">"In silence"</h2>

@@ -1,0 +1,57 @@
+// The buttons with which a tutor runs a crit.
+import editing { Draft }
+import router
+import widgets/dialog
+import widgets/toasts
+import ../../src/crits { Crit, Roll }
+import ../../src/people
+import ./roll_picker { RollPicker }
+
+pub view CritControls(crit: Crit) {
+  var is_changing_roll = false
+
+  <div class="row">
+    if crit.allowed.has(:delete) {
+      <button class="ghost" on.click={await ask_and_delete(crit)}>"Delete this crit"</button>
+    }
+    if crit.allowed.has(:change_roll) and crit.roll is some(roll) {
+      <button on.click={@is_changing_roll = true}>"Change the roll"</button>
+      if @is_changing_roll {
+        <RollDialog id={crit.id} roll={roll} on.close={@is_changing_roll = false}/>
+      }
+    }
+  </div>
+}
+
+view RollDialog(id: Text, roll: Roll, on.close) {
+  var draft = Draft.of(roll)
+  live everyone = Server.people.list()
+
+  <dialog.Dialog aria-label="Change the roll" on.close={on.close()}>
+    <form
+      edits={edit @draft}
+      key={id}
+      on.submit={
+        await Server.crits.change_roll(id, form)
+        on.close()
+      }
+    >
+      if @everyone is some(everyone) { <RollPicker everyone={everyone} roll={edit @draft}/> }
+      <p class="muted">
+        "Someone who's taken off keeps their painting, and their words still count."
+      </p>
+      <footer>
+        <button type="button" on.click={on.close()}>"Cancel"</button>
+        <button class="primary">"Save"</button>
+      </footer>
+    </form>
+  </dialog.Dialog>
+}
+
+fn ask_and_delete(crit: Crit) {
+  if await dialog.confirm("Delete “{crit.title}”?", accept: "Delete", is_destructive: true) {
+    await Server.crits.delete(crit.id)
+    toasts.show("The crit has been deleted.")
+    router.replace("/")
+  }
+}
