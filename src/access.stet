@@ -7,7 +7,7 @@ import server/private_rows { Private }
 import server/store
 import ../share/codes { waiting_code }
 import ./roles
-import ./state { Comment, Crit, Notes, Roll, Seal, Seat, State, Term, Thread, ThreeWords }
+import ./state { Comment, Crit, Notes, Roll, Seal, Seat, Stage, State, Term, Thread, ThreeWords }
 
 fn check_let_in(user: User) {
   claim succeeds == roles.is_let_in(user.role)
@@ -64,9 +64,26 @@ table refusal(action: Action, place: Seat, is_silent: Bool) -> Str? {
   :end_silence  | :classmate | _     => "Only a tutor can end the silence."
 }
 
+// A crit refuses these as well, in its paintings.
+table refusal_by_crit(action: Action, stage: Stage) -> Str? {
+  :choose_words or :comment or :end_silence | :hanging => "The crit hasn't begun yet."
+  _                                         | _        => none
+}
+
+fn thread_refusal(user: User, saved: Thread, within: Crit?, action: Action) -> Str? {
+  if refusal(action, seat(user, saved), saved.is_silent()) is some(reason) { return reason }
+  refusal_by_crit(action, (try within).stage)
+}
+
+// Returns none for a thread that's outside any crit.
+pub fn crit_of(db: State, saved: Thread) -> Crit? {
+  db.crits.get(try saved.crit_id) else panic("a crit that has paintings is never deleted")
+}
+
 // The page offers just these, so it never shows a button that the server would refuse.
-pub fn allowed(user: User, saved: Thread) -> List<Action> {
-  Action.all.filter(action => refusal(action, seat(user, saved), saved.is_silent()) is none)
+pub fn allowed(db: State, user: User, saved: Thread) -> List<Action> {
+  within = crit_of(db, saved)
+  Action.all.filter(action => thread_refusal(user, saved, within, action) is none)
 }
 
 // Returns the thread if `user` may do `action` in it. Otherwise the page shows why they may not.
@@ -81,7 +98,9 @@ pub fn thread(db: State, user: User, id: Str, action: Action) -> Thread {
 
   check_let_in(user)
   saved = db.threads.get(id) else fail calls.not_found("That thread has been taken down.")
-  if refusal(action, seat(user, saved), saved.is_silent()) is some(reason) {
+  if action is :read { return saved }
+
+  if thread_refusal(user, saved, crit_of(db, saved), action) is some(reason) {
     fail calls.forbidden(reason)
   }
 
@@ -162,25 +181,52 @@ pub fn check_may_set_up_crit(user: User) {
   if not may_set_up_crit(user) { fail calls.forbidden("Only a tutor can set up a crit.") }
 }
 
-pub type CritAction = read | change_roll | delete
+pub type CritAction = read | hang | change_roll | delete
 
 // Says why an action isn't allowed, or none if it is.
-fn crit_refusal(user: User, _saved: Crit, action: CritAction) -> Str? {
-  if action is :read { return none }
-  if not roles.is_tutor(user.role) { return "Only a tutor runs a crit." }
+fn crit_refusal(db: State, user: User, id: Text, saved: Crit, action: CritAction) -> Str? {
+  match action {
+    :read => none
+    :hang => hanging_refusal(db, user, id, saved)
+    _ if not roles.is_tutor(user.role) => "Only a tutor runs a crit."
+    :delete if db.threads.count_by(it => it.crit, id) > 0 =>
+      "A crit that has paintings can't be deleted."
+    :delete => none
+    _ if is_silent_in(db, user, id) =>
+      "You can't run this crit while your own painting is silent in it."
+    :change_roll => none
+  }
+}
+
+fn hanging_refusal(db: State, user: User, id: Text, saved: Crit) -> Str? {
+  if not is_on_roll(user, saved) { return "Only students on this crit's roll hang a painting." }
+  if db.threads.count_by(it => it.crit_painter, (id, user.id)) > 0 {
+    return "You already have a painting in this crit."
+  }
+
   none
 }
 
+// Someone who has become a tutor no longer counts, even if nobody has taken them off.
+pub fn is_on_roll(user: User, saved: Crit) -> Bool {
+  roles.is_student(user.role) and saved.roll.has(user.id)
+}
+
+fn is_silent_in(db: State, user: User, id: Text) -> Bool {
+  hung = db.threads.all_with_key(it => it.crit, id).values()
+  hung.any(it => it.painter_id == user.id and it.is_silent())
+}
+
 // As with a thread, the page offers just these.
-pub fn allowed_in_crit(user: User, saved: Crit) -> List<CritAction> {
-  CritAction.all.filter(action => crit_refusal(user, saved, action) is none)
+pub fn allowed_in_crit(db: State, user: User, id: Text, saved: Crit) -> List<CritAction> {
+  CritAction.all.filter(action => crit_refusal(db, user, id, saved, action) is none)
 }
 
 // Returns the crit if `user` may do `action` to it. Otherwise the page shows why they may not.
 pub fn crit(db: State, user: User, id: Text, action: CritAction) -> Crit {
   check_let_in(user)
   saved = db.crits.get(id) else fail calls.not_found("That crit has been deleted.")
-  if crit_refusal(user, saved, action) is some(reason) { fail calls.forbidden(reason) }
+  if crit_refusal(db, user, id, saved, action) is some(reason) { fail calls.forbidden(reason) }
   saved
 }
 
@@ -190,6 +236,12 @@ pub fn crits(db: State, user: User) -> List<Text> {
   db.crits.all().reversed().keys()
 }
 
+// Returns the ids of a crit's threads, in the order they were hung.
+pub fn paintings(db: State, user: User, crit_id: Text) -> List<Text> {
+  check_let_in(user)
+  db.threads.all_with_key(it => it.crit, crit_id).keys()
+}
+
 // Returns none to anyone but a tutor.
 pub fn roll(user: User, saved: Crit) -> Roll? {
   if roles.is_tutor(user.role) { saved.roll } else { none }
@@ -197,8 +249,9 @@ pub fn roll(user: User, saved: Crit) -> Roll? {
 
 // ## Comments
 
+// A crit makes no difference, since its paintings have no comments until it has begun.
 pub fn may_remove_comment(user: User, saved: Thread, comment: Comment) -> Bool {
-  allowed(user, saved).has(:comment)
+  refusal(:comment, seat(user, saved), saved.is_silent()) is none
     and (comment.author_id == user.id or seat(user, saved) is :tutor)
 }
 

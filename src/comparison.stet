@@ -55,7 +55,9 @@ pub fn compare(offered: [Text], meant: [Text], chosen: [List<Text>]) -> Comparis
 }
 
 // Half of nobody is nobody, and a word that nobody picked didn't come across.
-pub fn is_enough(picks: Size, chooser_count: Size) -> Bool { picks > 0 and picks * 2 >= chooser_count }
+pub fn is_enough(picks: Size, chooser_count: Size) -> Bool {
+  picks > 0 and picks * 2 >= chooser_count
+}
 
 fn tallies(words: [Text], chosen: [List<Text>]) -> List<Tally> {
   counted = words.map(word => Tally { word, picks: chosen.count(picked => picked.has(word)) })

@@ -3,7 +3,7 @@
 import ../share/limits { fewest_listed_words }
 import ./roles
 import ./rules { Author }
-import ./state { Crit, State }
+import ./state { Crit, State, Thread }
 
 pub fn setting_up(before: State, after: State, by: Author) -> Bool {
   after.crits.all_changes(before.crits, (_, old_crit, new_crit) => {
@@ -23,14 +23,54 @@ pub fn staying_put(before: State, after: State) -> Bool {
 }
 
 pub fn running(before: State, after: State, by: Author) -> Bool {
-  after.crits.all_changes(before.crits, (_, old_crit, new_crit) => {
+  after.crits.all_changes(before.crits, (id, old_crit, new_crit) => {
     (some(was), some(now)) = (old_crit, new_crit) else return true
-    now.roll == was.roll or roles.is_tutor(by.rank)
+    now.roll == was.roll
+      or (roles.is_tutor(by.rank) and silent_in(before, id).all(it => it.painter_id != by.id))
   })
 }
 
+fn silent_in(db: State, crit_id: Text) -> List<Thread> {
+  db.threads.all_with_key(it => it.crit, crit_id).values().filter(thread => thread.is_silent())
+}
+
 pub fn deleting(before: State, after: State, by: Author) -> Bool {
-  after.crits.all_changes(before.crits, (_, _, new_crit) => {
-    new_crit is not none or roles.is_tutor(by.rank)
+  after.crits.all_changes(before.crits, (id, _, new_crit) => {
+    new_crit is not none
+      or (roles.is_tutor(by.rank) and after.threads.count_by(it => it.crit, id) == 0)
   })
+}
+
+// ## Paintings
+
+// `rules.opening` covers the rest of what a new thread has to be.
+pub fn hanging(before: State, after: State) -> Bool {
+  after.threads.all_changes(before.threads, (_, old_thread, new_thread) => {
+    (none, some(hung)) = (old_thread, new_thread) else return true
+    crit_id = hung.crit_id else return true
+    before.crits.get(crit_id) is some(crit)
+      and crit.stage is not :closed
+      and crit.roll.has(hung.painter_id)
+      and after.threads.count_by(it => it.crit_painter, (crit_id, hung.painter_id)) == 1
+  })
+}
+
+pub fn waiting_to_begin(before: State, after: State) -> Bool {
+  after.impressions.all_changes(before.impressions, ((id, _), _, chosen) => {
+    chosen is none or not is_waiting(before, id)
+  })
+    and after.comments.all_changes(before.comments, ((id, _), _, comment) => {
+      comment is none or not is_waiting(before, id)
+    })
+    and after.threads.all_changes(before.threads, (id, _, thread) => {
+      thread?.revealed_at is none or not is_waiting(before, id)
+    })
+}
+
+fn is_waiting(db: State, thread_id: Text) -> Bool {
+  crit_of(db, thread_id)?.stage is some(:hanging)
+}
+
+fn crit_of(db: State, thread_id: Text) -> Crit? {
+  db.crits.get(try db.threads.get(thread_id)?.crit_id)
 }

@@ -1,9 +1,9 @@
 // These tests break each rule about crits on purpose, as rules.tests does for the rest.
 import ./roles { Role }
-import ./rules { is_allowed_from, sample }
+import ./rules { choose, end, is_allowed_from, open, post, sample, take_down }
 import ./state { Term }
 
-// The crit "empty" has no paintings.
+// The crit "empty" has no paintings. Ann has hung "early" in the crit "hanging".
 fn studio() -> State {
   var db = sample()
   for word in ["airy", "heavy"] {
@@ -11,7 +11,8 @@ fn studio() -> State {
     db.word_list.put(word, term)
   }
 
-  set_up(edit db, "empty")
+  for id in ["empty", "hanging"] { set_up(edit db, id) }
+  hang(edit db, "early", "ann", "hanging")
   db
 }
 
@@ -23,6 +24,11 @@ fn set_up(edit db: State, id: Str) {
     roll: ["ann", "bo", "cy"],
     set_up_at: Moment.epoch(),
   })
+}
+
+fn hang(edit db: State, id: Str, painter_id: Str, crit_id: Text) {
+  open(edit db, id, painter_id)
+  _ = db.threads.update(id, thread => { thread.crit_id = crit_id })
 }
 
 fn change_roll(edit db: State, id: Str) {
@@ -60,9 +66,36 @@ test "a crit's title, brief and list never change" {
 test "only a tutor who isn't silent in a crit changes its stage or its roll" {
   expect is_allowed("tess", db => change_roll(edit db, "empty"))
   expect not is_allowed("bo", db => change_roll(edit db, "empty"))
+  expect is_allowed("ann", role: :tutor, db => change_roll(edit db, "empty"))
+  expect not is_allowed("ann", role: :admin, db => change_roll(edit db, "hanging"))
 }
 
 test "only a tutor deletes a crit, and only one that has no paintings" {
   expect is_allowed("tess", db => db.crits.remove("empty"))
   expect not is_allowed("ann", db => db.crits.remove("empty"))
+  expect not is_allowed("tess", db => db.crits.remove("hanging"))
+}
+
+test "a student on the roll hangs one painting, until the crit closes" {
+  expect is_allowed("bo", db => hang(edit db, "new", "bo", "hanging"))
+  expect not is_allowed("di", db => hang(edit db, "new", "di", "hanging"))
+  expect not is_allowed("ann", db => hang(edit db, "new", "ann", "hanging"))
+  expect not is_allowed("bo", db => hang(edit db, "new", "bo", "missing"))
+  expect not is_allowed("bo", db => for id in ["one", "two"] { hang(edit db, id, "bo", "hanging") })
+  expect is_allowed("ann", db => take_down(edit db, "early"))
+}
+
+test "a painting has its crit's list, and never moves into or out of a crit" {
+  var before = studio()
+  before.word_list.remove("airy")
+  expect not is_allowed_from(before, "bo", none, db => hang(edit db, "new", "bo", "hanging"))
+
+  (id, crit_id) = each(("early", none), ("early", some("empty")), ("untouched", some("empty")))
+  expect not is_allowed("tess", db => _ = db.threads.update(id, it => { it.crit_id = crit_id }))
+}
+
+test "nobody responds to a crit's painting before the crit begins" {
+  expect not is_allowed("bo", db => choose(edit db, "early", "bo"))
+  expect not is_allowed("bo", db => post(edit db, "early", "bo"))
+  expect not is_allowed("tess", db => end(edit db, "early"))
 }

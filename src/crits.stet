@@ -7,10 +7,12 @@ import ./access
 import ./access { CritAction }
 import ./roles
 import ./state { Brief, Stage, State, Term, Title }
+import ./wall
+import ./wall { Card }
 
 pub type Roll = state.Roll
 
-// `roll` is none for anyone but a tutor.
+// `roll` is none for anyone but a tutor, and `cards` is in hanging order.
 pub data Crit {
   id: Text,
   title: Title,
@@ -19,6 +21,7 @@ pub data Crit {
   terms: List<Term>,
   roll: Roll?,
   allowed: List<CritAction>,
+  cards: List<Card>,
 }
 
 export query one(user: User, db: State, id: Text) -> Crit {
@@ -30,7 +33,8 @@ export query one(user: User, db: State, id: Text) -> Crit {
     stage: saved.stage,
     terms: saved.terms,
     roll: access.roll(user, saved),
-    allowed: access.allowed_in_crit(user, saved),
+    allowed: access.allowed_in_crit(db, user, id, saved),
+    cards: wall.cards_of(db, user, access.paintings(db, user, id)),
   }
 }
 

@@ -51,12 +51,13 @@ export mutation post(
   spot: Spot?,
   text: CommentText,
 ) {
-  // The silence binds only the painter, and only until it ends.
+  // The silence binds only the painter, and only until it ends. Everyone waits for a crit to begin.
   claim if reply_to is none and spot is none {
     succeeds
       == (roles.is_let_in(user.role)
         and (old db).threads.row(thread_id) is some(saved)
         and not (saved.painter_id == user.id and saved.is_silent())
+        and not (old db).is_waiting_to_begin(saved)
         and (old db).comments.count_by(it => it.in_thread, (user.id, thread_id))
           < most_comments_in_thread
         and (old db).comments.count_by(it => it.on_day, (user.id, time.date((old tx).now)))

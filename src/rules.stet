@@ -5,7 +5,7 @@ import time
 import server/private_rows
 import ../share/limits { most_comments_in_day, most_comments_in_thread, most_silent_threads }
 import ./roles
-import ./state { State, Thread }
+import ./state { State, Term, Thread }
 
 // Whoever is making the change.
 pub data Author { id: Text, rank: Int }
@@ -42,9 +42,14 @@ pub fn opening(before: State, after: State, by: Author) -> Bool {
     roles.is_student(by.rank)
       and opened.painter_id == by.id
       and opened.is_silent()
-      and opened.terms == before.word_list.all().values()
+      and terms_for(before, opened) == opened.terms
       and after.seals.get(id)?.owner == by.id
   })
+}
+
+fn terms_for(db: State, opened: Thread) -> List<Term>? {
+  crit_id = opened.crit_id else return db.word_list.all().values()
+  db.crits.get(crit_id)?.terms
 }
 
 pub fn ending(before: State, after: State, by: Author) -> Bool {

@@ -73,6 +73,7 @@ pub data Thread {
   opened_at: Moment,
   revealed_at: Moment? = none,
   has_lost_comment: Bool = false,  // The painter may have read one that's since been removed.
+  crit_id: Text? = none,
 }
 
 // The rules and the mutations both call these two, so only their claims would notice a mistake.
@@ -93,11 +94,18 @@ pub data ThreadIndexes {
   silent_painter: store.Index<Text>,
   silent: store.Index<Moment>,
   revealed: store.Index<Moment>,
+  crit: store.Index<Text>,
+  crit_painter: store.Index<(Text, Text)>,
 }
 
 pub ThreadIndexes is store.Indexes<Text, Thread> {
   fn add_keys(edit self, _id: Text, thread: Thread) {
     @painter.add(thread.painter_id)
+    if thread.crit_id is some(crit_id) {
+      @crit.add(crit_id)
+      @crit_painter.add((crit_id, thread.painter_id))
+    }
+
     if thread.revealed_at is some(at) {
       @revealed.add(at)
     } else {
@@ -172,6 +180,11 @@ pub type State {
 }
 
 pub State is store.Tables
+
+// The mutations' claims use this, so that they'd notice a mistake in access.stet.
+pub spec fn State.is_waiting_to_begin(self, thread: Thread) -> Bool {
+  thread.crit_id is some(id) and @crits.row(id)?.stage is some(:hanging)
+}
 
 pub const database = saved_state.Database<State>.new()
 
@@ -335,5 +348,17 @@ pub State is saved_state.Stored {
       crit_rules.deleting(before, after, by),
     )
     proved require deleting
+
+    hanging = tx.keeps_rule(
+      "a student on the roll hangs one painting, until the crit closes",
+      crit_rules.hanging(before, after),
+    )
+    proved require hanging
+
+    waiting_to_begin = tx.keeps_rule(
+      "nobody responds to a crit's painting before the crit begins",
+      crit_rules.waiting_to_begin(before, after),
+    )
+    proved require waiting_to_begin
   }
 }

@@ -24,9 +24,10 @@ pub fn opening(
   words: ThreeWords = meant,
   text: Statement = statement,
   photo: Photo? = none,
+  crit_id: Text? = none,
 ) -> ExportCall<Text> {
   label = Label { title, medium: "Oil on linen", place: "North wall" }
-  Server.threads.open(photo, NewThread { label, seal: Seal { statement: text, words } })
+  Server.threads.open(crit_id, photo, NewThread { label, seal: Seal { statement: text, words } })
 }
 
 pub fn saying(thread_id: Text, text: CommentText) -> ExportCall<()> {
@@ -81,4 +82,8 @@ pub fn Class.new() -> Class {
 pub fn Class.changing_roll(self, names: [Str]) -> ExportCall<Roll> {
   saved = @tess.send(Server.crits.one(@id)).roll else panic("a tutor sees the roll")
   Server.crits.change_roll(@id, Edit.of(saved, roll_of(@tess, names)))
+}
+
+pub fn Class.hanging(self, title: Title, words: ThreeWords = meant) -> ExportCall<Text> {
+  opening(title, words: words, crit_id: @id)
 }

@@ -7,9 +7,12 @@ import ../share/limits { fewest_listed_words, most_silent_threads }
 import ./access { Action }
 import ./account
 import ./roles
-import ./state { Label, Seat, State, Statement, Term, ThreeWords }
+import ./state { Label, Seat, Stage, State, Statement, Term, ThreeWords, Title }
 
 pub data Seal { statement: Statement, words: ThreeWords }
+
+// The crit that a thread is in.
+pub data InCrit { id: Text, title: Title, stage: Stage }
 
 // `seal` is none while it's someone else's secret.
 pub data Thread {
@@ -18,6 +21,7 @@ pub data Thread {
   has_photo: Bool,
   painter_id: Text,
   painter: Text,
+  crit: InCrit?,
   terms: List<Term>,
   opened_at: Moment,
   revealed_at: Moment?,
@@ -40,34 +44,50 @@ export query one(user: User, db: State, id: Text) -> Thread {
     has_photo: saved.photo is not none,
     painter_id: saved.painter_id,
     painter: account.name_of(db, saved.painter_id),
+    crit: in_crit(db, saved),
     terms: saved.terms,
     opened_at: saved.opened_at,
     revealed_at: saved.revealed_at,
     seal: access.seal(db, user, id).map(it => Seal { statement: it.statement, words: it.words }),
     seat: access.seat(user, saved),
-    allowed: access.allowed(user, saved),
+    allowed: access.allowed(db, user, saved),
     may_take_down: access.take_down_refusal(db, user, id, saved) is none,
   }
+}
+
+fn in_crit(db: State, saved: state.Thread) -> InCrit? {
+  crit = try access.crit_of(db, saved)
+  InCrit { id: try saved.crit_id, title: crit.title, stage: crit.stage }
 }
 
 pub data NewThread { label: Label, seal: Seal }
 
 pub type Photo = calls.Upload<8_000_000>
 
-// Returns the new thread's id. The photo is stored first, and then Opening's `save` is the
-// transaction.
-export mutation open(user: User, photo: Photo?, thread: NewThread) -> After<Opening, Text> {
-  claim if succeeds { result.value.seal == thread.seal }
+// Returns the new thread's id. With a `crit_id`, it's hung in that crit. The photo is stored first,
+// and then Opening's `save` is the transaction.
+export mutation open(
+  user: User,
+  crit_id: Text?,
+  photo: Photo?,
+  thread: NewThread,
+) -> After<Opening, Text> {
+  claim if succeeds {
+    result.value.seal == thread.seal and result.value.crit_id == crit_id
+  }
 
   access.check_may_open_thread(user)  // so that a stranger's file isn't even stored
-  After(Opening { photo, label: thread.label, seal: thread.seal })
+  After(Opening { crit_id, photo, label: thread.label, seal: thread.seal })
 }
 
-data Opening { photo: Photo?, label: Label, seal: Seal }
+data Opening { crit_id: Text?, photo: Photo?, label: Label, seal: Seal }
 
 Opening is backend_uploads.Change {
   fn save(self, user: User, edit db: State, edit tx: Tx, file: SavedFile?) -> Text {
     claim if succeeds { is_sealed(db, result, @seal) }
+    claim if succeeds {
+      db.threads.row(result) is some(opened) and opened.crit_id == @crit_id
+    }
 
     access.check_may_open_thread(user)
     if file?.is_picture() == false {
@@ -80,7 +100,11 @@ Opening is backend_uploads.Change {
       )
     }
 
-    terms = db.word_list.all().values()
+    terms = match @crit_id {
+      some(crit_id) => access.crit(db, user, crit_id, :hang).terms
+      none => db.word_list.all().values()
+    }
+
     if terms.size < fewest_listed_words {
       fail calls.invalid("The word list is too short. Ask your tutor to add to it.")
     }
@@ -91,6 +115,7 @@ Opening is backend_uploads.Change {
       photo: file,
       terms,
       opened_at: tx.now,
+      crit_id: @crit_id,
     }
 
     check_offered(thread, @seal.words)
@@ -124,7 +149,8 @@ export mutation end_silence(user: User, edit db: State, edit tx: Tx, id: Text) {
     == (roles.is_tutor(user.role)
       and (old db).threads.row(id) is some(thread)
       and thread.painter_id != user.id
-      and thread.is_silent())
+      and thread.is_silent()
+      and not (old db).is_waiting_to_begin(thread))
   claim if succeeds { db.threads.row(id)?.revealed_at is not none }
 
   saved = access.thread(db, user, id, :end_silence)

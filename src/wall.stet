@@ -7,11 +7,14 @@ import ./results
 import ./roles
 import ./state { Label, State, Thread, Title }
 
+pub data CritLink { id: Text, title: Title }
+
 pub data Card {
   key id: Text,
   label: Label,
   has_photo: Bool,
   painter: Text,
+  crit: CritLink?,
   opened_at: Moment,
   revealed_at: Moment?,
   is_mine: Bool,
@@ -81,11 +84,17 @@ pub fn card(db: State, user: User, id: Str) -> Card {
     label: thread.label,
     has_photo: thread.photo is not none,
     painter: account.name_of(db, thread.painter_id),
+    crit: crit_link(db, thread),
     opened_at: thread.opened_at,
     revealed_at: thread.revealed_at,
     is_mine: access.seat(user, thread) is :painter,
-    needs_my_words: access.allowed(user, thread).has(:choose_words) and not choosers.has(user.id),
+    needs_my_words: access.allowed(db, user, thread).has(:choose_words)
+      and not choosers.has(user.id),
     chooser_count: choosers.size,
     comparison: results.of_thread(user, db, id),
   }
+}
+
+fn crit_link(db: State, thread: Thread) -> CritLink? {
+  CritLink { id: try thread.crit_id, title: (try access.crit_of(db, thread)).title }
 }

@@ -26,8 +26,9 @@ h3 { font-size: 1.3rem; font-style: italic }
 h3 a { color: inherit; text-decoration: none }
 h3 a:hover { color: var(--primary-text) }
 
-/* The title's link covers its whole card. */
+/* The title's link covers its whole card, apart from the link to its crit. */
 h3 a::after { content: ""; position: absolute; inset: 0; z-index: 1 }
+.in-crit a { position: relative; z-index: 2 }
 
 .turnout { --gap: .5rem; margin-top: .2rem }
 .verdicts { display: flex; flex-wrap: wrap; gap: 0 .7rem }

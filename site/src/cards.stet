@@ -5,13 +5,13 @@ import ../../src/comparison { Comparison }
 import ../../src/wall { Card }
 import ./painting { BlankCanvas }
 
-pub view Cards(cards: List<Card>) {
+pub view Cards(cards: List<Card>, shows_crit: Bool = true) {
   <ul class="cards">
-    for card in cards { <ThreadCard card={card}/> }
+    for card in cards { <ThreadCard card={card} shows_crit={shows_crit}/> }
   </ul>
 }
 
-view ThreadCard(card: Card) {
+view ThreadCard(card: Card, shows_crit: Bool) {
   <li>
     <div class="bay">
       if card.has_photo {
@@ -26,6 +26,9 @@ view ThreadCard(card: Card) {
       "{card.painter} · "
       <RelativeTime at={card.revealed_at else card.opened_at} is_past={true}/>
     </p>
+    if shows_crit and card.crit is some(crit) {
+      <p class="muted in-crit">"In " <a href="/crits/{crit.id}">{crit.title}</a></p>
+    }
     if card.comparison is some(found) { <Verdicts found={found}/> } else { <Turnout card={card}/> }
   </li>
 }

@@ -4,6 +4,7 @@ import editing { Draft }
 import router
 import widgets/toasts
 import ../../share/limits { fewest_listed_words }
+import ../../src/crits
 import ../../src/threads { NewThread }
 import ../../src/word_list { Term }
 import ./layout { Field, Shell }
@@ -23,11 +24,31 @@ view OpenScreen() at "/open" in Shell {
   if @terms.size < fewest_listed_words {
     <p class="empty">"The word list is too short to choose from. Ask your tutor to add to it."</p>
   } else {
-    <OpenForm terms={@terms}/>
+    <OpenForm crit_id={none} terms={@terms}/>
   }
 }
 
-view OpenForm(terms: List<Term>) {
+view HangScreen(id: Text) at "/crits/{id}/hang" in Shell {
+  live crit = await Server.crits.one(id)
+
+  <title>"Hang your painting"</title>
+  <header>
+    <hgroup>
+      <h1>"Hang your painting"</h1>
+      <p>
+        "In " <a href="/crits/{id}">{@crit.title}</a>
+        ". Once the crit has begun, you can't withdraw it."
+      </p>
+    </hgroup>
+  </header>
+  if @crit.allowed.has(:hang) {
+    <OpenForm crit_id={id} terms={@crit.terms}/>
+  } else {
+    <p class="empty">"You can't hang a painting in this crit now."</p>
+  }
+}
+
+view OpenForm(crit_id: Text?, terms: List<Term>) {
   var draft = Draft<NewThread>.blank()
   var photo: File? = none
   var is_preparing_photo = false
@@ -37,7 +58,7 @@ view OpenForm(terms: List<Term>) {
     edits={edit @draft}
     key={1}
     on.submit={
-      id = await Server.threads.open(@photo, form)
+      id = await Server.threads.open(crit_id, @photo, form)
       toasts.show("Sealed. Your silence has begun.")
       router.push("/threads/{id}")
     }

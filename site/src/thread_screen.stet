@@ -66,5 +66,8 @@ view WallLabel(thread: Thread) {
     for i, detail in [thread.label.medium, thread.label.place] key i {
       if not detail.is_blank() { <p class="muted">{detail}</p> }
     }
+    if thread.crit is some(crit) {
+      <p class="muted">"In " <a href="/crits/{crit.id}">{crit.title}</a></p>
+    }
   </div>
 }

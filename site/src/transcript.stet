@@ -55,7 +55,12 @@ view Transcript(thread: Thread, comments: List<Comment>) {
     <Composer thread={thread} replying_to={edit @replying_to}/>
   } else {
     <p class="hush">
-      <Icon name={icons.message_circle_off}/>"You can reply once the silence ends."
+      <Icon name={icons.message_circle_off}/>
+      if thread.seat is :painter {
+        "You can reply once the silence ends."
+      } else {
+        "Words and comments wait until the crit begins."
+      }
     </p>
   }
 }

@@ -1,0 +1,132 @@
+// A crit's first stage, in which students hang their paintings and nobody responds.
+import calls { Edit }
+import tasks
+import test_tabs { css }
+import server/scenarios
+import ./account { signed_in }
+import ./crits
+import ./impressions
+import ./main { play }
+import ./notebook
+import ./people { id_of }
+import ./studio { Class, meant, opening, roll_of, saying, setting_up }
+import ./threads
+import ./word_list
+
+test "each student on the roll hangs one painting, and may hang again once it's gone"
+    with scenarios {
+  play(() => {
+    class = Class()
+    harbor = class.ann.send(class.hanging("Harbor"))
+    _ = class.ben.send(class.hanging("Depot"))
+    expect class.ann.send(class.hanging("Field")) fails e
+      and e.message == "You already have a painting in this crit."
+    for other in [copy class.fay, copy class.tess] {
+      expect other.send(class.hanging("Field")) fails e and e.kind is :forbidden
+    }
+
+    expect class.ann.send(opening("Field", crit_id: "made-up")) fails e and e.kind is :not_found
+    _ = class.ann.send(opening("Outside"))
+    each(copy class.ann, copy class.tess).send(Server.threads.take_down(harbor))
+    _ = class.ann.send(class.hanging("Field"))
+    expect class.fay.send(Server.crits.one(class.id)).cards.map(it => it.label.title)
+      == ["Depot", "Field"]
+  })
+}
+
+test "a painting has its crit's list, however short the studio's has become" with scenarios {
+  play(() => {
+    class = Class()
+    listed = class.ann.send(Server.word_list.list())
+    for term in listed { class.tess.send(Server.word_list.remove(term.word)) }
+    class.tess.send(Server.word_list.add("warm", ""))
+    expect class.ann.send(class.hanging("Harbor", words: ["bold", "raw", "warm"])) fails e
+      and e.message.starts_with("“warm” isn't on the tutor's list")
+    harbor = class.ann.send(class.hanging("Harbor"))
+    expect class.ben.send(Server.threads.one(harbor)).terms == listed
+  })
+}
+
+test "nobody responds before the crit begins, though the painter may keep notes" with scenarios {
+  play(() => {
+    class = Class()
+    harbor = class.ann.send(class.hanging("Harbor"))
+    for (person, call) in [
+      (copy class.ben, Server.impressions.choose(harbor, meant)),
+      (copy class.ben, saying(harbor, "Hm.")),
+      (copy class.fay, saying(harbor, "Hm.")),
+      (copy class.tess, saying(harbor, "Hm.")),
+      (copy class.tess, Server.threads.end_silence(harbor)),
+    ] {
+      expect person.send(call) fails e and e.message == "The crit hasn't begun yet."
+    }
+
+    _ = class.ann.send(Server.notebook.save(harbor, Edit.of("", "Too blue?")))
+  })
+}
+
+test "a crit can be deleted only while it has no paintings" with scenarios {
+  play(() => {
+    class = Class()
+    harbor = class.ann.send(class.hanging("Harbor"))
+    expect class.tess.send(Server.crits.delete(class.id)) fails e
+      and e.message == "A crit that has paintings can't be deleted."
+    class.ann.send(Server.threads.take_down(harbor))
+    class.tess.send(Server.crits.delete(class.id))
+  })
+}
+
+test "a painting that's hung as its crit is deleted isn't left without one" with scenarios {
+  play(() => {
+    simulate(only: [], () => {
+      class = Class()
+      replies = tasks.map_index(2, i => if i == 0 {
+        class.ann.post_call(class.hanging("Harbor"))
+      } else {
+        class.tess.post_call(Server.crits.delete(class.id))
+      })
+
+      expect replies.map(reply => reply.status()) is [200, 403] | [404, 200]
+    })
+  })
+}
+
+test "a tutor who is silent in one crit can't change its roll, but can another's" with scenarios {
+  play(() => {
+    class = Class()
+    _ = class.ben.send(class.hanging("Depot"))
+    signed_in("admin").send(Server.people.set_role(id_of(class.tess, "ben"), :tutor))
+    expect class.ben.send(class.changing_roll(["ann", "ben"])) fails e
+      and e.message.contains("your own painting is silent")
+
+    (was, now) = (roll_of(class.tess, ["ann", "cat"]), roll_of(class.tess, ["ann", "fay"]))
+    dawn = class.ben.send(setting_up("Dawn", was))
+    _ = class.ben.send(Server.crits.change_roll(dawn, Edit.of(was, now)))
+  })
+}
+
+test "a student hangs a painting from the crit's page, and it links back"
+    with scenarios, test_tabs {
+  play(() => {
+    Class { tess, ann, ben, fay, id, .. } = Class()
+    tess.send(Server.word_list.remove("airy"))
+    expect not fay.open_tab("/crits/{id}").is_visible("Hang your painting")
+    tab = ann.open_tab("/crits/{id}")
+    tab.click("Hang your painting")
+    tab.type("Title", "Harbor")
+    tab.type("Your statement", "June.")
+    for word in ["airy", "bold", "raw"] { tab.click(word) }
+    tab.click("Seal and fall silent")
+    expect tab.is_visible("You're keeping silent")
+    tab.click("Night")
+    expect tab.texts(css("h1, .cards h3")) == ["Night", "Harbor"]
+    expect not tab.is_visible("Hang your painting")
+
+    wall = ben.open_tab("/")
+    expect wall.texts(css(".in-crit")) == ["In Night"] and not wall.is_visible("Needs your words")
+    expect wall.attribute(css(".in-crit a"), "href") == "/crits/{id}"
+    wall.click("Harbor")
+    expect wall.is_visible("Words and comments wait until the crit begins.")
+    expect not wall.is_visible("These are my words")
+  })
+}
