@@ -65,14 +65,16 @@ table refusal(action: Action, place: Seat, is_silent: Bool) -> Str? {
 }
 
 // A crit refuses these as well, in its paintings.
-table refusal_by_crit(action: Action, stage: Stage) -> Str? {
-  :choose_words or :comment or :end_silence | :hanging => "The crit hasn't begun yet."
-  _                                         | _        => none
+table refusal_by_crit(action: Action, stage: Stage, is_on_roll: Bool) -> Str? {
+  :choose_words or :comment or :end_silence | :hanging | _     => "The crit hasn't begun yet."
+  :choose_words                             | _        | false => "Only students on this crit's roll choose words."
+  _                                         | _        | _     => none
 }
 
 fn thread_refusal(user: User, saved: Thread, within: Crit?, action: Action) -> Str? {
   if refusal(action, seat(user, saved), saved.is_silent()) is some(reason) { return reason }
-  refusal_by_crit(action, (try within).stage)
+  crit = try within
+  refusal_by_crit(action, crit.stage, is_on_roll(user, crit))
 }
 
 // Returns none for a thread that's outside any crit.
@@ -108,12 +110,13 @@ pub fn thread(db: State, user: User, id: Str, action: Action) -> Thread {
 }
 
 // Withdrawing a thread and opening another would change the sealed words. So the painter may only
-// while there has been no response to learn from.
+// while there has been no response to learn from, and not once their crit has begun.
 pub fn take_down_refusal(db: State, user: User, id: Text, saved: Thread) -> Str? {
   is_untouched = saved.is_silent()
     and db.impressions.count_under(id) == 0
     and db.comments.count_under(id) == 0
     and not saved.has_lost_comment
+    and crit_of(db, saved)?.stage is none | some(:hanging)
   match seat(user, saved) {
     :tutor => none
     :painter if is_untouched => none
@@ -122,9 +125,11 @@ pub fn take_down_refusal(db: State, user: User, id: Text, saved: Thread) -> Str?
   }
 }
 
-pub fn check_may_take_down(db: State, user: User, id: Text) {
+// Returns the thread.
+pub fn thread_to_take_down(db: State, user: User, id: Text) -> Thread {
   saved = thread(db, user, id, :read)
   if take_down_refusal(db, user, id, saved) is some(reason) { fail calls.forbidden(reason) }
+  saved
 }
 
 // Returns their ids, with the newest first.
@@ -181,7 +186,7 @@ pub fn check_may_set_up_crit(user: User) {
   if not may_set_up_crit(user) { fail calls.forbidden("Only a tutor can set up a crit.") }
 }
 
-pub type CritAction = read | hang | change_roll | delete
+pub type CritAction = read | hang | change_roll | begin | delete
 
 // Says why an action isn't allowed, or none if it is.
 fn crit_refusal(db: State, user: User, id: Text, saved: Crit, action: CritAction) -> Str? {
@@ -195,6 +200,10 @@ fn crit_refusal(db: State, user: User, id: Text, saved: Crit, action: CritAction
     _ if is_silent_in(db, user, id) =>
       "You can't run this crit while your own painting is silent in it."
     :change_roll => none
+    :begin if saved.stage is not :hanging => "The crit has already begun."
+    :begin if db.threads.count_by(it => it.crit, id) == 0 =>
+      "A crit can't begin until it has a painting."
+    :begin => none
   }
 }
 
@@ -202,6 +211,10 @@ fn hanging_refusal(db: State, user: User, id: Text, saved: Crit) -> Str? {
   if not is_on_roll(user, saved) { return "Only students on this crit's roll hang a painting." }
   if db.threads.count_by(it => it.crit_painter, (id, user.id)) > 0 {
     return "You already have a painting in this crit."
+  }
+
+  if saved.taken_down.has(user.id) {
+    return "Your painting was taken down after the crit began, so you can't hang another."
   }
 
   none

@@ -15,18 +15,29 @@ pub fn setting_up(before: State, after: State, by: Author) -> Bool {
   })
 }
 
+// The fields that may change have the rules `running`, `moving_on`, `one_seal` and `barring`.
 pub fn staying_put(before: State, after: State) -> Bool {
   after.crits.all_changes(before.crits, (_, old_crit, new_crit) => {
     (some(was), some(now)) = (old_crit, new_crit) else return true
-    now == Crit { ..was, roll: now.roll }
+    now == Crit { ..was, roll: now.roll, stage: now.stage, taken_down: now.taken_down }
   })
 }
 
 pub fn running(before: State, after: State, by: Author) -> Bool {
   after.crits.all_changes(before.crits, (id, old_crit, new_crit) => {
     (some(was), some(now)) = (old_crit, new_crit) else return true
-    now.roll == was.roll
+    (now.roll == was.roll and now.stage == was.stage)
       or (roles.is_tutor(by.rank) and silent_in(before, id).all(it => it.painter_id != by.id))
+  })
+}
+
+pub fn moving_on(before: State, after: State) -> Bool {
+  after.crits.all_changes(before.crits, (id, old_crit, new_crit) => {
+    (some(was), some(now)) = (old_crit, new_crit) else return true
+    match (was.stage, now.stage) {
+      (:hanging, :looking) => after.threads.count_by(it => it.crit, id) > 0
+      else => now.stage == was.stage
+    }
   })
 }
 
@@ -65,6 +76,50 @@ pub fn waiting_to_begin(before: State, after: State) -> Bool {
     and after.threads.all_changes(before.threads, (id, _, thread) => {
       thread?.revealed_at is none or not is_waiting(before, id)
     })
+}
+
+// `hanging` refuses a second painting while the first is up, so this is about one that goes. Its
+// painter didn't withdraw it, is remembered for as long as the crit lasts, and hangs no other.
+pub fn one_seal(before: State, after: State, by: Author) -> Bool {
+  never_forgets = after.crits.all_changes(before.crits, (_, old_crit, new_crit) => {
+    (some(was), some(now)) = (old_crit, new_crit) else return true
+    was.taken_down.all(id => now.taken_down.has(id))
+  })
+
+  never_forgets and after.threads.all_changes(before.threads, (id, old_thread, new_thread) => {
+    match (old_thread, new_thread) {
+      (some(gone), none) if gone.crit_id is some(crit_id) and not is_waiting(before, id) =>
+        gone.painter_id != by.id and is_barred(after, crit_id, gone.painter_id)
+      (none, some(hung)) if hung.crit_id is some(crit_id) =>
+        not is_barred(after, crit_id, hung.painter_id)
+      else => true
+    }
+  })
+}
+
+// Otherwise a slip could shut out someone who is entitled to hang.
+pub fn barring(before: State, after: State) -> Bool {
+  after.crits.all_changes(before.crits, (id, old_crit, new_crit) => {
+    now = new_crit else return true
+    now.taken_down.all(painter_id => {
+      was = old_crit else return false
+      was.taken_down.has(painter_id)
+        or (was.stage is not :hanging
+          and after.threads.count_by(it => it.crit_painter, (id, painter_id))
+            < before.threads.count_by(it => it.crit_painter, (id, painter_id)))
+    })
+  })
+}
+
+fn is_barred(db: State, crit_id: Text, painter_id: Text) -> Bool {
+  db.crits.get(crit_id) is some(crit) and crit.taken_down.has(painter_id)
+}
+
+// `rules.choosing` says that they're a student, and that the words are their own.
+pub fn choosing_on_roll(before: State, after: State) -> Bool {
+  after.impressions.all_changes(before.impressions, ((thread_id, classmate_id), _, chosen) => {
+    chosen is none or crit_of(before, thread_id)?.roll.has(classmate_id) != false
+  })
 }
 
 fn is_waiting(db: State, thread_id: Text) -> Bool {

@@ -1,9 +1,10 @@
 // These tests break each rule about crits on purpose, as rules.tests does for the rest.
 import ./roles { Role }
 import ./rules { choose, end, is_allowed_from, open, post, sample, take_down }
-import ./state { Term }
+import ./state { Stage, Term }
 
-// The crit "empty" has no paintings. Ann has hung "early" in the crit "hanging".
+// The crit "empty" has no paintings. Ann has hung "early" in the crit "hanging", and "hung" in
+// "looking", where Cy's painting has been taken down.
 fn studio() -> State {
   var db = sample()
   for word in ["airy", "heavy"] {
@@ -11,7 +12,10 @@ fn studio() -> State {
     db.word_list.put(word, term)
   }
 
-  for id in ["empty", "hanging"] { set_up(edit db, id) }
+  for id in ["empty", "hanging", "looking"] { set_up(edit db, id) }
+  hang(edit db, "hung", "ann", "looking")
+  move(edit db, "looking", :looking)
+  bar(edit db, "looking", "cy")
   hang(edit db, "early", "ann", "hanging")
   db
 }
@@ -29,6 +33,14 @@ fn set_up(edit db: State, id: Str) {
 fn hang(edit db: State, id: Str, painter_id: Str, crit_id: Text) {
   open(edit db, id, painter_id)
   _ = db.threads.update(id, thread => { thread.crit_id = crit_id })
+}
+
+fn move(edit db: State, id: Str, stage: Stage) {
+  _ = db.crits.update(id, crit => { crit.stage = stage })
+}
+
+fn bar(edit db: State, id: Str, painter_id: Text) {
+  _ = db.crits.update(id, crit => crit.taken_down.push(painter_id))
 }
 
 fn change_roll(edit db: State, id: Str) {
@@ -68,6 +80,8 @@ test "only a tutor who isn't silent in a crit changes its stage or its roll" {
   expect not is_allowed("bo", db => change_roll(edit db, "empty"))
   expect is_allowed("ann", role: :tutor, db => change_roll(edit db, "empty"))
   expect not is_allowed("ann", role: :admin, db => change_roll(edit db, "hanging"))
+  expect not is_allowed("ann", role: :admin, db => move(edit db, "hanging", :looking))
+  expect not is_allowed("bo", db => move(edit db, "hanging", :looking))
 }
 
 test "only a tutor deletes a crit, and only one that has no paintings" {
@@ -98,4 +112,37 @@ test "nobody responds to a crit's painting before the crit begins" {
   expect not is_allowed("bo", db => choose(edit db, "early", "bo"))
   expect not is_allowed("bo", db => post(edit db, "early", "bo"))
   expect not is_allowed("tess", db => end(edit db, "early"))
+}
+
+test "a crit begins once it has a painting, and never goes back" {
+  expect is_allowed("tess", db => move(edit db, "hanging", :looking))
+  expect not is_allowed("tess", db => move(edit db, "empty", :looking))
+  expect not is_allowed("tess", db => move(edit db, "looking", :hanging))
+}
+
+test "once a crit has begun, no student gets a second seal in it" {
+  expect is_allowed("bo", db => hang(edit db, "new", "bo", "looking"))
+  expect not is_allowed("cy", db => hang(edit db, "new", "cy", "looking"))
+  expect not is_allowed("tess", db => _ = db.crits.update("looking", it => it.taken_down.clear()))
+  expect not is_allowed("tess", db => take_down(edit db, "hung"))
+  for user_id in ["tess", "ann"] {
+    expect (user_id == "tess") == is_allowed(user_id, db => {
+      take_down(edit db, "hung")
+      bar(edit db, "looking", "ann")
+    })
+  }
+}
+
+test "a painter is barred from a crit only as their thread is taken down after it has begun" {
+  expect not is_allowed("tess", db => bar(edit db, "looking", each("ann", "bo")))
+  expect not is_allowed("tess", db => {
+    take_down(edit db, "early")
+    bar(edit db, "hanging", "ann")
+  })
+}
+
+test "only students on the roll choose words in a crit" {
+  expect is_allowed("cy", db => choose(edit db, "hung", "cy"))
+  expect not is_allowed("di", db => choose(edit db, "hung", "di"))
+  expect is_allowed("di", db => post(edit db, "hung", "di"))
 }

@@ -86,6 +86,11 @@ fn check_are_students(tx: Tx, ids: [Text]) {
   }
 }
 
+export mutation begin(user: User, edit db: State, id: Text) {
+  saved = access.crit(db, user, id, :begin)
+  db.crits.put(id, state.Crit { ..saved, stage: :looking })
+}
+
 export mutation delete(user: User, edit db: State, id: Text) {
   _ = access.crit(db, user, id, :delete)
   db.crits.remove(id)

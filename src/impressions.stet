@@ -41,6 +41,7 @@ export mutation choose(user: User, edit db: State, thread_id: Text, words: Three
       and thread.painter_id != user.id
       and thread.is_silent()
       and not (old db).is_waiting_to_begin(thread)
+      and not (old db).is_off_roll(thread, user.id)
       and words.all(word => thread.offers(word)))
   claim if succeeds {
     access.inside(db.impressions.row((thread_id, user.id)))?.words == words

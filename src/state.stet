@@ -62,6 +62,10 @@ pub data Crit {
   roll: Roll,
   set_up_at: Moment,
   stage: Stage = :hanging,
+
+  // The painters whose threads were taken down after it began. It's apart from the roll, so that no
+  // change to that gives them a second seal.
+  taken_down: List<Text> = [],
 }
 
 // A thread has its own copy of the word list, so that everyone in it chooses from the same words.
@@ -181,9 +185,13 @@ pub type State {
 
 pub State is store.Tables
 
-// The mutations' claims use this, so that they'd notice a mistake in access.stet.
+// The mutations' claims use these two, so that they'd notice a mistake in access.stet.
 pub spec fn State.is_waiting_to_begin(self, thread: Thread) -> Bool {
   thread.crit_id is some(id) and @crits.row(id)?.stage is some(:hanging)
+}
+
+pub spec fn State.is_off_roll(self, thread: Thread, user_id: Text) -> Bool {
+  thread.crit_id is some(id) and @crits.row(id) is some(crit) and not crit.roll.has(user_id)
 }
 
 pub const database = saved_state.Database<State>.new()
@@ -349,6 +357,12 @@ pub State is saved_state.Stored {
     )
     proved require deleting
 
+    moving_on = tx.keeps_rule(
+      "a crit begins once it has a painting, and never goes back",
+      crit_rules.moving_on(before, after),
+    )
+    proved require moving_on
+
     hanging = tx.keeps_rule(
       "a student on the roll hangs one painting, until the crit closes",
       crit_rules.hanging(before, after),
@@ -360,5 +374,23 @@ pub State is saved_state.Stored {
       crit_rules.waiting_to_begin(before, after),
     )
     proved require waiting_to_begin
+
+    one_seal = tx.keeps_rule(
+      "once a crit has begun, no student gets a second seal in it",
+      crit_rules.one_seal(before, after, by),
+    )
+    proved require one_seal
+
+    barring = tx.keeps_rule(
+      "a painter is barred from a crit only as their thread is taken down after it has begun",
+      crit_rules.barring(before, after),
+    )
+    proved require barring
+
+    choosing_on_roll = tx.keeps_rule(
+      "only students on the roll choose words in a crit",
+      crit_rules.choosing_on_roll(before, after),
+    )
+    proved require choosing_on_roll
   }
 }

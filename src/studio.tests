@@ -87,3 +87,12 @@ pub fn Class.changing_roll(self, names: [Str]) -> ExportCall<Roll> {
 pub fn Class.hanging(self, title: Title, words: ThreeWords = meant) -> ExportCall<Text> {
   opening(title, words: words, crit_id: @id)
 }
+
+// Ann, Ben and Cat hang their paintings, and Tess begins the crit. Returns the threads' ids.
+pub fn Class.begin(self) -> (Text, Text, Text) {
+  harbor = @ann.send(@hanging("Harbor"))
+  depot = @ben.send(@hanging("Depot", words: ["airy", "bold", "raw"]))
+  sink = @cat.send(@hanging("Sink", words: ["heavy", "lonely", "still"]))
+  @tess.send(Server.crits.begin(@id))
+  (harbor, depot, sink)
+}

@@ -7,12 +7,12 @@ import ../share/limits { fewest_listed_words, most_silent_threads }
 import ./access { Action }
 import ./account
 import ./roles
-import ./state { Label, Seat, Stage, State, Statement, Term, ThreeWords, Title }
+import ./state { Label, Roll, Seat, Stage, State, Statement, Term, ThreeWords, Title }
 
 pub data Seal { statement: Statement, words: ThreeWords }
 
-// The crit that a thread is in.
-pub data InCrit { id: Text, title: Title, stage: Stage }
+// The crit that a thread is in. `roll` is none for anyone but a tutor.
+pub data InCrit { id: Text, title: Title, stage: Stage, is_on_roll: Bool, roll: Roll? }
 
 // `seal` is none while it's someone else's secret.
 pub data Thread {
@@ -44,7 +44,7 @@ export query one(user: User, db: State, id: Text) -> Thread {
     has_photo: saved.photo is not none,
     painter_id: saved.painter_id,
     painter: account.name_of(db, saved.painter_id),
-    crit: in_crit(db, saved),
+    crit: in_crit(db, user, saved),
     terms: saved.terms,
     opened_at: saved.opened_at,
     revealed_at: saved.revealed_at,
@@ -55,9 +55,15 @@ export query one(user: User, db: State, id: Text) -> Thread {
   }
 }
 
-fn in_crit(db: State, saved: state.Thread) -> InCrit? {
+fn in_crit(db: State, user: User, saved: state.Thread) -> InCrit? {
   crit = try access.crit_of(db, saved)
-  InCrit { id: try saved.crit_id, title: crit.title, stage: crit.stage }
+  InCrit {
+    id: try saved.crit_id,
+    title: crit.title,
+    stage: crit.stage,
+    is_on_roll: access.is_on_roll(user, crit),
+    roll: access.roll(user, crit),
+  }
 }
 
 pub data NewThread { label: Label, seal: Seal }
@@ -158,7 +164,11 @@ export mutation end_silence(user: User, edit db: State, edit tx: Tx, id: Text) {
 }
 
 export mutation take_down(user: User, edit db: State, id: Text) {
-  access.check_may_take_down(db, user, id)
+  saved = access.thread_to_take_down(db, user, id)
+  if saved.crit_id is some(crit_id) and access.crit_of(db, saved)?.stage is not some(:hanging) {
+    _ = db.crits.update(crit_id, crit => crit.taken_down.push(saved.painter_id))
+  }
+
   db.threads.remove(id)
   db.seals.remove(id)
   db.notebooks.remove(id)

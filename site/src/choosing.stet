@@ -23,6 +23,16 @@ pub view MyWords(thread: Thread, chosen: ThreeWords?) {
   </div>
 }
 
+pub view OffRoll(chosen: ThreeWords?) {
+  <div class="card stack">
+    <p class="muted">"You aren't on this crit's roll, so you don't choose words in it."</p>
+    if chosen is some(words) {
+      <h2 class="eyebrow">"The words that you chose still count"</h2>
+      <Words words={words}/>
+    }
+  </div>
+}
+
 view ChoosingForm(thread: Thread, chosen: ThreeWords?, on.close) {
   var draft =
     Draft<ThreeWords>.blank().preset((edit new) => if chosen is some(words) { new.set(words) })

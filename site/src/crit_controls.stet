@@ -20,6 +20,9 @@ pub view CritControls(crit: Crit) {
         <RollDialog id={crit.id} roll={roll} on.close={@is_changing_roll = false}/>
       }
     }
+    if crit.allowed.has(:begin) {
+      <button class="primary" on.click={await ask_and_begin(crit)}>"Begin the crit"</button>
+    }
   </div>
 }
 
@@ -46,6 +49,13 @@ view RollDialog(id: Text, roll: Roll, on.close) {
       </footer>
     </form>
   </dialog.Dialog>
+}
+
+fn ask_and_begin(crit: Crit) {
+  detail = "Students can then choose words, and nobody can withdraw. A latecomer may still hang. This can't be undone."
+  if await dialog.confirm("Begin “{crit.title}”?", detail: detail, accept: "Begin") {
+    await Server.crits.begin(crit.id)
+  }
 }
 
 fn ask_and_delete(crit: Crit) {

@@ -15,10 +15,14 @@ pub view TakeDownButton(thread: Thread) {
 }
 
 fn ask_and_take_down(thread: Thread) {
-  detail = if thread.seat is :painter {
-    "Nobody has responded yet, so you can still start again."
-  } else {
-    "The seal, everyone's words and the whole discussion will be deleted for good."
+  loss = "The seal, everyone's words and the whole discussion will be deleted for good."
+  detail: Text = match (thread.seat, thread.crit) {
+    (:painter, some(crit)) if not crit.is_on_roll =>
+      "You're off this crit's roll, so you can't hang another."
+    (:painter, _) => "Nobody has responded yet, so you can still start again."
+    (_, some(crit)) if crit.stage is :looking =>
+      "{loss} {thread.painter} can't hang another in this crit."
+    else => loss
   }
 
   question = "Delete “{thread.label.title}”?"

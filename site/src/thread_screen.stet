@@ -3,7 +3,7 @@ import ../../src/discussion
 import ../../src/impressions { Impression }
 import ../../src/results
 import ../../src/threads { Thread }
-import ./choosing { Choosers, MyWords }
+import ./choosing { Choosers, MyWords, OffRoll }
 import ./layout { Shell }
 import ./transcript { Discussion }
 import ./findings { Findings }
@@ -55,6 +55,9 @@ view DuringSilence(thread: Thread, impressions: List<Impression>) {
 
   <Envelope thread={thread}/>
   if thread.allowed.has(:choose_words) { <MyWords thread={thread} chosen={@my_words}/> }
+  if thread.seat is :classmate and thread.crit?.is_on_roll == false {
+    <OffRoll chosen={@my_words}/>
+  }
   if thread.allowed.has(:end_silence) { <TutorPanel thread={thread} impressions={impressions}/> }
   <Choosers impressions={impressions}/>
 }

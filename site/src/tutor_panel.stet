@@ -30,6 +30,7 @@ pub view TutorPanel(thread: Thread, impressions: List<Impression>) {
 
 fn is_awaited(person: Person, thread: Thread, impressions: [Impression]) -> Bool {
   is_in_class(person)
+    and thread.crit?.roll?.has(person.id) != false
     and person.id != thread.painter_id
     and not impressions.any(it => it.classmate_id == person.id)
 }
