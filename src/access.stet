@@ -186,7 +186,7 @@ pub fn check_may_set_up_crit(user: User) {
   if not may_set_up_crit(user) { fail calls.forbidden("Only a tutor can set up a crit.") }
 }
 
-pub type CritAction = read | hang | change_roll | begin | delete
+pub type CritAction = read | hang | change_roll | begin | close | delete
 
 // Says why an action isn't allowed, or none if it is.
 fn crit_refusal(db: State, user: User, id: Text, saved: Crit, action: CritAction) -> Str? {
@@ -197,6 +197,7 @@ fn crit_refusal(db: State, user: User, id: Text, saved: Crit, action: CritAction
     :delete if db.threads.count_by(it => it.crit, id) > 0 =>
       "A crit that has paintings can't be deleted."
     :delete => none
+    _ if saved.stage is :closed => "The crit has closed."
     _ if is_silent_in(db, user, id) =>
       "You can't run this crit while your own painting is silent in it."
     :change_roll => none
@@ -204,10 +205,13 @@ fn crit_refusal(db: State, user: User, id: Text, saved: Crit, action: CritAction
     :begin if db.threads.count_by(it => it.crit, id) == 0 =>
       "A crit can't begin until it has a painting."
     :begin => none
+    :close if saved.stage is :hanging => "The crit hasn't begun yet."
+    :close => none
   }
 }
 
 fn hanging_refusal(db: State, user: User, id: Text, saved: Crit) -> Str? {
+  if saved.stage is :closed { return "The crit has closed, so nothing more can be hung." }
   if not is_on_roll(user, saved) { return "Only students on this crit's roll hang a painting." }
   if db.threads.count_by(it => it.crit_painter, (id, user.id)) > 0 {
     return "You already have a painting in this crit."

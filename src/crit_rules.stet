@@ -36,8 +36,18 @@ pub fn moving_on(before: State, after: State) -> Bool {
     (some(was), some(now)) = (old_crit, new_crit) else return true
     match (was.stage, now.stage) {
       (:hanging, :looking) => after.threads.count_by(it => it.crit, id) > 0
+      (:looking, :closed) => true
       else => now.stage == was.stage
     }
+  })
+}
+
+// `rules.ending` says that a silence never starts again.
+pub fn closing(before: State, after: State) -> Bool {
+  after.crits.all_changes(before.crits, (id, old_crit, new_crit) => {
+    (some(was), some(now)) = (old_crit, new_crit) else return true
+    if was.stage is :closed { return now.roll == was.roll }
+    now.stage is not :closed or silent_in(after, id).is_empty()
   })
 }
 

@@ -4,7 +4,7 @@ import ./rules { choose, end, is_allowed_from, open, post, sample, take_down }
 import ./state { Stage, Term }
 
 // The crit "empty" has no paintings. Ann has hung "early" in the crit "hanging", and "hung" in
-// "looking", where Cy's painting has been taken down.
+// "looking", where Cy's painting has been taken down. The crit "closed" has lost its paintings.
 fn studio() -> State {
   var db = sample()
   for word in ["airy", "heavy"] {
@@ -12,7 +12,8 @@ fn studio() -> State {
     db.word_list.put(word, term)
   }
 
-  for id in ["empty", "hanging", "looking"] { set_up(edit db, id) }
+  for id in ["empty", "hanging", "looking", "closed"] { set_up(edit db, id) }
+  move(edit db, "closed", :closed)
   hang(edit db, "hung", "ann", "looking")
   move(edit db, "looking", :looking)
   bar(edit db, "looking", "cy")
@@ -94,7 +95,7 @@ test "a student on the roll hangs one painting, until the crit closes" {
   expect is_allowed("bo", db => hang(edit db, "new", "bo", "hanging"))
   expect not is_allowed("di", db => hang(edit db, "new", "di", "hanging"))
   expect not is_allowed("ann", db => hang(edit db, "new", "ann", "hanging"))
-  expect not is_allowed("bo", db => hang(edit db, "new", "bo", "missing"))
+  expect not is_allowed("bo", db => hang(edit db, "new", "bo", each("missing", "closed")))
   expect not is_allowed("bo", db => for id in ["one", "two"] { hang(edit db, id, "bo", "hanging") })
   expect is_allowed("ann", db => take_down(edit db, "early"))
 }
@@ -117,7 +118,9 @@ test "nobody responds to a crit's painting before the crit begins" {
 test "a crit begins once it has a painting, and never goes back" {
   expect is_allowed("tess", db => move(edit db, "hanging", :looking))
   expect not is_allowed("tess", db => move(edit db, "empty", :looking))
+  expect not is_allowed("tess", db => move(edit db, "empty", :closed))
   expect not is_allowed("tess", db => move(edit db, "looking", :hanging))
+  expect not is_allowed("tess", db => move(edit db, "closed", each(:hanging, :looking)))
 }
 
 test "once a crit has begun, no student gets a second seal in it" {
@@ -145,4 +148,13 @@ test "only students on the roll choose words in a crit" {
   expect is_allowed("cy", db => choose(edit db, "hung", "cy"))
   expect not is_allowed("di", db => choose(edit db, "hung", "di"))
   expect is_allowed("di", db => post(edit db, "hung", "di"))
+}
+
+test "a closed crit has no silent painting, and its roll never changes" {
+  expect not is_allowed("tess", db => move(edit db, "looking", :closed))
+  expect not is_allowed("tess", db => change_roll(edit db, "closed"))
+  expect is_allowed("tess", db => {
+    end(edit db, "hung")
+    move(edit db, "looking", :closed)
+  })
 }

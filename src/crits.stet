@@ -91,6 +91,17 @@ export mutation begin(user: User, edit db: State, id: Text) {
   db.crits.put(id, state.Crit { ..saved, stage: :looking })
 }
 
+export mutation close(user: User, edit db: State, edit tx: Tx, id: Text) {
+  saved = access.crit(db, user, id, :close)
+  for thread_id in access.paintings(db, user, id) {
+    _ = db.threads.update(thread_id, thread => if thread.is_silent() {
+      thread.revealed_at = tx.now
+    })
+  }
+
+  db.crits.put(id, state.Crit { ..saved, stage: :closed })
+}
+
 export mutation delete(user: User, edit db: State, id: Text) {
   _ = access.crit(db, user, id, :delete)
   db.crits.remove(id)

@@ -392,5 +392,11 @@ pub State is saved_state.Stored {
       crit_rules.choosing_on_roll(before, after),
     )
     proved require choosing_on_roll
+
+    closing = tx.keeps_rule(
+      "a closed crit has no silent painting, and its roll never changes",
+      crit_rules.closing(before, after),
+    )
+    proved require closing
   }
 }

@@ -9,6 +9,7 @@ import ./roll_picker { RollPicker }
 
 pub view CritControls(crit: Crit) {
   var is_changing_roll = false
+  var is_closing = false
 
   <div class="row">
     if crit.allowed.has(:delete) {
@@ -22,6 +23,12 @@ pub view CritControls(crit: Crit) {
     }
     if crit.allowed.has(:begin) {
       <button class="primary" on.click={await ask_and_begin(crit)}>"Begin the crit"</button>
+    }
+    if crit.allowed.has(:close) {
+      <button class="primary" on.click={@is_closing = true}>"Close the crit"</button>
+      if @is_closing {
+        <ClosingDialog crit={crit} on.close={@is_closing = false}/>
+      }
     }
   </div>
 }
@@ -49,6 +56,34 @@ view RollDialog(id: Text, roll: Roll, on.close) {
       </footer>
     </form>
   </dialog.Dialog>
+}
+
+// Unlike `dialog.confirm`, this follows the crit, since students go on hanging and choosing while
+// the tutor reads it.
+view ClosingDialog(crit: Crit, on.close) {
+  live unread = crit.cards.filter(card => card.chooser_count == 0)
+
+  <dialog.AlertDialog aria-label="Close the crit" on.close={on.close()}>
+    <form
+      on.submit={
+        await Server.crits.close(crit.id)
+        on.close()
+      }
+    >
+      <h2>"Close “{crit.title}”?"</h2>
+      <p>"Every remaining silence ends, and nothing more can be hung. This can't be undone."</p>
+      if not @unread.is_empty() {
+        <p>"Nobody has chosen words for:"</p>
+        <ul>
+          for card in @unread { <li>"“{card.label.title}”, by {card.painter}"</li> }
+        </ul>
+      }
+      <footer>
+        <button type="button" autofocus on.click={on.close()}>"Cancel"</button>
+        <button class="primary">"Break the seals"</button>
+      </footer>
+    </form>
+  </dialog.AlertDialog>
 }
 
 fn ask_and_begin(crit: Crit) {
