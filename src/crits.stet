@@ -7,6 +7,8 @@ import ./access
 import ./access { CritAction }
 import ./roles
 import ./state { Brief, Stage, State, Term, Title }
+import ./walk
+import ./walk { Walk }
 import ./wall
 import ./wall { Card }
 
@@ -20,12 +22,15 @@ pub data Crit {
   stage: Stage,
   terms: List<Term>,
   roll: Roll?,
+  is_on_roll: Bool,
   allowed: List<CritAction>,
   cards: List<Card>,
+  walk: Walk?,
 }
 
 export query one(user: User, db: State, id: Text) -> Crit {
   saved = access.crit(db, user, id, :read)
+  cards = wall.cards_of(db, user, access.paintings(db, user, id))
   Crit {
     id,
     title: saved.title,
@@ -33,8 +38,10 @@ export query one(user: User, db: State, id: Text) -> Crit {
     stage: saved.stage,
     terms: saved.terms,
     roll: access.roll(user, saved),
+    is_on_roll: access.is_on_roll(user, saved),
     allowed: access.allowed_in_crit(db, user, id, saved),
-    cards: wall.cards_of(db, user, access.paintings(db, user, id)),
+    walk: walk.start(user, saved, cards),
+    cards,
   }
 }
 

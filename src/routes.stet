@@ -6,6 +6,7 @@ import ./account
 import ./account_mail
 import ./crits
 import ./threads
+import ./walk
 import ./wall
 import ./word_list
 import ./discussion
@@ -31,6 +32,7 @@ pub fn add(edit router: backend.Router) {
   crits.add_routes(edit router)
   results.add_routes(edit router)
   threads.add_routes(edit router)
+  walk.add_routes(edit router)
   wall.add_routes(edit router)
   word_list.add_routes(edit router)
   discussion.add_routes(edit router)

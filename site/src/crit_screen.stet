@@ -1,10 +1,12 @@
 // One crit: its brief, its paintings, and what there is for this person to do.
 import icons { Icon }
 import ../../src/crits
+import ../../src/wall { Stage }
 import ./cards { Cards }
 import ./crit_controls { CritControls }
 import ./crit_list { StageBadge }
 import ./layout { Shell }
+import ./walking { StartLooking }
 
 view CritScreen(id: Text) at "/crits/{id}" in Shell {
   live crit = await Server.crits.one(id)
@@ -13,7 +15,7 @@ view CritScreen(id: Text) at "/crits/{id}" in Shell {
   <header>
     <hgroup>
       <h1>{@crit.title}</h1>
-      <p><StageBadge stage={@crit.stage}/></p>
+      <p><StageBadge stage={@crit.stage}/> " {about(@crit.stage)}"</p>
     </hgroup>
     <CritControls crit={@crit}/>
     if @crit.allowed.has(:hang) {
@@ -23,9 +25,22 @@ view CritScreen(id: Text) at "/crits/{id}" in Shell {
     }
   </header>
   if not @crit.brief.is_blank() { <p class="brief">{@crit.brief}</p> }
+  if @crit.walk is some(walk) {
+    <StartLooking walk={walk}/>
+  } else if @crit.roll is none and not @crit.is_on_roll and @crit.stage is not :closed {
+    <p class="muted">
+      "You aren't on this crit's roll, so none of its paintings needs your words."
+    </p>
+  }
   <section aria-label="Paintings">
     <h2 class="eyebrow">"Paintings"</h2>
     if @crit.cards.is_empty() { <p class="empty">"There are no paintings here yet."</p> }
     <Cards cards={@crit.cards} shows_crit={false}/>
   </section>
+}
+
+table about(stage: Stage) -> Str {
+  :hanging => "Words and comments wait until a tutor begins the crit."
+  :looking => "Those on the roll choose words, and anyone may discuss."
+  :closed  => "Every silence has ended, and the discussion goes on."
 }

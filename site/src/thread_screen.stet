@@ -12,6 +12,7 @@ import ./painting { Painting }
 import ./seal { Envelope, OpenedSeal }
 import ./take_down { TakeDownButton }
 import ./tutor_panel { TutorPanel }
+import ./walking { NextPainting }
 
 view ThreadScreen(id: Text) at "/threads/{id}" in Shell {
   live thread = await Server.threads.one(id)
@@ -38,6 +39,9 @@ view ThreadScreen(id: Text) at "/threads/{id}" in Shell {
       } else if @thread.seal is some(seal) {
         <OpenedSeal painter={@thread.painter} seal={seal}/>
         if @comparison is some(found) { <Findings found={found} impressions={@chosen}/> }
+      }
+      if @thread.crit is some(crit) and crit.is_on_roll and not @has_yet_to_choose {
+        <NextPainting thread_id={id} crit_id={crit.id}/>
       }
       <Discussion
         thread={@thread}
