@@ -186,7 +186,7 @@ pub fn check_may_set_up_crit(user: User) {
   if not may_set_up_crit(user) { fail calls.forbidden("Only a tutor can set up a crit.") }
 }
 
-pub type CritAction = read | hang | change_roll | begin | close | delete
+pub type CritAction = read | hang | see_progress | change_roll | begin | close | delete
 
 // Says why an action isn't allowed, or none if it is.
 fn crit_refusal(db: State, user: User, id: Text, saved: Crit, action: CritAction) -> Str? {
@@ -194,6 +194,7 @@ fn crit_refusal(db: State, user: User, id: Text, saved: Crit, action: CritAction
     :read => none
     :hang => hanging_refusal(db, user, id, saved)
     _ if not roles.is_tutor(user.role) => "Only a tutor runs a crit."
+    :see_progress => none
     :delete if db.threads.count_by(it => it.crit, id) > 0 =>
       "A crit that has paintings can't be deleted."
     :delete => none

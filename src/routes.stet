@@ -15,6 +15,7 @@ import ./notebook
 import ./people
 import ./photos
 import ./portfolio
+import ./progress
 import ./reset
 import ./results
 import ./state { database }
@@ -40,6 +41,7 @@ pub fn add(edit router: backend.Router) {
   notebook.add_routes(edit router)
   people.add_routes(edit router)
   portfolio.add_routes(edit router)
+  progress.add_routes(edit router)
   reset.add_routes(edit router)
   router.stream("GET /photos/:id", photos.send)
   backend.add_sign_out(edit router, database)

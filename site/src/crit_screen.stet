@@ -6,6 +6,7 @@ import ./cards { Cards }
 import ./crit_controls { CritControls }
 import ./crit_list { StageBadge }
 import ./layout { Shell }
+import ./tutor_view { TutorView }
 import ./walking { StartLooking }
 
 view CritScreen(id: Text) at "/crits/{id}" in Shell {
@@ -32,6 +33,7 @@ view CritScreen(id: Text) at "/crits/{id}" in Shell {
       "You aren't on this crit's roll, so none of its paintings needs your words."
     </p>
   }
+  if @crit.allowed.has(:see_progress) { <TutorView crit_id={id}/> }
   <section aria-label="Paintings">
     <h2 class="eyebrow">"Paintings"</h2>
     if @crit.cards.is_empty() { <p class="empty">"There are no paintings here yet."</p> }
