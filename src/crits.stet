@@ -7,6 +7,8 @@ import ./access
 import ./access { CritAction }
 import ./roles
 import ./state { Brief, Stage, State, Term, Title }
+import ./summary
+import ./summary { WordRecord }
 import ./walk
 import ./walk { Walk }
 import ./wall
@@ -26,6 +28,7 @@ pub data Crit {
   allowed: List<CritAction>,
   cards: List<Card>,
   walk: Walk?,
+  summary: List<WordRecord>,
 }
 
 export query one(user: User, db: State, id: Text) -> Crit {
@@ -41,6 +44,7 @@ export query one(user: User, db: State, id: Text) -> Crit {
     is_on_roll: access.is_on_roll(user, saved),
     allowed: access.allowed_in_crit(db, user, id, saved),
     walk: walk.start(user, saved, cards),
+    summary: summary.word_records(cards.filter_map(card => card.comparison)),
     cards,
   }
 }

@@ -8,9 +8,11 @@ import ./crit_list { StageBadge }
 import ./layout { Shell }
 import ./tutor_view { TutorView }
 import ./walking { StartLooking }
+import ./word_history { WordHistory }
 
 view CritScreen(id: Text) at "/crits/{id}" in Shell {
   live crit = await Server.crits.one(id)
+  live has_summary = not @crit.summary.is_empty()
 
   <title>{@crit.title}</title>
   <header>
@@ -33,12 +35,16 @@ view CritScreen(id: Text) at "/crits/{id}" in Shell {
       "You aren't on this crit's roll, so none of its paintings needs your words."
     </p>
   }
+
+  // The summary comes first once the crit has closed, and until then the paintings do.
+  if @has_summary and @crit.stage is :closed { <WordHistory records={@crit.summary}/> }
   if @crit.allowed.has(:see_progress) { <TutorView crit_id={id}/> }
   <section aria-label="Paintings">
     <h2 class="eyebrow">"Paintings"</h2>
     if @crit.cards.is_empty() { <p class="empty">"There are no paintings here yet."</p> }
     <Cards cards={@crit.cards} shows_crit={false}/>
   </section>
+  if @has_summary and @crit.stage is not :closed { <WordHistory records={@crit.summary}/> }
 }
 
 table about(stage: Stage) -> Str {
