@@ -218,7 +218,7 @@ fn hanging_refusal(db: State, user: User, id: Text, saved: Crit) -> Str? {
     return "You already have a painting in this crit."
   }
 
-  if saved.taken_down.has(user.id) {
+  if was_taken_down(user, saved) {
     return "Your painting was taken down after the crit began, so you can't hang another."
   }
 
@@ -229,6 +229,8 @@ fn hanging_refusal(db: State, user: User, id: Text, saved: Crit) -> Str? {
 pub fn is_on_roll(user: User, saved: Crit) -> Bool {
   roles.is_student(user.role) and saved.roll.has(user.id)
 }
+
+pub fn was_taken_down(user: User, saved: Crit) -> Bool { saved.taken_down.has(user.id) }
 
 fn is_silent_in(db: State, user: User, id: Text) -> Bool {
   hung = db.threads.all_with_key(it => it.crit, id).values()

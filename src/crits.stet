@@ -16,7 +16,8 @@ import ./wall { Card }
 
 pub type Roll = state.Roll
 
-// `roll` is none for anyone but a tutor, and `cards` is in hanging order.
+// `roll` is none for anyone but a tutor, and `cards` is in hanging order. `is_on_roll`,
+// `was_taken_down` and `walk` are about the person who's asking.
 pub data Crit {
   id: Text,
   title: Title,
@@ -25,6 +26,7 @@ pub data Crit {
   terms: List<Term>,
   roll: Roll?,
   is_on_roll: Bool,
+  was_taken_down: Bool,
   allowed: List<CritAction>,
   cards: List<Card>,
   walk: Walk?,
@@ -42,6 +44,7 @@ export query one(user: User, db: State, id: Text) -> Crit {
     terms: saved.terms,
     roll: access.roll(user, saved),
     is_on_roll: access.is_on_roll(user, saved),
+    was_taken_down: access.was_taken_down(user, saved),
     allowed: access.allowed_in_crit(db, user, id, saved),
     walk: walk.start(user, saved, cards),
     summary: summary.word_records(cards.filter_map(card => card.comparison)),

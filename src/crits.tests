@@ -93,7 +93,7 @@ test "a tutor sets up a crit, which the wall lists first" with scenarios, test_t
     tab.type("Title", "Dawn")
     tab.type("Brief (optional)", "Be there by five.")
     tab.type("Roll", "fa")
-    tab.click(css("[role=option]", text: "fay"))
+    tab.click(css("[role=option] small", text: "fay@example.com"))
     tab.click("Set it up")
     expect tab.is_visible("Put 2 to 60 different students on the roll.")
     tab.click("Add every student")
@@ -122,7 +122,7 @@ test "a tutor takes a withdrawn invitation off a roll, and deletes the crit"
     expect tab.has_text(css("dialog"), "A withdrawn invitation")
     tab.press_in("Roll", "backspace")
     tab.type("Roll", "fa")
-    tab.click(css("[role=option]", text: "fay"))
+    tab.click(css("[role=option] small", text: "fay@example.com"))
     tab.click("Save")
     expect tess.send(Server.crits.one(class.id)).roll == roll_of(tess, ["ann", "ben", "fay"])
 

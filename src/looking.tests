@@ -143,3 +143,17 @@ test "who is still to choose follows the roll" with scenarios, test_tabs {
     expect tab.has_text(css("dialog"), "ann can't hang another in this crit.")
   })
 }
+
+test "a painter who's taken down is told why they can't hang, and can still choose"
+    with scenarios, test_tabs {
+  play(() => {
+    class = Class()
+    class.tess.send(Server.threads.take_down(class.begin().1))
+    notice = "Your painting was taken down, so you can't hang another in this crit."
+    expect not class.ann.open_tab("/crits/{class.id}").is_visible(notice)
+    tab = class.ben.open_tab("/crits/{class.id}")
+    expect tab.is_visible(notice) and not tab.is_visible("Hang your painting")
+    tab.click("Start looking")
+    expect tab.texts(css("h1")) == ["Harbor"] and tab.is_visible("These are my words")
+  })
+}

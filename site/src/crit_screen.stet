@@ -28,6 +28,9 @@ view CritScreen(id: Text) at "/crits/{id}" in Shell {
     }
   </header>
   if not @crit.brief.is_blank() { <p class="brief">{@crit.brief}</p> }
+  if @crit.was_taken_down and @crit.stage is :looking {
+    <p class="alert">"Your painting was taken down, so you can't hang another in this crit."</p>
+  }
   if @crit.walk is some(walk) {
     <StartLooking walk={walk}/>
   } else if @crit.roll is none and not @crit.is_on_roll and @crit.stage is not :closed {

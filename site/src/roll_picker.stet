@@ -31,7 +31,15 @@ pub view RollPicker(everyone: List<Person>, edit roll: Draft<Roll>) {
         .map(it => Option { value: it.id, label: it.name })}
       on.search={@typed = value}
       on.change={put_on_roll(value.map(it => it.value))}
-    />
+    >
+      // Two students can have the same name.
+      view row(option) {
+        "{option.label} "
+        <small class="muted">
+          {@students.first_where(it => it.id == option.value)?.email else ""}
+        </small>
+      }
+    </MultiSelect>
     <div class="row">
       <p class="muted" role="status">"{@ids.size} on the roll"</p>
       if not @missing.is_empty() and @ids.size + @missing.size <= most_on_roll {

@@ -43,6 +43,9 @@ view ThreadScreen(id: Text) at "/threads/{id}" in Shell {
       if @thread.crit is some(crit) and crit.is_on_roll and not @has_yet_to_choose {
         <NextPainting thread_id={id} crit_id={crit.id}/>
       }
+
+      // A whole class's names are long enough to push the next painting off a phone's screen.
+      if @thread.revealed_at is none { <Choosers impressions={@chosen}/> }
       <Discussion
         thread={@thread}
         comments={@comments}
@@ -63,7 +66,6 @@ view DuringSilence(thread: Thread, impressions: List<Impression>) {
     <OffRoll chosen={@my_words}/>
   }
   if thread.allowed.has(:end_silence) { <TutorPanel thread={thread} impressions={impressions}/> }
-  <Choosers impressions={impressions}/>
 }
 
 view WallLabel(thread: Thread) {
