@@ -1,18 +1,21 @@
 import calls { Edit }
 import server/access_test { Customer }
 import server/request_search
-import server/scenarios { TestClient, anonymous }
+import server/scenarios { Reply, TestClient, anonymous }
 import server/two_worlds
 import ./account { joined, signed_in }
+import ./crits
+import ./state { ThreeWords, Title }
 import ./discussion { Spot }
 import ./main { play }
 import ./notebook { Notes }
 import ./people { id_of, invited }
 import ./photos { picture, upload }
-import ./studio { Studio, meant, opening, saying, student }
+import ./studio { Class, Studio, meant, opening, roll_of, saying, setting_up, student }
 import ./word_list
 import ./threads
 import ./impressions
+import ./walk
 import ./wall
 import ./portfolio
 
@@ -33,6 +36,8 @@ test "each route keeps users apart" with scenarios {
     :shared_input("/_calls/discussion/remove", "thread_id"),
     :shared("/_calls/results/of_thread"),
     :shared("/_calls/impressions/*"),
+    :shared("/_calls/crits/one"),
+    :shared("/_calls/walk/onward"),
   ])
 }
 
@@ -42,6 +47,7 @@ test "someone who's disabled or sent back to wait loses even their own thread" w
     ((ann, ann_id), admin) = (painter_with_notes("ann"), signed_in("admin"))
     id = copy ann.send(Server.wall.cards(none)).silent[0].id
     classmates_thread = student("bo").send(opening("Window", photo: upload(picture())))
+    crit_id = admin.send(setting_up("Night", roll_of(admin, ["ann", "bo"])))
     (leaving, refusal) = each(
       (Server.people.set_disabled(ann_id, true), 401),
       (Server.people.set_role(ann_id, :waiting), 403),
@@ -57,13 +63,16 @@ test "someone who's disabled or sent back to wait loses even their own thread" w
       ann.post_call(Server.impressions.choose(classmates_thread, meant)),
       ann.post_call(saying(classmates_thread, "I'm still here.")),
       ann.get("/photos/{classmates_thread}"),
+      ann.post_call(Server.crits.one(crit_id)),
+      ann.post_call(Server.walk.onward(classmates_thread)),
+      ann.post_call(opening("Field", crit_id: crit_id)),
     ]
 
     for reply in replies { expect reply.status() == refusal }
   })
 }
 
-// The first test lets a `:shared` route send anything. The next four play a scene twice, changing
+// The first test lets a `:shared` route send anything. The next five play a scene twice, changing
 // only a secret, and fail if any route then sends an outsider something different.
 test "only a tutor can tell what a member's email address is" with scenarios {
   set_time_limit(5m)
@@ -80,6 +89,11 @@ test "only a tutor can tell what a member's email address is" with scenarios {
     _ = bo.send(opening("Harbor"))
     bo.send(Server.impressions.choose(classmates_thread, meant))
     expect bo.send(Server.word_list.add_suggested()) fails e and e.kind is :forbidden
+    roll = roll_of(admin, ["bo", "cy"])
+    expect bo.send(setting_up("Night", roll)) fails e and e.kind is :forbidden
+    night = admin.send(setting_up("Night", roll))
+    expect bo.send(Server.crits.change_roll(night, Edit.of(roll, roll))) fails e
+      and e.kind is :forbidden
   })
 }
 
@@ -103,6 +117,7 @@ test "nobody can tell what a painter has sealed, not even a tutor or an admin" w
       ]))
       _ = bo.send(opening("Window"))
       tess.send(Server.word_list.remove("airy"))
+      set_up_and_change_roll([copy tess, copy admin], ["ann", "bo"])
       invite_and_withdraw([tess, admin])
     },
     except: ["POST /_calls/threads/end_silence"],
@@ -124,10 +139,54 @@ test "nobody can tell which words a classmate has chosen, not even the painter o
         () => bo.post_call(Server.impressions.choose(id, ["bold", "raw", "warm"])),
       )
       cy.send(Server.impressions.choose(id, meant))
+      set_up_and_change_roll([copy tess, copy admin], ["ann", "bo"])
       invite_and_withdraw([tess, admin])
     },
     except: ["POST /_calls/threads/end_silence"],
   )
+}
+
+test "nothing about a crit tells what's sealed or chosen for a silent painting, even to a tutor"
+    with scenarios {
+  set_time_limit(15m)
+  is_about_seal = each(true, false)
+  two_worlds.run(
+    play,
+    worlds => {
+      class = Class()
+      Class { tess, ann, dev, eve, fay, .. } = class
+      (harbor, depot, _) = class.begin()
+      admin = signed_in("admin")
+      _ = worlds.secretly_either(
+        owner: dev,
+        outsiders: [copy tess, copy admin, copy ann, copy eve, copy fay, anonymous()],
+        () => seal_or_choose(class, is_about_seal, harbor, meant),
+        () => seal_or_choose(class, is_about_seal, harbor, ["airy", "bold", "raw"]),
+      )
+
+      // The crit then has a summary, to which the silent paintings would add.
+      for card in eve.send(Server.crits.one(class.id)).cards {
+        eve.send(Server.impressions.choose(card.id, meant))
+      }
+
+      tess.send(Server.threads.end_silence(depot))
+      for term in tess.send(Server.word_list.list()) {
+        tess.send(Server.word_list.remove(term.word))
+      }
+
+      tess.send(Server.word_list.add_suggested())
+      invite_and_withdraw([tess, admin])
+    },
+    except: ["POST /_calls/threads/end_silence", "POST /_calls/crits/close"],
+  )
+}
+
+fn seal_or_choose(class: Class, is_seal: Bool, thread_id: Text, words: ThreeWords) -> Reply {
+  if is_seal {
+    return class.dev.post_call(class.hanging("Late", words: words))
+  }
+
+  class.dev.post_call(Server.impressions.choose(thread_id, words))
 }
 
 test "nobody can tell that a painter has kept notes, not even an admin after the reveal"
@@ -147,6 +206,7 @@ test "nobody can tell that a painter has kept notes, not even an admin after the
     bo.send(Server.impressions.choose(id, meant))
     tess.send(Server.threads.end_silence(id))
     bo.send(saying(id, "Now I see it."))
+    set_up_and_change_roll([copy tess, copy admin], ["ann", "bo"])
     invite_and_withdraw([tess, admin])
   })
 }
@@ -156,6 +216,15 @@ fn invite_and_withdraw(staff: [TestClient]) {
   for tutor in staff {
     tutor.send(Server.people.invite("Di", "di@example.com", :student))
     tutor.send(Server.people.withdraw(id_of(tutor, "di")))
+  }
+}
+
+// Nor can they make up a roll.
+fn set_up_and_change_roll(staff: [TestClient], names: [Str]) {
+  for tutor in staff {
+    (roll, reversed) = (roll_of(tutor, names), roll_of(tutor, names.reversed()))
+    id = tutor.send(setting_up("Dawn", roll))
+    _ = tutor.send(Server.crits.change_roll(id, Edit.of(roll, reversed)))
   }
 }
 
@@ -199,14 +268,18 @@ fn set_up_users(name: Str) -> Customer {
   _ = user.send(
     Server.notebook.save(own_thread, Edit.of("", Notes.of("Notes by {name}") else never))
   )
-  classmates_thread =
-    student("mate-{name}").send(opening("Window by {name}", photo: upload(picture())))
+  mate = student("mate-{name}")
+  classmates_thread = mate.send(opening("Window by {name}", photo: upload(picture())))
   user.send(Server.impressions.choose(classmates_thread, meant))
   spot = Spot { across: 10, down: 20 }
   user.send(Server.discussion.post(classmates_thread, none, spot, "Hello from {name}"))
   hello = copy user.send(Server.discussion.list(classmates_thread))[0].id
   user.send(Server.discussion.post(classmates_thread, hello, none, "More from {name}"))
+  user.send(saying(classmates_thread, "Oops from {name}"))
+  oops = copy user.send(Server.discussion.list(classmates_thread))[2].id
+  user.send(Server.discussion.remove(classmates_thread, oops))
   clerk.send(Server.threads.end_silence(user.send(opening("Field by {name}"))))
+  run_crits(clerk, user, mate, name)
   newcomer = joined("new-{name}")
   invite_and_withdraw([copy clerk])
   Customer {
@@ -215,6 +288,8 @@ fn set_up_users(name: Str) -> Customer {
     staff_only: [
       "/_calls/people/*",
       "/_calls/threads/end_silence",
+      "/_calls/crits/* except /_calls/crits/one",
+      "/_calls/progress/*",
       "/_calls/word_list/* except /_calls/word_list/list",
     ],
     refused: [
@@ -228,6 +303,28 @@ fn set_up_users(name: Str) -> Customer {
       (sent_out, admin.new_call(Server.people.set_role(sent_out_id, :waiting))),
     ],
   }
+}
+
+// Leaves a crit at each stage and an empty one, and deletes another.
+fn run_crits(tutor: TestClient, user: TestClient, mate: TestClient, name: Str) {
+  roll = roll_of(tutor, [name, "mate-{name}"])
+  [closed, looking, hanging, empty, deleted] = [1, 2, 3, 4, 5].map(number => {
+    tutor.send(setting_up(Title.of("Crit {number} of {name}") else never, roll))
+  }) else never
+
+  for id in [closed, looking] {
+    hung = mate.send(opening("Hung for {name}", crit_id: id))
+    tutor.send(Server.crits.begin(id))
+    user.send(Server.impressions.choose(hung, meant))
+  }
+
+  tutor.send(Server.crits.close(closed))
+  _ = user.send(opening("Hung by {name}", crit_id: hanging))
+  _ = tutor.send(Server.crits.change_roll(empty, Edit.of(roll, roll_of(tutor, [
+    name,
+    "out-{name}",
+  ]))))
+  tutor.send(Server.crits.delete(deleted))
 }
 
 // Returns them, and their account's id.
