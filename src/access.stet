@@ -233,6 +233,13 @@ pub fn is_on_roll(user: User, saved: Crit) -> Bool {
 pub fn was_taken_down(user: User, saved: Crit) -> Bool { saved.taken_down.has(user.id) }
 
 fn is_silent_in(db: State, user: User, id: Text) -> Bool {
+  claim result == any thread_id: Text {
+    db.threads.row(thread_id) is some(thread)
+      and thread.crit_id == id
+      and thread.painter_id == user.id
+      and thread.is_silent()
+  }
+
   hung = db.threads.all_with_key(it => it.crit, id).values()
   hung.any(it => it.painter_id == user.id and it.is_silent())
 }

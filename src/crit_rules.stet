@@ -3,7 +3,7 @@
 import ../share/limits { fewest_listed_words }
 import ./roles
 import ./rules { Author }
-import ./state { Crit, State, Thread }
+import ./state { Crit, State }
 
 pub fn setting_up(before: State, after: State, by: Author) -> Bool {
   after.crits.all_changes(before.crits, (_, old_crit, new_crit) => {
@@ -27,7 +27,7 @@ pub fn running(before: State, after: State, by: Author) -> Bool {
   after.crits.all_changes(before.crits, (id, old_crit, new_crit) => {
     (some(was), some(now)) = (old_crit, new_crit) else return true
     (now.roll == was.roll and now.stage == was.stage)
-      or (roles.is_tutor(by.rank) and silent_in(before, id).all(it => it.painter_id != by.id))
+      or (roles.is_tutor(by.rank) and not is_silent_in(before, id, by.id))
   })
 }
 
@@ -47,12 +47,19 @@ pub fn closing(before: State, after: State) -> Bool {
   after.crits.all_changes(before.crits, (id, old_crit, new_crit) => {
     (some(was), some(now)) = (old_crit, new_crit) else return true
     if was.stage is :closed { return now.roll == was.roll }
-    now.stage is not :closed or silent_in(after, id).is_empty()
+    now.stage is not :closed
+      or paintings_in(after, id).all(it => after.threads.get(it)?.revealed_at is not none)
   })
 }
 
-fn silent_in(db: State, crit_id: Text) -> List<Thread> {
-  db.threads.all_with_key(it => it.crit, crit_id).values().filter(thread => thread.is_silent())
+fn paintings_in(db: State, crit_id: Text) -> List<Text> {
+  db.threads.all_with_key(it => it.crit, crit_id).keys()
+}
+
+fn is_silent_in(db: State, crit_id: Text, painter_id: Text) -> Bool {
+  paintings_in(db, crit_id).any(id => {
+    db.threads.get(id) is some(thread) and thread.painter_id == painter_id and thread.is_silent()
+  })
 }
 
 pub fn deleting(before: State, after: State, by: Author) -> Bool {
@@ -72,7 +79,7 @@ pub fn hanging(before: State, after: State) -> Bool {
     before.crits.get(crit_id) is some(crit)
       and crit.stage is not :closed
       and crit.roll.has(hung.painter_id)
-      and after.threads.count_by(it => it.crit_painter, (crit_id, hung.painter_id)) == 1
+      and after.threads.count_by(it => it.crit_painter, (crit_id, hung.painter_id)) <= 1
   })
 }
 
@@ -83,8 +90,8 @@ pub fn waiting_to_begin(before: State, after: State) -> Bool {
     and after.comments.all_changes(before.comments, ((id, _), _, comment) => {
       comment is none or not is_waiting(before, id)
     })
-    and after.threads.all_changes(before.threads, (id, _, thread) => {
-      thread?.revealed_at is none or not is_waiting(before, id)
+    and after.threads.all_changes(before.threads, (id, was, now) => {
+      now is none or now?.revealed_at == was?.revealed_at or not is_waiting(before, id)
     })
 }
 
@@ -113,10 +120,9 @@ pub fn barring(before: State, after: State) -> Bool {
     now = new_crit else return true
     now.taken_down.all(painter_id => {
       was = old_crit else return false
-      was.taken_down.has(painter_id)
-        or (was.stage is not :hanging
-          and after.threads.count_by(it => it.crit_painter, (id, painter_id))
-            < before.threads.count_by(it => it.crit_painter, (id, painter_id)))
+      if was.taken_down.has(painter_id) { return true }
+      hung = before.threads.all_with_key(it => it.crit_painter, (id, painter_id)).keys()
+      was.stage is not :hanging and hung.any(thread_id => not after.threads.has(thread_id))
     })
   })
 }

@@ -6,7 +6,7 @@ import ../share/limits { fewest_listed_words }
 import ./access
 import ./access { CritAction }
 import ./roles
-import ./state { Brief, Stage, State, Term, Title }
+import ./state { Brief, Stage, State, Term, Thread, Threads, Title }
 import ./summary
 import ./summary { WordRecord }
 import ./walk
@@ -101,19 +101,66 @@ fn check_are_students(tx: Tx, ids: [Text]) {
 }
 
 export mutation begin(user: User, edit db: State, id: Text) {
+  claim succeeds
+    == (may_run(old db, user, id, :hanging) and (old db).threads.count_by(it => it.crit, id) > 0)
+  claim if succeeds { db.crits.row(id)?.stage is some(:looking) }
+
   saved = access.crit(db, user, id, :begin)
   db.crits.put(id, state.Crit { ..saved, stage: :looking })
 }
 
 export mutation close(user: User, edit db: State, edit tx: Tx, id: Text) {
-  saved = access.crit(db, user, id, :close)
-  for thread_id in access.paintings(db, user, id) {
-    _ = db.threads.update(thread_id, thread => if thread.is_silent() {
-      thread.revealed_at = tx.now
-    })
+  claim succeeds == may_run(old db, user, id, :looking)
+  claim if succeeds { db.crits.row(id)?.stage is some(:closed) }
+
+  // The crit's silences end at one moment, and no other thread is touched.
+  claim if succeeds {
+    every thread_id: Text {
+      if (old db).threads.row(thread_id) is some(was) {
+        ends = was.crit_id == id and was.is_silent()
+        db.threads.row(thread_id) is some(now)
+          and now.revealed_at == if ends { some((old tx).now) } else { was.revealed_at }
+      }
+    }
   }
 
+  saved = access.crit(db, user, id, :close)
+  end_silences(edit db.threads, access.paintings(db, user, id), tx.now)
   db.crits.put(id, state.Crit { ..saved, stage: :closed })
+}
+
+fn end_silences(edit threads: Threads, ids: [Text], now: Moment) {
+  claim every id: Text {
+    identical(
+      threads.row(id),
+      if ids.has(id) { ended((old threads).row(id), now) } else { (old threads).row(id) },
+    )
+  }
+
+  for done, thread_id in ids {
+    invariant every id: Text {
+      identical(
+        threads.row(id),
+        if ids[..done].has(id) { ended((old threads).row(id), now) } else { (old threads).row(id) },
+      )
+    }
+
+    _ = threads.update(thread_id, thread => if thread.is_silent() { thread.revealed_at = now })
+  }
+}
+
+spec fn ended(row: Thread?, now: Moment) -> Thread? {
+  thread = try row
+  Thread { ..thread, revealed_at: thread.revealed_at else now }
+}
+
+// True of a tutor who has no silent painting in the crit, if it's at that stage.
+spec fn may_run(db: State, user: User, id: Text, stage: Stage) -> Bool {
+  roles.is_tutor(user.role) and db.crits.row(id)?.stage == stage and every thread_id: Text {
+    if db.threads.row(thread_id) is some(thread) and thread.crit_id == id {
+      thread.painter_id != user.id or not thread.is_silent()
+    }
+  }
 }
 
 export mutation delete(user: User, edit db: State, id: Text) {

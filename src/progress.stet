@@ -2,6 +2,7 @@
 import server/backend { User }
 import ./access
 import ./account
+import ./roles
 import ./state { Roll, State, Title }
 
 pub data Painting {
@@ -20,12 +21,32 @@ export query of_crit(user: User, db: State, crit_id: Text) -> Progress {
   crit = access.crit(db, user, crit_id, :see_progress)
   Progress {
     roll: crit.roll,
-    paintings: access.paintings(db, user, crit_id).map(id => painting(db, user, id)),
+    paintings: paintings(db, user, access.paintings(db, user, crit_id)),
     taken_down: crit.taken_down,
   }
 }
 
+pub fn paintings(db: State, user: User, ids: [Text]) -> List<Painting> {
+  claim succeeds == every id in ids { roles.is_let_in(user.role) and db.threads.has(id) }
+  claim if succeeds { result.size == ids.size }
+  claim if succeeds {
+    every i, id in ids {
+      painting(db, user, id) returns it and identical(it, result[i])
+    }
+  }
+
+  ids.map(id => painting(db, user, id))
+}
+
 pub fn painting(db: State, user: User, id: Text) -> Painting {
+  claim succeeds == (roles.is_let_in(user.role) and db.threads.has(id))
+  claim if succeeds { result.id == id }
+  claim if succeeds {
+    every student_id: Text {
+      result.chooser_ids.has(student_id) == db.impressions.has((id, student_id))
+    }
+  }
+
   thread = access.thread(db, user, id, :read)
   Painting {
     id,

@@ -7,14 +7,17 @@ import server/backend { User }
 import server/private_rows { Private }
 import ./access
 import ./comparison { Comparison }
+import ./crits
 import ./discussion
 import ./impressions
 import ./notebook
 import ./portfolio
+import ./progress
 import ./results
 import ./roles
 import ./state { Impression, Notebook, Notes, Seal, State, Term }
 import ./threads
+import ./walk
 import ./wall
 import ./word_list
 
@@ -28,6 +31,9 @@ pub type Query =
   | discussion(thread_id: Text)
   | notes(thread_id: Text)
   | word_list
+  | crit(id: Text)
+  | walk(thread_id: Text)
+  | progress(crit_id: Text)
 
 // Whatever a silent painter has sealed, anyone else is sent the same.
 pub fn seal_stays_secret(
@@ -112,6 +118,9 @@ type Reply =
   | discussion(List<discussion.Comment>)
   | notes(Notes)
   | word_list(List<Term>)
+  | crit(crits.Crit)
+  | walk(walk.Walk?)
+  | progress(progress.Progress)
 
 fn reply_to(db: State, user: User, query: Query) -> Reply {
   match query {
@@ -123,6 +132,9 @@ fn reply_to(db: State, user: User, query: Query) -> Reply {
     :discussion(id) => :discussion(discussion.list(user, db, id))
     :notes(id) => :notes(notebook.notes(user, db, id))
     :word_list => :word_list(word_list.list(user, db))
+    :crit(id) => :crit(crits.one(user, db, id))
+    :walk(id) => :walk(walk.onward(user, db, id))
+    :progress(id) => :progress(progress.of_crit(user, db, id))
   }
 }
 
@@ -171,7 +183,7 @@ proof fn same_answer(a: State, b: State, user: User, query: Query) {
 
   if query is :results(id) { same_results(a, b, user, id) }
   if query is :impressions(id) { same_list(a, b, user, id) }
-  if query is :wall(_) | :portfolio(_) {
+  if query is :wall(_) | :portfolio(_) | :crit(_) | :walk(_) {
     prove every ids: List<Text> {
       if wall.cards_of(a, user, ids) returns x and wall.cards_of(b, user, ids) returns y {
         identical(x, y)
@@ -179,6 +191,39 @@ proof fn same_answer(a: State, b: State, user: User, query: Query) {
     } by {
       same_cards(a, b, user, ids)
     }
+  }
+
+  if query is :progress(id) { same_progress(a, b, user, id) }
+}
+
+proof fn same_progress(a: State, b: State, user: User, id: Text) {
+  require look_alike(a, b, user)
+  claim if progress.of_crit(user, a, id) returns x and progress.of_crit(user, b, id) returns y {
+    identical(x, y)
+  }
+
+  prove every ids: List<Text> {
+    if progress.paintings(a, user, ids) returns x and progress.paintings(b, user, ids) returns y {
+      identical(x, y)
+    }
+  } by {
+    same_paintings(a, b, user, ids)
+  }
+}
+
+proof fn same_paintings(a: State, b: State, user: User, ids: [Text]) {
+  require look_alike(a, b, user)
+  claim if progress.paintings(a, user, ids) returns x
+      and progress.paintings(b, user, ids) returns y {
+    identical(x, y)
+  }
+
+  prove every id: Text {
+    if progress.painting(a, user, id) returns x and progress.painting(b, user, id) returns y {
+      identical(x, y)
+    }
+  } by {
+    same_choosers(a, b, user, id)
   }
 }
 

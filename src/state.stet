@@ -119,6 +119,8 @@ pub ThreadIndexes is store.Indexes<Text, Thread> {
   }
 }
 
+pub type Threads = store.Table<Text, Thread, store.InMemory, ThreadIndexes>
+
 // What the painter meant.
 pub data Seal { statement: Statement, words: ThreeWords }
 
@@ -170,9 +172,9 @@ pub data Notebook { text: Notes }
 pub type State {
   // By user id. Show these to others, and not email addresses.
   pub names: store.Table<Text, UserName> = store.Table(),
-  pub word_list: store.Table<Text, Term> = store.Table(),  // by word
-  pub crits: store.Table<Text, Crit> = store.Table(),  // by id
-  pub threads: store.Table<Text, Thread, store.InMemory, ThreadIndexes> = store.Table(),  // by id
+  pub word_list: store.Table<Text, Term> = store.Table(),       // by word
+  pub crits: store.Table<Text, Crit> = store.Table(),           // by id
+  pub threads: Threads = store.Table(),                         // by id
   pub seals: store.Table<Text, Private<Seal>> = store.Table(),  // by thread id
 
   // By thread id and then the classmate's id, so that nobody counts twice.

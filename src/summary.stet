@@ -1,6 +1,6 @@
 // How each word has fared across several paintings, such as one painter's or one crit's.
 import fields
-import ./comparison { Comparison, Tally, is_enough }
+import ./comparison { Comparison, Tally, is_enough, lists }
 
 // Each number counts paintings.
 pub data WordRecord { key word: Text, meant: Size, came_across: Size, unprompted: Size }
@@ -10,22 +10,46 @@ pub WordRecord is fields.Fields
 // A painting for which nobody chose words says nothing, so it's left out. So is a word that would
 // have three zeros.
 pub fn word_records(comparisons: [Comparison]) -> List<WordRecord> {
-  counted = comparisons.filter(found => found.chooser_count > 0)
-  var words = Set<Text>()
-  for found in counted {
-    for tally in found.came_across + found.missed + found.unprompted { words.add(tally.word) }
+  claim every record in result { is_true_of(record, comparisons) }
+  claim every record in result { record.meant + record.came_across + record.unprompted > 0 }
+  claim every word: Text {
+    (any record in result { record.word == word })
+      or is_true_of(WordRecord { word, meant: 0, came_across: 0, unprompted: 0 }, comparisons)
   }
 
-  var records = List<WordRecord>()
-  for word in words {
-    record = record_of(counted, word)
-    if record.meant > 0 or record.unprompted > 0 { records.push(record) }
+  words = words_in(comparisons)
+  prove every word: Text {
+    words.has(word)
+      or is_true_of(WordRecord { word, meant: 0, came_across: 0, unprompted: 0 }, comparisons)
   }
 
-  records.sorted_by(it => (-it.meant, -it.unprompted, it.word[..]))
+  records = words.map(word => record_of(comparisons, word))
+  records
+    .filter(it => it.meant + it.came_across + it.unprompted > 0)
+    .sorted_by(it => (-it.meant, -it.unprompted, it.word[..]))
 }
 
-fn record_of(counted: [Comparison], word: Text) -> WordRecord {
+fn words_in(comparisons: [Comparison]) -> List<Text> {
+  claim every found in comparisons {
+    found.came_across.all(it => result.has(it.word))
+      and found.missed.all(it => result.has(it.word))
+      and found.unprompted.all(it => result.has(it.word))
+  }
+
+  var words = List<Text>()
+  for found in comparisons {
+    for tally in found.came_across + found.missed + found.unprompted {
+      if not words.has(tally.word) { words.push(tally.word) }
+    }
+  }
+
+  words
+}
+
+fn record_of(comparisons: [Comparison], word: Text) -> WordRecord {
+  claim result.word == word and is_true_of(result, comparisons)
+
+  counted = comparisons.filter(found => found.chooser_count > 0)
   WordRecord {
     word,
     meant: counted.count(found => has(found.came_across, word) or has(found.missed, word)),
@@ -39,3 +63,15 @@ fn record_of(counted: [Comparison], word: Text) -> WordRecord {
 }
 
 fn has(tallies: [Tally], word: Str) -> Bool { tallies.any(it => it.word == word) }
+
+spec fn is_true_of(record: WordRecord, comparisons: [Comparison]) -> Bool {
+  word = record.word
+  counted = comparisons.filter(it => it.chooser_count > 0)
+  record.meant == counted.count(it => lists(it.came_across, word) or lists(it.missed, word))
+    and record.came_across == counted.count(it => lists(it.came_across, word))
+    and record.unprompted == counted.count(it => {
+      any tally in it.unprompted {
+        tally.word == word and tally.picks >= it.chooser_count - tally.picks
+      }
+    })
+}

@@ -164,8 +164,12 @@ export mutation end_silence(user: User, edit db: State, edit tx: Tx, id: Text) {
 }
 
 export mutation take_down(user: User, edit db: State, id: Text) {
+  claim if succeeds { not db.threads.has(id) }
+
   saved = access.thread_to_take_down(db, user, id)
   if saved.crit_id is some(crit_id) and access.crit_of(db, saved)?.stage is not some(:hanging) {
+    // The rule `barring` needs to know that it's this painter's thread that goes.
+    prove db.threads.all_with_key(it => it.crit_painter, (crit_id, saved.painter_id)).keys().has(id)
     _ = db.crits.update(crit_id, crit => crit.taken_down.push(saved.painter_id))
   }
 
