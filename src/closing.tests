@@ -6,9 +6,11 @@ import ./account { signed_in }
 import ./crits
 import ./impressions
 import ./main { play }
-import ./people { id_of }
+import ./people { id_of, invited }
 import ./studio { Class, meant, opening, roll_of, saying, setting_up }
 import ./threads
+import ./wall
+import ./word_list
 
 test "closing ends the crit's remaining silences together, and no others"
     with test_tabs, scenarios {
@@ -108,5 +110,29 @@ test "the confirmation names the paintings that have no words, for as long as it
     tab.click("Break the seals")
     expect tab.is_visible("Closed") and tab.count(css(".cards .verdicts")) == 4
     expect not tab.is_visible("Close the crit") and not tab.is_visible("Change the roll")
+  })
+}
+
+test "the wall's pages miss none of a full roll's paintings, though all were revealed at once"
+    with scenarios {
+  set_time_limit(5m)
+  play(() => {
+    students = List.filled_by(60, number => invited("student-{number}"))
+    tutor = signed_in("admin")
+    tutor.send(Server.word_list.add_suggested())
+    id = tutor.send(setting_up("Everyone", students.map(it => it.1)))
+    hung = students.map(it => it.0.send(opening("Study", crit_id: id)))
+    tutor.send(Server.crits.begin(id))
+    tutor.send(Server.crits.close(id))
+    expect tutor.send(Server.crits.one(id)).cards.map(card => card.id) == hung
+
+    var listed = List<Text>(), before: Text? = none
+    for _ in 0..3 {
+      page = tutor.send(Server.wall.cards(before))
+      listed += page.revealed.map(card => card.id)
+      before = page.earlier
+    }
+
+    expect before is none and listed == hung.reversed()
   })
 }

@@ -1,7 +1,7 @@
 // A crit's first stage, in which students hang their paintings and nobody responds.
 import calls { Edit }
 import tasks
-import test_tabs { css }
+import test_tabs { css, wait }
 import server/scenarios
 import ./account { signed_in }
 import ./crits
@@ -128,5 +128,21 @@ test "a student hangs a painting from the crit's page, and it links back"
     wall.click("Harbor")
     expect wall.is_visible("Words and comments wait until the crit begins.")
     expect not wall.is_visible("These are my words")
+  })
+}
+
+test "a student who hangs is taken to their thread, whatever the network does"
+    with scenarios, test_tabs {
+  play(() => {
+    Class { ann, id, .. } = Class()
+    tab = ann.open_tab("/crits/{id}/hang")
+    tab.type("Title", "Harbor")
+    tab.type("Your statement", "June.")
+    for word in meant { tab.click(word) }
+    tab.set_network(each(:lost_request(1), :lost_reply(1), :repeat(5s)))
+    tab.click("Seal and fall silent")
+    wait(45s)
+    expect tab.is_visible("You're keeping silent")
+    expect ann.send(Server.crits.one(id)).cards.size == 1
   })
 }

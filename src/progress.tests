@@ -57,3 +57,16 @@ test "the grid marks who has chosen as they do, and keeps someone who chose and 
     expect tab.address() == "/painters/{id_of(class.tess, "cat")}"
   })
 }
+
+test "the grid's columns follow a take-down and a latecomer" with scenarios, test_tabs {
+  play(() => {
+    class = Class()
+    (_, depot, _) = class.begin()
+    tab = class.tess.open_tab("/crits/{class.id}")
+    class.tess.send(Server.threads.take_down(depot))
+    class.ann.send(Server.impressions.choose(class.dev.send(class.hanging("Late")), meant))
+    expect becomes_true(2s, () => tab.count(css(".choices .chosen")) == 1)
+    expect tab.texts(css("thead a")) == ["Harbor", "ann", "Sink", "cat", "Late", "dev"]
+    expect tab.texts(css(".choices tbody td, .choices tbody th"))[..5].join(" ") == "ann 1 ■ ○ ✓"
+  })
+}
