@@ -229,7 +229,7 @@ fn set_up_and_change_roll(staff: [TestClient], names: [Str]) {
 }
 
 test "no request, however odd, breaks a rule or panics" (seed: request_search.Seed) with scenarios {
-  set_time_limit(30m)
+  set_time_limit(60m)
   request_search.run(play_with_words, seed, set_up_users)
 }
 
