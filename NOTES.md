@@ -1,11 +1,12 @@
 # Notes
 
 ## Open questions
-The ticket on crits leaves these open. Each has the answer that the app gives today, and none holds up a release.
+The ticket on moving a thread leaves these open. In each, the move would break a rule below that the ticket doesn't name, so today it's refused, with the reason. None holds up a release.
 
-- **Does a painting that's hung at the last moment stop a crit from closing?** No. It's revealed with the rest. The confirmation follows the crit while it's open, but can't name a painting that arrives after the tutor has pressed.
-- **What happens to someone on a roll who's disabled or made a tutor?** They stay on it until a tutor takes them off, and count toward its 2 to 60, but nobody waits for them. The same goes for an invitation that's withdrawn.
-- **Who may see a roll?** Only tutors. A student is told whether they're on it.
+- **Can a thread move into a crit that has a different word list?** No, even if only a meaning differs, or all its sealed words are on the crit's list. A crit's list is the list of all its paintings, and classmates choose from the list that the painter chose from. An answer that depended on the sealed words would give them away. So if the studio's list is edited between a crit's set-up and a thread's opening, the painter has to hang afresh.
+- **Can a thread that has words or comments move into a crit that hasn't begun?** No, since nobody responds to a crit's painting before then, and a move loses nothing. It can move once the crit has begun, and brings them along. A comment that has been removed doesn't stop it.
+- **Can a thread move if someone who isn't on the roll has chosen words for it?** No, since only the roll chooses words in a crit. A tutor can put them on the roll first. The refusal doesn't name them, though a painter who has only one chooser can tell.
+- **Can a thread move if its painter is on the roll, but couldn't hang?** Not if they're no longer a student, or if their painting was taken down after the crit began. A tutor can still move the thread of a student who's disabled.
 
 ## Rules that always hold
 
@@ -13,9 +14,9 @@ The ticket on crits leaves these open. Each has the answer that the app gives to
 | Person | Sees | Does |
 |-|-|-|
 | A visitor, or someone waiting to be let in | Nothing of the studio | Creates an account, and signs in |
-| A student, as the painter | Their thread, its discussion, their own seal and their own notebook | Opens the thread, reads in silence, and replies once it has ended |
+| A student, as the painter | Their thread, its discussion, their own seal and their own notebook | Opens the thread, may move it into a crit, reads in silence, and replies once it has ended |
 | A student, as a classmate | Every crit, thread and discussion, who has chosen words, and their own words | Chooses three words, and discusses |
-| A tutor | What a classmate sees, each crit's roll, and everyone's email address | Keeps the word list, lets students in, runs crits, discusses, ends a silence, and removes a comment or a thread |
+| A tutor | What a classmate sees, each crit's roll, and everyone's email address | Keeps the word list, lets students in, runs crits, moves a thread into one, discusses, ends a silence, and removes a comment or a thread |
 | An admin | What a tutor sees | What a tutor does, and gives out roles |
 
 Once a silence has ended, the whole studio sees that thread's seal and everyone's words. A crit narrows what people may do in its paintings, as below.
@@ -49,12 +50,17 @@ Once a silence has ended, the whole studio sees that thread's seal and everyone'
 - A crit's title, brief and word list never change. Its list is the studio's when it was set up, has at least six words, and is the list of all its paintings.
 - A roll has 2 to 60 people, each a student when they were put on it. It doesn't change once the crit has closed. Someone who's taken off keeps their painting, and their words still count.
 - A crit goes from hanging to looking to closed, and never back. It begins only once it has a painting, and is deleted only while it has none.
-- Only a student on the roll hangs a painting, one each, and not once the crit has closed. A thread never moves into or out of a crit.
+- Only a student on the roll hangs a painting, one each, and not once the crit has closed.
 - Nobody responds to a crit's painting before the crit begins: there are no words, no comments and no end to its silence.
 - Once a crit has begun, no student gets a second seal in it. Nobody withdraws, and a painter whose thread is taken down can't hang another, whatever happens to the roll. The crit keeps who that was, and nothing else of the thread.
 - Only students on the roll choose words in a crit. The whole studio may read and discuss.
 - A closed crit has no silent painting. Closing ends the remaining silences at one moment, and leaves earlier reveals as they were.
 - Nothing about a crit gives away a seal or a classmate's words before that painting's reveal.
+
+### Moving a thread into a crit
+- Only its painter or a tutor moves a thread, and only once: while it's silent, from outside any crit into one. It never moves out, or from one crit to another.
+- The painter is a student on that crit's roll with no painting in it, and the crit hasn't closed. The thread is then their painting there, and every rule of a crit holds for it.
+- A move never changes a seal, and loses nothing that's in the thread. It keeps its address.
 
 ### The rest
 - Nobody posts in someone else's name, and nobody rewrites a comment. Only its author or a tutor removes one.
@@ -78,13 +84,18 @@ These were open questions, and the owner has accepted each answer. The first fiv
 - Tutors and admins can't see a seal early either.
 - So that nobody can flood the studio, a painter has at most 30 silent threads, and a person at most 200 comments in one thread and 1,000 from one day (in UTC). Removing one makes room.
 - A server is one studio, with one word list. Groups share it through rolls.
+- A painting that's hung at the last moment doesn't stop a crit from closing, and is revealed with the rest. The confirmation follows the crit while it's open, but can't name a painting that arrives after the tutor has pressed.
+- Someone on a roll who's disabled or made a tutor stays on it until a tutor takes them off, and counts toward its 2 to 60, but nobody waits for them. The same goes for an invitation that's withdrawn.
+- Only tutors see a roll. A student is told whether they're on it.
 
 ### In a crit
 - A crit's painting counts toward its painter's 30 silent threads.
 - A painter whose thread is taken down before the crit begins may hang another, as one who withdraws may.
 - A crit that has lost all its paintings can be deleted at any stage.
 - A student who has been invited can be put on a roll before they accept. One who's disabled or waiting can't.
-- Paintings are in the order they were hung, so one that's withdrawn and hung again goes last.
+- Paintings are in the order they were hung, so one that's withdrawn and hung again goes last. A thread that's moved in counts as hung at that moment, though the wall and its painter's page still go by when it was opened.
+- "Move into a crit" offers the crits that would take the thread, newest first, and is left out if there are none. If the painter could hang in a crit but this thread can't move there, the thread tells them and tutors why.
+- The "Open a thread" form links to each crit in which the student can still hang, newest first. They may still open a thread outside it.
 - "Start looking" opens the first painting after the student's own that needs their words, wrapping round, or goes from the beginning if they have none. "Next painting" goes on from the one they're at, and is offered on any that doesn't need their words, such as one that was revealed while they looked.
 - The tutor's grid keeps a row for someone who chose words and was then taken off the roll. A painter whose thread was taken down is listed apart from those who haven't hung.
 
