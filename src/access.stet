@@ -263,6 +263,11 @@ pub fn crits(db: State, user: User) -> List<Text> {
   db.crits.all().reversed().keys()
 }
 
+// Returns the ids of those in which `user` can still hang, with the newest first.
+pub fn crits_to_hang_in(db: State, user: User) -> List<Text> {
+  crits(db, user).filter(id => crit_refusal(db, user, id, crit(db, user, id, :read), :hang) is none)
+}
+
 // Returns the ids of a crit's threads, in the order they were hung.
 pub fn paintings(db: State, user: User, crit_id: Text) -> List<Text> {
   check_let_in(user)

@@ -1,7 +1,7 @@
 // A crit's first stage, in which students hang their paintings and nobody responds.
 import calls { Edit }
 import tasks
-import test_tabs { css, wait }
+import test_tabs { becomes_true, css, wait }
 import server/scenarios
 import ./account { signed_in }
 import ./crits
@@ -12,6 +12,7 @@ import ./people { id_of }
 import ./studio { Class, meant, opening, roll_of, saying, setting_up }
 import ./threads
 import ./word_list
+import ./wall
 
 test "each student on the roll hangs one painting, and may hang again once it's gone"
     with scenarios {
@@ -144,5 +145,30 @@ test "a student who hangs is taken to their thread, whatever the network does"
     wait(45s)
     expect tab.is_visible("You're keeping silent")
     expect ann.send(Server.crits.one(id)).cards.size == 1
+  })
+}
+
+test "the form that opens a thread links to each crit in which the student can still hang"
+    with scenarios, test_tabs {
+  play(() => {
+    class = Class()
+    Class { tess, dev, fay, .. } = class
+    dawn = tess.send(setting_up("Dawn", roll_of(tess, ["ann", "dev"])))
+    links = css(".can-hang a")
+    (tab, bens) = (dev.open_tab("/open"), class.ben.open_tab("/open"))
+    expect tab.texts(links) == ["Hang it in Dawn", "Hang it in Night"]
+    expect tab.attribute(css("a", text: "Hang it in Dawn"), "href") == "/crits/{dawn}/hang"
+    expect tab.is_visible("Seal and fall silent") and bens.texts(links) == ["Hang it in Night"]
+    for other in [copy fay, copy tess] { expect other.open_tab("/open").count(links) == 0 }
+
+    // Ben has hung, and Dev would be a latecomer.
+    (_, depot, _) = class.begin()
+    expect becomes_true(2s, () => bens.count(links) == 0) and tab.count(links) == 2
+    tess.send(Server.threads.take_down(depot))
+    expect class.ben.send(Server.wall.crits_to_hang_in()).is_empty()
+    tess.send(Server.crits.close(class.id))
+    expect becomes_true(2s, () => tab.texts(links) == ["Hang it in Dawn"])
+    tab.click("Hang it in Dawn")
+    expect tab.is_visible("Hang your painting") and tab.is_visible("Seal and fall silent")
   })
 }

@@ -34,6 +34,7 @@ pub type Query =
   | crit(id: Text)
   | walk(thread_id: Text)
   | progress(crit_id: Text)
+  | crits_to_hang_in
 
 // Whatever a silent painter has sealed, anyone else is sent the same.
 pub fn seal_stays_secret(
@@ -121,6 +122,7 @@ type Reply =
   | crit(crits.Crit)
   | walk(walk.Walk?)
   | progress(progress.Progress)
+  | crits_to_hang_in(List<wall.ListedCrit>)
 
 fn reply_to(db: State, user: User, query: Query) -> Reply {
   match query {
@@ -135,6 +137,7 @@ fn reply_to(db: State, user: User, query: Query) -> Reply {
     :crit(id) => :crit(crits.one(user, db, id))
     :walk(id) => :walk(walk.onward(user, db, id))
     :progress(id) => :progress(progress.of_crit(user, db, id))
+    :crits_to_hang_in => :crits_to_hang_in(wall.crits_to_hang_in(user, db))
   }
 }
 

@@ -6,6 +6,7 @@ import widgets/toasts
 import ../../share/limits { fewest_listed_words }
 import ../../src/crits
 import ../../src/threads { NewThread }
+import ../../src/wall
 import ../../src/word_list { Term }
 import ./layout { Field, Shell }
 import ./photo_chooser { PhotoChooser }
@@ -13,6 +14,7 @@ import ./word_picker { WordPicker }
 
 view OpenScreen() at "/open" in Shell {
   live terms = await Server.word_list.list()
+  live open_crits = await Server.wall.crits_to_hang_in()
 
   <title>"Open a thread"</title>
   <header>
@@ -21,6 +23,14 @@ view OpenScreen() at "/open" in Shell {
       <p>"Say what you meant, seal it, and then let the painting do the talking."</p>
     </hgroup>
   </header>
+  for crit in @open_crits {
+    <p class="alert can-hang">
+      <span>
+        "Is this painting for “{crit.title}”? A thread that you open here is outside that crit. "
+        <a href="/crits/{crit.id}/hang">"Hang it in {crit.title}"</a>
+      </span>
+    </p>
+  }
   if @terms.size < fewest_listed_words {
     <p class="empty">"The word list is too short to choose from. Ask your tutor to add to it."</p>
   } else {
