@@ -268,10 +268,10 @@ pub fn crits_to_hang_in(db: State, user: User) -> List<Text> {
   crits(db, user).filter(id => crit_refusal(db, user, id, crit(db, user, id, :read), :hang) is none)
 }
 
-// Returns the ids of a crit's threads, in the order they were hung.
+// Returns the ids of a crit's threads, in the order they were hung or moved in.
 pub fn paintings(db: State, user: User, crit_id: Text) -> List<Text> {
   check_let_in(user)
-  db.threads.all_with_key(it => it.crit, crit_id).keys()
+  db.threads.all_by(it => it.hanging_order).under(crit_id).keys()
 }
 
 // Returns none to anyone but a tutor.

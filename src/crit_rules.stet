@@ -2,8 +2,9 @@
 // access.stet.
 import ../share/limits { fewest_listed_words }
 import ./roles
+import ./rules
 import ./rules { Author }
-import ./state { Crit, State }
+import ./state { Crit, State, Thread }
 
 pub fn setting_up(before: State, after: State, by: Author) -> Bool {
   after.crits.all_changes(before.crits, (_, old_crit, new_crit) => {
@@ -71,14 +72,20 @@ pub fn deleting(before: State, after: State, by: Author) -> Bool {
 
 // ## Paintings
 
-// `rules.opening` covers the rest of what a new thread has to be.
+// Returns the id of the crit that a change has hung the thread in, or moved it into.
+fn joined(old_thread: Thread?, new_thread: Thread?) -> Text? {
+  crit_id = try new_thread?.crit_id
+  if old_thread?.crit_id == crit_id { none } else { crit_id }
+}
+
+// `rules.opening` covers the rest of what a new thread has to be, and `moving_in` a moved one.
 pub fn hanging(before: State, after: State) -> Bool {
   after.threads.all_changes(before.threads, (_, old_thread, new_thread) => {
-    (none, some(hung)) = (old_thread, new_thread) else return true
-    crit_id = hung.crit_id else return true
+    (some(hung), some(crit_id)) = (new_thread, joined(old_thread, new_thread)) else return true
     before.crits.get(crit_id) is some(crit)
       and crit.stage is not :closed
       and crit.roll.has(hung.painter_id)
+      and hung.terms == crit.terms
       and after.threads.count_by(it => it.crit_painter, (crit_id, hung.painter_id)) <= 1
   })
 }
@@ -92,6 +99,9 @@ pub fn waiting_to_begin(before: State, after: State) -> Bool {
     })
     and after.threads.all_changes(before.threads, (id, was, now) => {
       now is none or now?.revealed_at == was?.revealed_at or not is_waiting(before, id)
+    })
+    and after.threads.all_changes(before.threads, (id, was, now) => {
+      not (has_moved(was, now) and is_waiting(after, id) and rules.has_responses(after, id))
     })
 }
 
@@ -107,7 +117,7 @@ pub fn one_seal(before: State, after: State, by: Author) -> Bool {
     match (old_thread, new_thread) {
       (some(gone), none) if gone.crit_id is some(crit_id) and not is_waiting(before, id) =>
         gone.painter_id != by.id and is_barred(after, crit_id, gone.painter_id)
-      (none, some(hung)) if hung.crit_id is some(crit_id) =>
+      (_, some(hung)) if joined(old_thread, new_thread) is some(crit_id) =>
         not is_barred(after, crit_id, hung.painter_id)
       else => true
     }
@@ -136,6 +146,11 @@ pub fn choosing_on_roll(before: State, after: State) -> Bool {
   after.impressions.all_changes(before.impressions, ((thread_id, classmate_id), _, chosen) => {
     chosen is none or crit_of(before, thread_id)?.roll.has(classmate_id) != false
   })
+    and after.threads.all_changes(before.threads, (id, was, now) => {
+      if not has_moved(was, now) { return true }
+      crit = crit_of(after, id) else return true
+      after.impressions.keys_in(:under(id)).all(key => crit.roll.has(key.1))
+    })
 }
 
 fn is_waiting(db: State, thread_id: Text) -> Bool {
@@ -144,4 +159,36 @@ fn is_waiting(db: State, thread_id: Text) -> Bool {
 
 fn crit_of(db: State, thread_id: Text) -> Crit? {
   db.crits.get(try db.threads.get(thread_id)?.crit_id)
+}
+
+// ## Moves
+
+fn has_moved(old_thread: Thread?, new_thread: Thread?) -> Bool {
+  (some(was), some(now)) = (old_thread, new_thread) else return false
+  now.crit_id != was.crit_id
+}
+
+// A thread's place in the hanging order changes at no other time.
+pub fn moving_in(before: State, after: State, by: Author) -> Bool {
+  after.threads.all_changes(before.threads, (_, old_thread, new_thread) => {
+    now = new_thread else return true
+    was = old_thread else return now.move_id is none
+    if now.crit_id == was.crit_id { return now.move_id == was.move_id }
+    was.crit_id is none
+      and was.is_silent()
+      and now.move_id is not none
+      and if by.id == was.painter_id { roles.is_student(by.rank) } else { roles.is_tutor(by.rank) }
+  })
+}
+
+pub fn moving_whole(before: State, after: State) -> Bool {
+  after.threads.all_changes(before.threads, (id, old_thread, new_thread) => {
+    (some(was), some(now)) = (old_thread, new_thread) else return true
+    if now.crit_id == was.crit_id { return true }
+    now == Thread { ..was, crit_id: now.crit_id, move_id: now.move_id }
+      and after.seals.all_changes(before.seals, (key, _, _) => key != id)
+      and after.notebooks.all_changes(before.notebooks, (key, _, _) => key != id)
+      and after.impressions.all_changes(before.impressions, (key, _, _) => key.0 != id)
+      and after.comments.all_changes(before.comments, (key, _, _) => key.0 != id)
+  })
 }

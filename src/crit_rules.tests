@@ -5,6 +5,7 @@ import ./state { Stage, Term }
 
 // The crit "empty" has no paintings. Ann has hung "early" in the crit "hanging", and "hung" in
 // "looking", where Cy's painting has been taken down. The crit "closed" has lost its paintings.
+// Everyone has a thread outside, such as "bo's", that has the crits' list.
 fn studio() -> State {
   var db = sample()
   for word in ["airy", "heavy"] {
@@ -18,6 +19,7 @@ fn studio() -> State {
   move(edit db, "looking", :looking)
   bar(edit db, "looking", "cy")
   hang(edit db, "early", "ann", "hanging")
+  for name in ["ann", "bo", "cy", "di"] { open(edit db, "{name}'s", name) }
   db
 }
 
@@ -34,6 +36,10 @@ fn set_up(edit db: State, id: Str) {
 fn hang(edit db: State, id: Str, painter_id: Str, crit_id: Text) {
   open(edit db, id, painter_id)
   _ = db.threads.update(id, thread => { thread.crit_id = crit_id })
+}
+
+fn move_in(edit db: State, id: Str, crit_id: Text?) {
+  _ = db.threads.update(id, thread => { thread = Thread { ..thread, crit_id, move_id: "later" } })
 }
 
 fn move(edit db: State, id: Str, stage: Stage) {
@@ -100,13 +106,18 @@ test "a student on the roll hangs one painting, until the crit closes" {
   expect is_allowed("ann", db => take_down(edit db, "early"))
 }
 
-test "a painting has its crit's list, and never moves into or out of a crit" {
+test "a painting has its crit's list, and never moves out of it or into another" {
   var before = studio()
   before.word_list.remove("airy")
   expect not is_allowed_from(before, "bo", none, db => hang(edit db, "new", "bo", "hanging"))
 
-  (id, crit_id) = each(("early", none), ("early", some("empty")), ("untouched", some("empty")))
-  expect not is_allowed("tess", db => _ = db.threads.update(id, it => { it.crit_id = crit_id }))
+  crit_id = each(none, some("empty"))
+  expect not is_allowed("tess", db => _ =
+    db.threads.update("early", it => { it.crit_id = crit_id }))
+  expect not is_allowed(each("ann", "tess"), db => move_in(edit db, "early", crit_id))
+
+  // "untouched" was opened when the studio's list was shorter.
+  expect not is_allowed("tess", db => move_in(edit db, "untouched", "empty"))
 }
 
 test "nobody responds to a crit's painting before the crit begins" {
@@ -157,4 +168,65 @@ test "a closed crit has no silent painting, and its roll never changes" {
     end(edit db, "hung")
     move(edit db, "looking", :closed)
   })
+}
+
+test "only its painter or a tutor moves a thread into a crit, once, while it's silent" {
+  for user_id in ["bo", "tess", "ann", "wes"] {
+    expect (user_id is "bo" | "tess")
+      == is_allowed(user_id, db => move_in(edit db, "bo's", "hanging"))
+  }
+
+  expect not is_allowed("bo", role: each(:waiting, :tutor), db => move_in(edit db, "bo's", "empty"))
+
+  var before = studio()
+  end(edit before, "bo's")
+  expect not is_allowed_from(before, "tess", none, db => move_in(edit db, "bo's", "looking"))
+}
+
+test "a thread takes its place in the hanging order as it's hung or moved, and keeps it" {
+  expect not is_allowed("tess", db => move_in(edit db, "early", "hanging"))
+  expect not is_allowed("tess", db => _ = db.threads.update("bo's", it => { it.crit_id = "empty" }))
+  expect not is_allowed("bo", db => {
+    open(edit db, "new", "bo")
+    move_in(edit db, "new", "hanging")
+  })
+}
+
+test "a thread moves only where its painter could hang" {
+  expect is_allowed("tess", db => move_in(edit db, "bo's", each("empty", "hanging", "looking")))
+  for (id, crit_id) in [
+    ("di's", "hanging"),
+    ("ann's", "hanging"),
+    ("cy's", "looking"),
+    ("bo's", "closed"),
+    ("bo's", "missing"),
+  ] {
+    expect not is_allowed("tess", db => move_in(edit db, id, Text(crit_id)))
+  }
+}
+
+test "a thread brings no response into a crit before it begins, and no words from off its roll" {
+  var before = studio()
+  (is_comment, name) = (each(true, false), each("cy", "di"))
+  if is_comment { post(edit before, "bo's", name) } else { choose(edit before, "bo's", name) }
+  expect not is_allowed_from(before, "bo", none, db => move_in(edit db, "bo's", "hanging"))
+  expect (is_comment or name == "cy")
+    == is_allowed_from(before, "bo", none, db => move_in(edit db, "bo's", "looking"))
+}
+
+// Other rules refuse some of these too, so this asks the one rule.
+test "a move changes nothing that's in the thread" {
+  var after = sample()
+  (id, loss) = each(("silent", 0), ("silent", 1), ("silent", 2), ("silent", 3), ("noted", 4))
+  move_in(edit after, id, "looking")
+  expect moving_whole(sample(), after)
+  match loss {
+    0 => after.seals.remove(id)
+    1 => after.impressions.remove((id, "bo"))
+    2 => after.comments.remove((id, "bos"))
+    3 => end(edit after, id)
+    else => after.notebooks.remove(id)
+  }
+
+  expect not moving_whole(sample(), after)
 }

@@ -59,11 +59,17 @@ pub fn ending(before: State, after: State, by: Author) -> Bool {
   })
 }
 
-// The two fields that may change have the rules `ending` and `remembering`.
+// The fields that may change have the rules `ending`, `remembering` and `crit_rules.moving_in`.
 pub fn staying_put(before: State, after: State) -> Bool {
   after.threads.all_changes(before.threads, (_, old_thread, new_thread) => {
     (some(was), some(now)) = (old_thread, new_thread) else return true
-    now == Thread { ..was, revealed_at: now.revealed_at, has_lost_comment: now.has_lost_comment }
+    now == Thread {
+      ..was,
+      revealed_at: now.revealed_at,
+      has_lost_comment: now.has_lost_comment,
+      crit_id: now.crit_id,
+      move_id: now.move_id,
+    }
   })
 }
 
@@ -117,7 +123,7 @@ pub fn leaves_nothing(before: State, after: State) -> Bool {
   })
 }
 
-fn has_responses(db: State, id: Text) -> Bool {
+pub fn has_responses(db: State, id: Text) -> Bool {
   db.impressions.count_under(id) > 0 or db.comments.count_under(id) > 0
 }
 

@@ -78,6 +78,9 @@ pub data Thread {
   revealed_at: Moment? = none,
   has_lost_comment: Bool = false,  // The painter may have read one that's since been removed.
   crit_id: Text? = none,
+
+  // An id that was made as it moved into its crit, and so sorts after those of earlier paintings.
+  move_id: Text? = none,
 }
 
 // The rules and the mutations both call these two, so only their claims would notice a mistake.
@@ -100,14 +103,16 @@ pub data ThreadIndexes {
   revealed: store.Index<Moment>,
   crit: store.Index<Text>,
   crit_painter: store.Index<(Text, Text)>,
+  hanging_order: store.Index<(Text, Text)>,
 }
 
 pub ThreadIndexes is store.Indexes<Text, Thread> {
-  fn add_keys(edit self, _id: Text, thread: Thread) {
+  fn add_keys(edit self, id: Text, thread: Thread) {
     @painter.add(thread.painter_id)
     if thread.crit_id is some(crit_id) {
       @crit.add(crit_id)
       @crit_painter.add((crit_id, thread.painter_id))
+      @hanging_order.add((crit_id, thread.move_id else id))
     }
 
     if thread.revealed_at is some(at) {
@@ -400,5 +405,17 @@ pub State is saved_state.Stored {
       crit_rules.closing(before, after),
     )
     proved require closing
+
+    moving_in = tx.keeps_rule(
+      "only its painter or a tutor moves a thread into a crit, once, while it's silent",
+      crit_rules.moving_in(before, after, by),
+    )
+    proved require moving_in
+
+    moving_whole = tx.keeps_rule(
+      "a move changes nothing that's in the thread",
+      crit_rules.moving_whole(before, after),
+    )
+    proved require moving_whole
   }
 }
