@@ -2,6 +2,7 @@
 // test the user themselves.
 import calls
 import server/backend { User }
+import server/members { Members }
 import server/private_rows
 import server/private_rows { Private }
 import server/store
@@ -45,7 +46,7 @@ pub fn seat(user: User, saved: Thread) -> Seat {
   if roles.is_tutor(user.role) { :tutor } else { :classmate }
 }
 
-pub type Action = read | choose_words | comment | keep_notes | end_silence
+pub type Action = read | choose_words | comment | keep_notes | end_silence | move
 
 // Says why an action isn't allowed, or none if it is. The first row that matches wins.
 table refusal(action: Action, place: Seat, is_silent: Bool) -> Str? {
@@ -62,12 +63,16 @@ table refusal(action: Action, place: Seat, is_silent: Bool) -> Str? {
   :end_silence  | :tutor     | false => "The silence has already been ended."
   :end_silence  | :painter   | _     => "You can't end the silence on your own painting."
   :end_silence  | :classmate | _     => "Only a tutor can end the silence."
+  :move         | :classmate | _     => "Only its painter or a tutor can move a thread."
+  :move         | _          | true  => none
+  :move         | _          | false => "The silence has ended, so this thread can't be moved."
 }
 
 // A crit refuses these as well, in its paintings.
 table refusal_by_crit(action: Action, stage: Stage, is_on_roll: Bool) -> Str? {
   :choose_words or :comment or :end_silence | :hanging | _     => "The crit hasn't begun yet."
   :choose_words                             | _        | false => "Only students on this crit's roll choose words."
+  :move                                     | _        | _     => "This thread is already in a crit."
   _                                         | _        | _     => none
 }
 
@@ -192,7 +197,7 @@ pub type CritAction = read | hang | see_progress | change_roll | begin | close |
 fn crit_refusal(db: State, user: User, id: Text, saved: Crit, action: CritAction) -> Str? {
   match action {
     :read => none
-    :hang => hanging_refusal(db, user, id, saved)
+    :hang => hanging_bar(db, user.id, user.role, id, saved)?.reason(true)
     _ if not roles.is_tutor(user.role) => "Only a tutor runs a crit."
     :see_progress => none
     :delete if db.threads.count_by(it => it.crit, id) > 0 =>
@@ -211,18 +216,24 @@ fn crit_refusal(db: State, user: User, id: Text, saved: Crit, action: CritAction
   }
 }
 
-fn hanging_refusal(db: State, user: User, id: Text, saved: Crit) -> Str? {
-  if saved.stage is :closed { return "The crit has closed, so nothing more can be hung." }
-  if not is_on_roll(user, saved) { return "Only students on this crit's roll hang a painting." }
-  if db.threads.count_by(it => it.crit_painter, (id, user.id)) > 0 {
-    return "You already have a painting in this crit."
-  }
+// What keeps a painter from adding a painting to a crit, whether it's hung or moved in.
+type Bar = closed | off_roll | has_painting | taken_down
 
-  if was_taken_down(user, saved) {
-    return "Your painting was taken down after the crit began, so you can't hang another."
-  }
-
+fn hanging_bar(db: State, painter_id: Text, rank: Int, id: Text, saved: Crit) -> Bar? {
+  if saved.stage is :closed { return :closed }
+  if not (roles.is_student(rank) and saved.roll.has(painter_id)) { return :off_roll }
+  if db.threads.count_by(it => it.crit_painter, (id, painter_id)) > 0 { return :has_painting }
+  if saved.taken_down.has(painter_id) { return :taken_down }
   none
+}
+
+table Bar.reason(self, is_to_painter: Bool) -> Str {
+  :closed       | _     => "The crit has closed, so nothing more can be hung."
+  :off_roll     | _     => "Only students on this crit's roll hang a painting."
+  :has_painting | true  => "You already have a painting in this crit."
+  :has_painting | false => "The painter already has a painting in this crit."
+  :taken_down   | true  => "Your painting was taken down after the crit began, so you can't hang another."
+  :taken_down   | false => "The painter's last painting was taken down after the crit began."
 }
 
 // Someone who has become a tutor no longer counts, even if nobody has taken them off.
@@ -277,6 +288,45 @@ pub fn paintings(db: State, user: User, crit_id: Text) -> List<Text> {
 // Returns none to anyone but a tutor.
 pub fn roll(user: User, saved: Crit) -> Roll? {
   if roles.is_tutor(user.role) { saved.roll } else { none }
+}
+
+// ## Moves
+
+// Returns the thread if `user` may move it into the crit. Otherwise the page shows why not.
+pub fn thread_to_move(db: State, accounts: Members, user: User, id: Text, crit_id: Text) -> Thread {
+  saved = thread(db, user, id, :move)
+  target = crit(db, user, crit_id, :read)
+  rank = painters_rank(accounts, user, saved)
+  if hanging_bar(db, saved.painter_id, rank, crit_id, target) is some(bar) {
+    fail calls.forbidden(bar.reason(seat(user, saved) is :painter))
+  }
+
+  if misfit(db, id, saved, target) is some(reason) { fail calls.forbidden(reason) }
+  saved
+}
+
+fn painters_rank(accounts: Members, user: User, saved: Thread) -> Int {
+  if saved.painter_id == user.id { return user.role }
+  accounts.get(saved.painter_id)?.role else panic("only an unused invitation is ever removed")
+}
+
+// Says what in the thread would break a rule of the crit, or none if nothing would. It never looks
+// at the seal: to accept another list that has the sealed words would tell the studio about them.
+fn misfit(db: State, id: Text, saved: Thread, target: Crit) -> Str? {
+  if saved.terms != target.terms {
+    return "The crit has a different word list, so the painting has to be hung there afresh."
+  }
+
+  if target.stage is :hanging
+      and (db.impressions.count_under(id) > 0 or db.comments.count_under(id) > 0) {
+    return "This thread already has words or comments, so it has to wait until the crit begins."
+  }
+
+  if not db.impressions.keys_in(:under(id)).all(key => target.roll.has(key.1)) {
+    return "Someone who isn't on the crit's roll has chosen words for this thread."
+  }
+
+  none
 }
 
 // ## Comments

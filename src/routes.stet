@@ -11,6 +11,7 @@ import ./wall
 import ./word_list
 import ./discussion
 import ./impressions
+import ./moves
 import ./notebook
 import ./people
 import ./photos
@@ -38,6 +39,7 @@ pub fn add(edit router: backend.Router) {
   word_list.add_routes(edit router)
   discussion.add_routes(edit router)
   impressions.add_routes(edit router)
+  moves.add_routes(edit router)
   notebook.add_routes(edit router)
   people.add_routes(edit router)
   portfolio.add_routes(edit router)

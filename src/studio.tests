@@ -3,6 +3,7 @@ import calls { Edit, ExportCall }
 import server/scenarios { TestClient }
 import ./account { joined, signed_in }
 import ./crits { NewCrit, Roll }
+import ./moves
 import ./people { id_of, invited }
 import ./state { CommentText, Label, Statement, ThreeWords, Title, Word }
 import ./threads { NewThread, Photo, Seal }
@@ -86,6 +87,13 @@ pub fn Class.changing_roll(self, names: [Str]) -> ExportCall<Roll> {
 
 pub fn Class.hanging(self, title: Title, words: ThreeWords = meant) -> ExportCall<Text> {
   opening(title, words: words, crit_id: @id)
+}
+
+pub fn Class.moving(self, thread_id: Text) -> ExportCall<()> { Server.moves.move_in(thread_id, @id) }
+
+// Returns the titles of the crit's paintings, in hanging order.
+pub fn Class.order(self) -> List<Text> {
+  @fay.send(Server.crits.one(@id)).cards.map(card => Text(card.label.title))
 }
 
 // Ann, Ben and Cat hang their paintings, and Tess begins the crit. Returns the threads' ids.

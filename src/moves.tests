@@ -1,0 +1,248 @@
+import calls { Edit, ExportCall }
+import tasks
+import server/scenarios { TestClient, kill, start }
+import ./account { signed_in }
+import ./crits
+import ./discussion
+import ./impressions
+import ./main { play }
+import ./people { id_of }
+import ./results
+import ./studio { Class, meant, opening, saying }
+import ./threads
+import ./word_list
+
+// Returns the reason.
+fn refused(client: TestClient, call: ExportCall<()>) -> Text {
+  client.send(call) catch e {
+    expect e.kind is :forbidden | :not_found
+    return e.message
+  }
+
+  panic("it was accepted")
+}
+
+test "a moved thread goes last, and stays ahead of what's hung or moved later" with scenarios {
+  play(() => {
+    class = Class()
+    (cats, bens) = (class.cat.send(opening("Sink")), class.ben.send(opening("Depot")))
+    _ = class.ann.send(class.hanging("Harbor"))
+    class.ben.send(class.moving(bens))
+    _ = class.dev.send(class.hanging("Late"))
+    kill()
+    start([])
+    class.tess.send(class.moving(cats))
+    _ = class.eve.send(class.hanging("Later"))
+    expect class.order() == ["Harbor", "Depot", "Late", "Sink", "Later"]
+  })
+}
+
+test "a moved thread waits for its crit, and is withdrawn, like one that was hung" with scenarios {
+  play(() => {
+    class = Class()
+    Class { tess, ann, ben, .. } = class
+    (harbor, depot) = (ann.send(opening("Harbor")), ben.send(opening("Depot")))
+    for id in [harbor, depot] { tess.send(class.moving(id)) }
+    expect refused(ben, Server.impressions.choose(harbor, meant)) == "The crit hasn't begun yet."
+    expect ann.send(class.hanging("Field")) fails e and e.kind is :forbidden
+    ann.send(Server.threads.take_down(harbor))
+
+    tess.send(Server.crits.begin(class.id))
+    expect refused(ben, Server.threads.take_down(depot)).starts_with("The critique has begun")
+    expect refused(class.fay, Server.impressions.choose(depot, meant)).contains("roll")
+  })
+}
+
+test "only its painter or a tutor moves a thread, once, and while it's silent" with scenarios {
+  play(() => {
+    class = Class()
+    Class { tess, ann, .. } = class
+    (harbor, over) = (ann.send(opening("Harbor")), ann.send(opening("Over")))
+    tess.send(Server.threads.end_silence(over))
+    mover = each(copy ann, copy tess)
+    expect refused(class.ben, class.moving(harbor))
+      == "Only its painter or a tutor can move a thread."
+    expect refused(mover, class.moving(over)).starts_with("The silence has ended")
+    expect refused(mover, class.moving("made-up")) == "That thread has been taken down."
+    expect refused(mover, Server.moves.move_in(harbor, "made-up")) == "That crit has been deleted."
+    expect class.order().is_empty()
+
+    mover.send(class.moving(harbor))
+    expect refused(mover, class.moving(harbor)) == "This thread is already in a crit."
+  })
+}
+
+test "a move gives no second seal to a painter who has one up, or was taken down" with scenarios {
+  play(() => {
+    class = Class()
+    Class { tess, ann, .. } = class
+    spare = ann.send(opening("Spare"))
+    (harbor, _, _) = class.begin()
+    expect refused(ann, class.moving(spare)) == "You already have a painting in this crit."
+    expect refused(tess, class.moving(spare)) == "The painter already has a painting in this crit."
+    tess.send(Server.threads.take_down(harbor))
+    expect refused(ann, class.moving(spare)).starts_with("Your painting was taken down")
+    expect refused(tess, class.moving(spare)).starts_with("The painter's last painting was taken")
+    expect class.order() == ["Depot", "Sink"]
+  })
+}
+
+test "a thread isn't moved if its painter is no longer a student, but is if they're disabled"
+    with scenarios {
+  play(() => {
+    class = Class()
+    Class { tess, ann, ben, .. } = class
+    (admin, anns, bens) =
+      (signed_in("admin"), ann.send(opening("Harbor")), ben.send(opening("Depot")))
+    admin.send(Server.people.set_role(id_of(tess, "ann"), each(:tutor, :waiting)))
+    expect refused(tess, class.moving(anns)) == "Only students on this crit's roll hang a painting."
+    _ = refused(ann, class.moving(anns))
+
+    admin.send(Server.people.set_disabled(id_of(tess, "ben"), true))
+    tess.send(class.moving(bens))
+    expect class.order() == ["Depot"]
+  })
+}
+
+test "a thread whose list isn't the crit's stays out, whatever its seal has" with scenarios {
+  play(() => {
+    class = Class()
+    Class { tess, ann, .. } = class
+    match each(0..3) {
+      0 => tess.send(Server.word_list.add("warm", ""))
+      1 => tess.send(Server.word_list.remove("airy"))
+      else => _ = tess.send(Server.word_list.set_meaning("raw", Edit.of("", "Uncooked")))
+    }
+
+    harbor = ann.send(opening("Harbor"))
+    for mover in [copy ann, copy tess] {
+      expect refused(mover, class.moving(harbor)).contains("a different word list")
+    }
+  })
+}
+
+test "a later change to the studio's list doesn't stop a move" with scenarios {
+  play(() => {
+    class = Class()
+    harbor = class.ann.send(opening("Harbor"))
+    class.tess.send(Server.word_list.remove("tender"))
+    class.ann.send(class.moving(harbor))
+  })
+}
+
+test "a thread that has words or a comment waits for the crit to begin, and then brings them"
+    with scenarios {
+  play(() => {
+    class = Class()
+    Class { tess, dev, eve, fay, .. } = class
+    late = dev.send(opening("Late"))
+    has_words = each(true, false)
+    if has_words {
+      eve.send(Server.impressions.choose(late, meant))
+    } else {
+      fay.send(saying(late, "Hm."))
+    }
+
+    expect refused(each(copy dev, copy tess), class.moving(late)).contains("until the crit begins")
+
+    _ = class.begin()
+    (words, comments) =
+      (eve.send(Server.impressions.list(late)), eve.send(Server.discussion.list(late)))
+    dev.send(class.moving(late))
+    expect eve.send(Server.impressions.list(late)) == words
+    expect eve.send(Server.discussion.list(late)) == comments
+    expect eve.send(Server.crits.one(class.id)).walk?.left == if has_words { 3 } else { 4 }
+    tess.send(Server.crits.close(class.id))
+    expect dev.send(Server.results.of_thread(late))?.chooser_count == if has_words { 1 } else { 0 }
+  })
+}
+
+test "a comment that was removed doesn't stop a move, and still stops a withdrawal" with scenarios {
+  play(() => {
+    class = Class()
+    Class { ann, ben, .. } = class
+    harbor = ann.send(opening("Harbor"))
+    ben.send(saying(harbor, "Hm."))
+    ben.send(Server.discussion.remove(harbor, ben.send(Server.discussion.list(harbor))[0].id))
+    ann.send(class.moving(harbor))
+    expect refused(ann, Server.threads.take_down(harbor)).starts_with("The critique has begun")
+  })
+}
+
+test "a thread that has words from off the roll stays out until their chooser is on it"
+    with scenarios {
+  play(() => {
+    class = Class()
+    Class { tess, dev, .. } = class
+    _ = class.begin()
+    late = dev.send(opening("Late"))
+    for chooser in [copy class.eve, copy class.fay] {
+      chooser.send(Server.impressions.choose(late, meant))
+    }
+
+    expect refused(each(copy dev, copy tess), class.moving(late))
+      == "Someone who isn't on the crit's roll has chosen words for this thread."
+    _ = tess.send(class.changing_roll(["dev", "eve", "fay"]))
+    dev.send(class.moving(late))
+    expect tess.send(Server.crits.one(class.id)).cards.last()?.chooser_count == 2
+  })
+}
+
+// Returns the status of Dev's move into Night, and of the call that's made at the same time.
+fn race(class: Class, thread_id: Text, other: fn() -> Int) -> List<Int> {
+  tasks.map_index(2, i => {
+    if i == 0 { Int(class.dev.post_call(class.moving(thread_id)).status()) } else { other() }
+  })
+}
+
+test "a painter who moves one thread as they hang another gets one painting" with scenarios {
+  play(() => {
+    simulate(only: [], () => {
+      class = Class()
+      (late, phone) = (class.dev.send(opening("Late")), signed_in("dev"))
+      statuses = race(class, late, () => phone.post_call(class.hanging("Later")).status())
+      expect (statuses, class.order()) is ([200, 403], ["Late"]) | ([403, 200], ["Later"])
+    })
+  })
+}
+
+test "a thread that's moved as its crit closes stays silent outside, or is revealed with the rest"
+    with scenarios {
+  play(() => {
+    simulate(only: [], () => {
+      class = Class()
+      _ = class.begin()
+      late = class.dev.send(opening("Late"))
+      statuses =
+        race(class, late, () => class.tess.post_call(Server.crits.close(class.id)).status())
+      thread = class.fay.send(Server.threads.one(late))
+      expect (statuses, thread.crit, thread.revealed_at) is ([200, 200], some(_), some(_))
+        | ([403, 200], none, none)
+    })
+  })
+}
+
+test "words that are chosen as a thread is moved don't get into a crit that hasn't begun"
+    with scenarios {
+  play(() => {
+    simulate(only: [], () => {
+      class = Class()
+      late = class.dev.send(opening("Late"))
+      choosing = Server.impressions.choose(late, meant)
+      expect race(class, late, () => class.eve.post_call(choosing).status()).sorted() == [200, 403]
+    })
+  })
+}
+
+test "a thread is moved whole or not at all, even if the server crashes or its disk fails"
+    with scenarios {
+  play(() => {
+    class = Class()
+    depot = class.ben.send(opening("Depot"))
+    _ = class.ann.send(class.hanging("Harbor"))
+    _ = simulate(() => class.ben.post_call(class.moving(depot)))
+    thread = class.ben.send(Server.threads.one(depot))
+    expect thread.seal?.words == meant
+    expect (thread.crit, class.order()) is (none, ["Harbor"]) | (some(_), ["Harbor", "Depot"])
+  })
+}
