@@ -305,6 +305,16 @@ pub fn thread_to_move(db: State, accounts: Members, user: User, id: Text, crit_i
   saved
 }
 
+// Returns the ids of the crits in which the thread's painter could hang, with the newest first, but
+// only to someone who may move it.
+pub fn crits_for_painter(db: State, accounts: Members, user: User, saved: Thread) -> List<Text> {
+  if not allowed(db, user, saved).has(:move) { return [] }
+  rank = painters_rank(accounts, user, saved)
+  crits(db, user).filter(id => {
+    hanging_bar(db, saved.painter_id, rank, id, crit(db, user, id, :read)) is none
+  })
+}
+
 fn painters_rank(accounts: Members, user: User, saved: Thread) -> Int {
   if saved.painter_id == user.id { return user.role }
   accounts.get(saved.painter_id)?.role else panic("only an unused invitation is ever removed")
@@ -312,7 +322,7 @@ fn painters_rank(accounts: Members, user: User, saved: Thread) -> Int {
 
 // Says what in the thread would break a rule of the crit, or none if nothing would. It never looks
 // at the seal: to accept another list that has the sealed words would tell the studio about them.
-fn misfit(db: State, id: Text, saved: Thread, target: Crit) -> Str? {
+pub fn misfit(db: State, id: Text, saved: Thread, target: Crit) -> Str? {
   if saved.terms != target.terms {
     return "The crit has a different word list, so the painting has to be hung there afresh."
   }

@@ -1,14 +1,16 @@
 import calls { Edit, ExportCall }
 import tasks
+import test_tabs { becomes_true, css, wait }
 import server/scenarios { TestClient, kill, start }
 import ./account { signed_in }
 import ./crits
 import ./discussion
 import ./impressions
 import ./main { play }
+import ./moves
 import ./people { id_of }
 import ./results
-import ./studio { Class, meant, opening, saying }
+import ./studio { Class, meant, opening, roll_of, saying, setting_up }
 import ./threads
 import ./word_list
 
@@ -84,6 +86,7 @@ test "a move gives no second seal to a painter who has one up, or was taken down
     expect refused(ann, class.moving(spare)).starts_with("Your painting was taken down")
     expect refused(tess, class.moving(spare)).starts_with("The painter's last painting was taken")
     expect class.order() == ["Depot", "Sink"]
+    expect ann.send(Server.moves.destinations(spare)).is_empty()
   })
 }
 
@@ -97,6 +100,7 @@ test "a thread isn't moved if its painter is no longer a student, but is if they
     admin.send(Server.people.set_role(id_of(tess, "ann"), each(:tutor, :waiting)))
     expect refused(tess, class.moving(anns)) == "Only students on this crit's roll hang a painting."
     _ = refused(ann, class.moving(anns))
+    expect tess.send(Server.moves.destinations(anns)).is_empty()
 
     admin.send(Server.people.set_disabled(id_of(tess, "ben"), true))
     tess.send(class.moving(bens))
@@ -244,5 +248,88 @@ test "a thread is moved whole or not at all, even if the server crashes or its d
     thread = class.ben.send(Server.threads.one(depot))
     expect thread.seal?.words == meant
     expect (thread.crit, class.order()) is (none, ["Harbor"]) | (some(_), ["Harbor", "Depot"])
+  })
+}
+
+// ## The page
+
+const button = "Move into a crit"
+
+test "a thread is moved only once a crit has been picked and confirmed" with scenarios, test_tabs {
+  play(() => {
+    class = Class()
+    Class { tess, ann, .. } = class
+    harbor = ann.send(opening("Harbor"))
+    _ = tess.send(setting_up("Dawn", roll_of(tess, ["ann", "fay"])))
+    _ = tess.send(setting_up("Noon", roll_of(tess, ["ben", "fay"])))
+    tab = each(copy ann, copy tess).open_tab("/threads/{harbor}")
+    tab.click(button)
+    expect tab.texts(css("dialog .title")) == ["Dawn", "Night"]
+    tab.click("Move it")
+    expect tab.count(css("dialog .field-error")) == 1
+    tab.click(css("dialog .title", text: "Night"))
+    tab.click("Cancel")
+    expect ann.send(Server.threads.one(harbor)).crit is none
+
+    tab.click(button)
+    tab.click(css("dialog .title", text: "Night"))
+    tab.click("Move it")
+    expect class.order() == ["Harbor"] and tab.address() == "/threads/{harbor}"
+    expect tab.is_visible("In Night")
+      and not tab.is_visible(button)
+      and not tab.is_visible("Move it")
+  })
+}
+
+test "a move is made once, whatever the network does" with scenarios, test_tabs {
+  play(() => {
+    class = Class()
+    tab = class.ann.open_tab("/threads/{class.ann.send(opening("Harbor"))}")
+    tab.click(button)
+    tab.set_network(each(:lost_request(1), :lost_reply(1), :repeat(5s)))
+    tab.click("Move it")
+    wait(45s)
+    expect tab.is_visible("In Night") and not tab.is_visible("Move it")
+    expect class.order() == ["Harbor"]
+  })
+}
+
+test "a thread that fits none of its painter's crits has no button, and says why"
+    with scenarios, test_tabs {
+  play(() => {
+    class = Class()
+    late = class.dev.send(opening("Late"))
+    class.fay.send(saying(late, "Hm."))
+    tab = each(copy class.dev, copy class.tess).open_tab("/threads/{late}")
+    expect not tab.is_visible(button)
+      and tab.texts(css(".misfit")) == [
+        "Can't move into Night. This thread already has words or comments, so it has to wait until the crit begins.",
+      ]
+
+    expect class.eve.send(Server.moves.destinations(late)).is_empty()
+    _ = class.begin()
+    expect becomes_true(2s, () => tab.is_visible(button)) and tab.count(css(".misfit")) == 0
+    class.tess.send(Server.threads.end_silence(late))
+    expect becomes_true(2s, () => not tab.is_visible(button))
+  })
+}
+
+test "someone whose move is overtaken while they decide is told why" with scenarios, test_tabs {
+  play(() => {
+    class = Class()
+    _ = class.begin()
+    late = class.dev.send(opening("Late"))
+    tab = class.dev.open_tab("/threads/{late}")
+    tab.click(button)
+    (overtaking, reason) = each(
+      (Server.crits.close(class.id), "The crit has closed"),
+      (class.moving(late), "already in a crit"),
+      (Server.threads.end_silence(late), "The silence has ended"),
+    )
+
+    class.tess.send(overtaking)
+    wait(5s)
+    tab.click("Move it")
+    expect tab.has_text(css("dialog"), reason)
   })
 }

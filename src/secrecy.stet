@@ -4,12 +4,14 @@
 import calls { CallError }
 import error
 import server/backend { User }
+import server/members { Members }
 import server/private_rows { Private }
 import ./access
 import ./comparison { Comparison }
 import ./crits
 import ./discussion
 import ./impressions
+import ./moves
 import ./notebook
 import ./portfolio
 import ./progress
@@ -35,6 +37,7 @@ pub type Query =
   | walk(thread_id: Text)
   | progress(crit_id: Text)
   | crits_to_hang_in
+  | destinations(thread_id: Text, accounts: Members)
 
 // Whatever a silent painter has sealed, anyone else is sent the same.
 pub fn seal_stays_secret(
@@ -123,6 +126,7 @@ type Reply =
   | walk(walk.Walk?)
   | progress(progress.Progress)
   | crits_to_hang_in(List<wall.ListedCrit>)
+  | destinations(List<moves.Destination>)
 
 fn reply_to(db: State, user: User, query: Query) -> Reply {
   match query {
@@ -138,6 +142,7 @@ fn reply_to(db: State, user: User, query: Query) -> Reply {
     :walk(id) => :walk(walk.onward(user, db, id))
     :progress(id) => :progress(progress.of_crit(user, db, id))
     :crits_to_hang_in => :crits_to_hang_in(wall.crits_to_hang_in(user, db))
+    :destinations(id, accounts) => :destinations(moves.destinations_in(db, accounts, user, id))
   }
 }
 

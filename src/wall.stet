@@ -54,7 +54,7 @@ export query crits_to_hang_in(user: User, db: State) -> List<ListedCrit> {
   access.crits_to_hang_in(db, user).map(id => listed_crit(db, user, id))
 }
 
-fn listed_crit(db: State, user: User, id: Text) -> ListedCrit {
+pub fn listed_crit(db: State, user: User, id: Text) -> ListedCrit {
   crit = access.crit(db, user, id, :read)
   ListedCrit { id, title: crit.title, stage: crit.stage, set_up_at: crit.set_up_at }
 }

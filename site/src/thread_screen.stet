@@ -7,6 +7,7 @@ import ./choosing { Choosers, MyWords, OffRoll }
 import ./layout { Shell }
 import ./transcript { Discussion }
 import ./findings { Findings }
+import ./moving { MoveControl }
 import ./notebook_form { Notebook }
 import ./painting { Painting }
 import ./seal { Envelope, OpenedSeal }
@@ -31,6 +32,7 @@ view ThreadScreen(id: Text) at "/threads/{id}" in Shell {
     <div class="easel">
       <Painting thread={@thread} comments={if @is_folded { [] } else { @comments }}/>
       <WallLabel thread={@thread}/>
+      <MoveControl thread={@thread}/>
       if @thread.may_take_down { <TakeDownButton thread={@thread}/> }
     </div>
     <div class="critique">
