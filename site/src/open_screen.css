@@ -2,7 +2,9 @@
 .open > footer { align-items: center; justify-content: end; grid-column: 1 / -1 }
 .open > footer > p { flex: 1 1 18rem; max-width: none }
 .open textarea { min-height: 7rem }
+
 .can-hang { overflow-wrap: anywhere }
+.can-hang ul { max-height: 14.5rem; overflow-y: auto; line-height: 2 }
 
 @media (min-width: 56rem) {
   .open { grid-template-columns: 2fr 3fr }

@@ -23,13 +23,17 @@ view OpenScreen() at "/open" in Shell {
       <p>"Say what you meant, seal it, and then let the painting do the talking."</p>
     </hgroup>
   </header>
-  for crit in @open_crits {
-    <p class="alert can-hang">
-      <span>
-        "Is this painting for “{crit.title}”? A thread that you open here is outside that crit. "
-        <a href="/crits/{crit.id}/hang">"Hang it in {crit.title}"</a>
-      </span>
-    </p>
+  if not @open_crits.is_empty() {
+    <div class="alert warning can-hang">
+      <div>
+        <p>"Is this painting for a crit? A thread that you open here is outside any crit."</p>
+        <ul>
+          for crit in @open_crits {
+            <li><a href="/crits/{crit.id}/hang">"Hang it in {crit.title}"</a></li>
+          }
+        </ul>
+      </div>
+    </div>
   }
   if @terms.size < fewest_listed_words {
     <p class="empty">"The word list is too short to choose from. Ask your tutor to add to it."</p>
