@@ -199,6 +199,22 @@ fn race(class: Class, thread_id: Text, other: fn() -> Int) -> List<Int> {
   })
 }
 
+test "a thread that's moved into two crits at once ends up in one" with scenarios {
+  play(() => {
+    simulate(only: [], () => {
+      class = Class()
+      late = class.dev.send(opening("Late"))
+      dawn = class.tess.send(setting_up("Dawn", roll_of(class.tess, ["dev", "fay"])))
+      statuses =
+        race(class, late, () => class.tess.post_call(Server.moves.move_in(late, dawn)).status())
+      expect (statuses, class.dev.send(Server.threads.one(late)).crit?.title) is (
+        [200, 403],
+        some("Night"),
+      ) | ([403, 200], some("Dawn"))
+    })
+  })
+}
+
 test "a painter who moves one thread as they hang another gets one painting" with scenarios {
   play(() => {
     simulate(only: [], () => {

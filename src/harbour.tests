@@ -1,0 +1,143 @@
+// The owner's cases for moving a thread into its crit. Each part goes on from the one before.
+import calls { Edit }
+import tasks
+import test_tabs { becomes_true, css }
+import server/scenarios { TestClient, kill, start }
+import ./crits
+import ./impressions
+import ./main { play }
+import ./moves
+import ./notebook
+import ./photos { picture, upload }
+import ./studio { Class, opening, roll_of, setting_up }
+import ./threads
+
+const button = "Move into a crit"
+
+test "Harbour and other threads are moved into their crits" with scenarios, test_tabs {
+  set_time_limit(5m)
+  play(() => {
+    class = Class()
+    _ = class.tess.send(class.changing_roll(["ann", "ben", "cat", "dev"]))
+    harbour = opening_outside(class)
+    moving_harbour(class, harbour)
+    anns_second = staying_outside(class)
+    moving_a_latecomer(class)
+    racing(class, harbour, anns_second)
+    closing(class, harbour)
+  })
+}
+
+// Returns Harbour's id.
+fn opening_outside(class: Class) -> Text {
+  Class { ann, ben, fay, id, .. } = class
+  expect ben.open_tab("/open").attribute(css("a", text: "Hang it in Night"), "href")
+    == "/crits/{id}/hang"
+  expect not fay.open_tab("/open").screen().contains("Night")
+  harbour = ben.send(opening("Harbour", words: ["airy", "bold", "raw"], photo: upload(picture())))
+  _ = ben.send(Server.notebook.save(harbour, Edit.of("", "Too blue?")))
+
+  form = ann.open_tab("/open")
+  expect form.screen().contains("Night")
+  _ = ann.send(class.hanging("Field"))
+  expect becomes_true(2s, () => not form.screen().contains("Night"))
+  expect unhung(class) == ["Not hung: ben, cat, dev"]
+  harbour
+}
+
+fn moving_harbour(class: Class, harbour: Text) {
+  Class { ann, ben, id, .. } = class
+  expect not ann.open_tab("/threads/{harbour}").is_visible(button)
+  expect ann.send(class.moving(harbour)) fails e and e.kind is :forbidden
+  was = ben.send(Server.threads.one(harbour))
+  move_on_page(ben, harbour, "Night")
+
+  for is_restarted in [false, true] {
+    if is_restarted {
+      kill()
+      start([])
+    }
+
+    expect class.order() == ["Field", "Harbour"] and unhung(class) == ["Not hung: cat, dev"]
+    now = ben.send(Server.threads.one(harbour))
+    expect (now.label, now.seal, now.opened_at) == (was.label, was.seal, was.opened_at)
+    expect now.seal?.words is some(["airy", "bold", "raw"])
+    expect ann.get("/photos/{harbour}").bytes() == picture()
+    expect ben.send(Server.notebook.notes(harbour)) == "Too blue?"
+    link = css(".cards li:has(a[href='/threads/{harbour}']) .in-crit a")
+    expect ann.open_tab("/").attribute(link, "href") == "/crits/{id}"
+  }
+}
+
+// Returns the id of Ann's second thread.
+fn staying_outside(class: Class) -> Text {
+  Class { tess, ann, fay, .. } = class
+  (fays, anns) = (fay.send(opening("Window")), ann.send(opening("Orchard")))
+  for (painter, id, reason) in [
+    (copy fay, fays, "on this crit's roll"),
+    (copy ann, anns, "a painting in this crit"),
+  ] {
+    was = painter.send(Server.threads.one(id))
+    for mover in [copy painter, copy tess] {
+      expect not mover.open_tab("/threads/{id}").is_visible(button)
+      expect mover.send(class.moving(id)) fails e and e.message.contains(reason)
+    }
+
+    expect painter.send(Server.threads.one(id)) == was
+  }
+
+  anns
+}
+
+fn moving_a_latecomer(class: Class) {
+  Class { tess, ben, cat, id, .. } = class
+  tess.send(Server.crits.begin(id))
+  cats = cat.send(opening("Sink"))
+  move_on_page(tess, cats, "Night")
+  tab = ben.open_tab("/crits/{id}")
+  expect tab.texts(css(".cards h3")) == ["Field", "Harbour", "Sink"]
+  expect tab.is_visible("2 paintings still need your words.")
+  tab.click("Start looking")
+  expect tab.address() == "/threads/{cats}"
+}
+
+fn racing(class: Class, harbour: Text, anns: Text) {
+  Class { tess, ann, ben, .. } = class
+  day = tess.send(setting_up("Day", roll_of(tess, ["ann", "ben"])))
+  dusk = tess.send(setting_up("Dusk", roll_of(tess, ["ann", "ben"])))
+  for mover in [copy ben, copy tess] {
+    expect mover.send(Server.moves.move_in(harbour, day)) fails e and e.kind is :forbidden
+  }
+
+  tab = ann.open_tab("/threads/{anns}")
+  tab.click(button)
+  expect tab.texts(css("dialog .title")) == ["Dusk", "Day"]
+  rivals = [(copy ann, day), (copy tess, dusk)]
+  replies = tasks.map_index(2, i => rivals[i].0.post_call(Server.moves.move_in(anns, rivals[i].1)))
+  sizes = [day, dusk].map(id => ann.send(Server.crits.one(id)).cards.size)
+  expect (replies.map(it => it.status()), sizes) is ([200, 403], [1, 0]) | ([403, 200], [0, 1])
+}
+
+fn closing(class: Class, harbour: Text) {
+  Class { tess, ann, dev, id, .. } = class
+  ann.send(Server.impressions.choose(harbour, ["airy", "bold", "still"]))
+  dev.send(Server.impressions.choose(harbour, ["bold", "heavy", "still"]))
+  devs = dev.send(opening("Late"))
+  tess.send(Server.crits.close(id))
+  expect dev.open_tab("/crits/{id}").is_visible("2 of 3 intentions came across")
+  expect dev.send(class.moving(devs)) fails e and e.message.starts_with("The crit has closed")
+  expect dev.send(Server.threads.one(devs)).revealed_at is none
+}
+
+fn move_on_page(mover: TestClient, thread_id: Text, crit: Str) {
+  tab = mover.open_tab("/threads/{thread_id}")
+  tab.click(button)
+  tab.click(css("dialog .title", text: crit))
+  tab.click("Move it")
+  expect tab.is_visible("In {crit}") and tab.address() == "/threads/{thread_id}"
+  tab.close()
+}
+
+fn unhung(class: Class) -> List<Text> {
+  class.tess.open_tab("/crits/{class.id}").texts(css(".unhung"))
+}
