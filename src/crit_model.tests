@@ -6,12 +6,14 @@ import ./account { signed_in }
 import ./crits
 import ./impressions
 import ./main { play }
+import ./moves
 import ./people { id_of }
 import ./progress
 import ./roles
 import ./state { ThreeWords }
 import ./studio { meant, opening, roll_of, saying, setting_up, student }
 import ./threads
+import ./wall
 import ./word_list
 
 // Tess starts as the only tutor, and Ann, Ben and Cat as the roll.
@@ -31,8 +33,19 @@ type Step =
   | close(Person)
   | swap_role(Painter)
   | restart
+  | outside(OutsideStep)
+
+// These are about the last thread that the Painter opened outside the crit, until it's moved.
+type OutsideStep =
+  | open(Painter)
+  | choose(Painter, Painter)
+  | comment(Person, Painter)
+  | end_silence(Painter)
+  | move(Person, Painter)
+  | swap_word
 
 type Steps = List<Step> where it.size <= 20
+type Pairs = List<(OutsideStep, Step)> where it.size <= 10
 
 table Choice.words(self) -> ThreeWords {
   :all_meant  => ["lonely", "restless", "tender"]
@@ -47,6 +60,8 @@ data Painting {
   painter: Text,
   is_silent: Bool = true,
   choices: Map<Text, Choice> = Map(),
+  has_comment: Bool = false,
+  has_crits_list: Bool = true,
 }
 
 // People go by their names.
@@ -56,6 +71,8 @@ data Model {
   roll: List<Text> = ["ann", "ben", "cat"],
   paintings: List<Painting> = [],
   sealed_since_beginning: List<Text> = [],
+  outside: Map<Text, Painting> = Map(),  // by painter
+  has_extra_word: Bool = false,
 }
 
 fn Step.actor(self) -> Text {
@@ -63,7 +80,9 @@ fn Step.actor(self) -> Text {
     :hang(painter) | :choose(painter, _, _) => painter.name
     :comment(person, _) | :end_silence(person, _) | :take_down(person, _) => person.name
     :swap_on_roll(person, _) | :begin(person) | :close(person) => person.name
-    :swap_role(_) | :restart => "admin"
+    :outside(:open(painter) | :choose(painter, _)) => painter.name
+    :outside(:comment(person, _) | :move(person, _)) => person.name
+    :swap_role(_) | :restart | :outside(:end_silence(_) | :swap_word) => "admin"
   }
 }
 
@@ -81,6 +100,55 @@ fn Model.may_choose(self, name: Text, painting: Painting) -> Bool {
   @stage == "looking" and @takes_part(name) and painting.painter != name and painting.is_silent
 }
 
+fn Model.may_hang(self, name: Text) -> Bool {
+  @takes_part(name)
+    and @stage != "closed"
+    and @place_of(name) is none
+    and not @sealed_since_beginning.has(name)
+}
+
+fn Model.may_move(self, name: Text, thread: Painting) -> Bool {
+  (name == thread.painter or @tutors.has(name))
+    and thread.is_silent
+    and @may_hang(thread.painter)
+    and thread.has_crits_list
+    and (@stage == "looking" or (thread.choices.size == 0 and not thread.has_comment))
+    and thread.choices.all((chooser, _) => @roll.has(chooser))
+}
+
+fn Model.apply_outside(edit self, step: OutsideStep, actor: Text, new_id: Text) -> Bool {
+  match step {
+    :open(_) => {
+      if @tutors.has(actor) { return false }
+      @outside[actor] = Painting { id: new_id, painter: actor, has_crits_list: not @has_extra_word }
+    }
+    :choose(_, painter) => {
+      edit thread = @outside.get(painter.name) else return false
+      if @tutors.has(actor) or actor == painter.name or not thread.is_silent { return false }
+      thread.choices[actor] = :one_meant
+    }
+    :comment(_, painter) => {
+      edit thread = @outside.get(painter.name) else return false
+      if actor == painter.name and thread.is_silent { return false }
+      thread.has_comment = true
+    }
+    :end_silence(painter) => {
+      edit thread = @outside.get(painter.name) else return false
+      if not thread.is_silent { return false }
+      thread.is_silent = false
+    }
+    :move(_, painter) => {
+      thread = copy (@outside.get(painter.name) else return false)
+      if not @may_move(actor, thread) { return false }
+      _ = @outside.swap_remove(painter.name)
+      @paintings.push(thread)
+    }
+    :swap_word => @has_extra_word = not @has_extra_word
+  }
+
+  true
+}
+
 // Returns false, having changed nothing, if the step should be refused.
 fn Model.apply(edit self, step: Step, new_id: Text) -> Bool {
   actor = step.actor()
@@ -90,8 +158,7 @@ fn Model.apply(edit self, step: Step, new_id: Text) -> Bool {
     and not @paintings.any(it => it.painter == actor and it.is_silent)
   match step {
     :hang(_) => {
-      if not @takes_part(actor) or @stage == "closed" { return false }
-      if @place_of(actor) is not none or @sealed_since_beginning.has(actor) { return false }
+      if not @may_hang(actor) { return false }
       @paintings.push(Painting { id: new_id, painter: actor })
     }
     :choose(_, painter, choice) => {
@@ -132,6 +199,7 @@ fn Model.apply(edit self, step: Step, new_id: Text) -> Bool {
     :begin(_) | :close(_) => return false
     :swap_role(painter) => swap(edit @tutors, painter.name)
     :restart => {}
+    :outside(other) => if not @apply_outside(other, actor, new_id) { return false }
   }
 
   if @stage != "hanging" { @sealed_since_beginning += @paintings.map(it => it.painter) }
@@ -164,20 +232,40 @@ fn expect_same_crit(client: TestClient, name: Text, id: Text, model: Model) {
   round = model.paintings[start..] + model.paintings[..start]
   needed =
     round.filter(it => model.may_choose(name, it) and not it.choices.has(name)).map(it => it.id)
-  expect crit.cards.filter(it => it.needs_my_words).map(it => it.id) == needed.sorted()
+  expect crit.cards.filter(it => it.needs_my_words).map(it => it.id)
+    == model.paintings.map(it => it.id).filter(it => needed.has(it))
   expect (crit.walk is not none) == (model.stage == "looking" and model.takes_part(name))
   if crit.walk is some(walk) {
     expect walk.left == needed.size and walk.next_id == needed.first()
   }
+
+  expect client.send(Server.wall.crits_to_hang_in()).any(it => it.id == id) == model.may_hang(name)
+  for _, thread in model.outside {
+    expect client.send(Server.moves.destinations(thread.id)).any(it => it.misfit is none)
+      == model.may_move(name, thread)
+  }
 }
 
-// Returns whether the server accepted the step, and the id of any painting that it hung.
+// Returns whether the server accepted the step, and the id of any thread that it opened.
 fn send(step: Step, client: TestClient, admin: TestClient, id: Text, model: Model) -> (Bool, Text) {
   status = match step {
-    :hang(_) => {
-      hung = client.send(opening("Harbor", crit_id: id)) catch _ { return (false, "") }
-      return (true, hung)
+    :hang(_) | :outside(:open(_)) => {
+      crit_id = if step is :hang(_) { some(id) } else { none }
+      opened = client.send(opening("Harbor", crit_id: crit_id)) catch _ { return (false, "") }
+      return (true, opened)
     }
+    :outside(:choose(_, painter)) => client.post_call(
+      Server.impressions.choose(model.outside_of(painter), Choice.one_meant.words())
+    ).status()
+    :outside(:comment(_, painter)) =>
+      client.post_call(saying(model.outside_of(painter), "Hm.")).status()
+    :outside(:end_silence(painter)) =>
+      client.post_call(Server.threads.end_silence(model.outside_of(painter))).status()
+    :outside(:move(_, painter)) =>
+      client.post_call(Server.moves.move_in(model.outside_of(painter), id)).status()
+    :outside(:swap_word) if model.has_extra_word =>
+      client.post_call(Server.word_list.remove("wry")).status()
+    :outside(:swap_word) => client.post_call(Server.word_list.add("wry", "")).status()
     :choose(_, painter, choice) =>
       client.post_call(Server.impressions.choose(model.thread_of(painter), choice.words())).status()
     :comment(_, painter) => client.post_call(saying(model.thread_of(painter), "Hm.")).status()
@@ -211,6 +299,10 @@ fn send(step: Step, client: TestClient, admin: TestClient, id: Text, model: Mode
 
 fn Model.thread_of(self, painter: Painter) -> Text {
   @paintings.first_where(it => it.painter == painter.name)?.id else "made-up"
+}
+
+fn Model.outside_of(self, painter: Painter) -> Text {
+  @outside.get(painter.name)?.id else "made-up"
 }
 
 fn play_steps(steps: [Step]) {
@@ -247,4 +339,13 @@ test "a crit that has begun agrees with the model, and so does one that then clo
   begun: List<Step> = [:hang(:ben), :hang(:ann), :begin(:tess), :choose(:cat, :ann, :one_meant)]
   ending = closed.map(steps => [Step.close(:tess)] + steps) else []
   play_steps(begun + looking.filter(step => step is not :close(_)) + ending)
+}
+
+test "moves agree with the model, before a crit begins and after" (pairs: Pairs, begins: Bool)
+    with scenarios {
+  set_time_limit(10m)
+  opened = Painter.all.map(painter => Step.outside(:open(painter)))
+  begun: List<Step> = if begins { [:outside(:move(:ben, :ben)), :begin(:tess)] } else { [] }
+  mixed = pairs.flat_map(pair => [Step.outside(pair.0), pair.1])
+  play_steps(opened + begun + mixed + [Step.outside(:move(:tess, :ann))])
 }
