@@ -305,10 +305,8 @@ pub fn thread_to_move(db: State, accounts: Members, user: User, id: Text, crit_i
   saved
 }
 
-// Returns the ids of the crits in which the thread's painter could hang, with the newest first, but
-// only to someone who may move it.
+// Returns the ids of the crits in which the thread's painter could hang, with the newest first.
 pub fn crits_for_painter(db: State, accounts: Members, user: User, saved: Thread) -> List<Text> {
-  if not allowed(db, user, saved).has(:move) { return [] }
   rank = painters_rank(accounts, user, saved)
   crits(db, user).filter(id => {
     hanging_bar(db, saved.painter_id, rank, id, crit(db, user, id, :read)) is none

@@ -8,6 +8,7 @@ import ./crits
 import ./state { ThreeWords, Title }
 import ./discussion { Spot }
 import ./main { play }
+import ./moves
 import ./notebook { Notes }
 import ./people { id_of, invited }
 import ./photos { picture, upload }
@@ -38,6 +39,10 @@ test "each route keeps users apart" with scenarios {
     :shared("/_calls/impressions/*"),
     :shared("/_calls/crits/one"),
     :shared("/_calls/walk/onward"),
+
+    // These list only crits, as the wall does.
+    :shared_reply("/_calls/wall/crits_to_hang_in"),
+    :shared_reply("/_calls/moves/destinations"),
   ])
 }
 
@@ -66,6 +71,9 @@ test "someone who's disabled or sent back to wait loses even their own thread" w
       ann.post_call(Server.crits.one(crit_id)),
       ann.post_call(Server.walk.onward(classmates_thread)),
       ann.post_call(opening("Field", crit_id: crit_id)),
+      ann.post_call(Server.wall.crits_to_hang_in()),
+      ann.post_call(Server.moves.destinations(id)),
+      ann.post_call(Server.moves.move_in(id, crit_id)),
     ]
 
     for reply in replies { expect reply.status() == refusal }
@@ -112,11 +120,16 @@ test "nobody can tell what a painter has sealed, not even a tutor or an admin" w
           opening("Field", words: ["heavy", "raw", "tense"], text: "It's a grave.")
         ),
       )
-      bo.send(Server.impressions.choose(bo.send(Server.wall.cards(none)).silent[0].id, [
-        "airy", "bold", "warm",
-      ]))
+      field = copy bo.send(Server.wall.cards(none)).silent[0].id
+      bo.send(Server.impressions.choose(field, ["airy", "bold", "warm"]))
       _ = bo.send(opening("Window"))
       tess.send(Server.word_list.remove("airy"))
+
+      // This crit's list has the words of one seal, and lacks a word of the other.
+      night = tess.send(setting_up("Night", roll_of(tess, ["ann", "bo"])))
+      _ = bo.send(opening("Sink", crit_id: night))
+      tess.send(Server.crits.begin(night))
+      expect tess.send(Server.moves.move_in(field, night)) fails e and e.kind is :forbidden
       set_up_and_change_roll([copy tess, copy admin], ["ann", "bo"])
       invite_and_withdraw([tess, admin])
     },
@@ -320,6 +333,7 @@ fn run_crits(tutor: TestClient, user: TestClient, mate: TestClient, name: Str) {
 
   tutor.send(Server.crits.close(closed))
   _ = user.send(opening("Hung by {name}", crit_id: hanging))
+  user.send(Server.moves.move_in(user.send(opening("Moved by {name}")), looking))
   _ = tutor.send(Server.crits.change_roll(empty, Edit.of(roll, roll_of(tutor, [
     name,
     "out-{name}",

@@ -241,8 +241,12 @@ fn expect_same_crit(client: TestClient, name: Text, id: Text, model: Model) {
 
   expect client.send(Server.wall.crits_to_hang_in()).any(it => it.id == id) == model.may_hang(name)
   for _, thread in model.outside {
-    expect client.send(Server.moves.destinations(thread.id)).any(it => it.misfit is none)
-      == model.may_move(name, thread)
+    offered = client.send(Server.moves.destinations(thread.id)) catch e {
+      expect e.kind is :forbidden
+      []
+    }
+
+    expect offered.any(it => it.misfit is none) == model.may_move(name, thread)
   }
 }
 

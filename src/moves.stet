@@ -15,7 +15,7 @@ export query destinations(user: User, thread_id: Text) -> List<Destination> {
 }
 
 pub fn destinations_in(db: State, accounts: Members, user: User, id: Text) -> List<Destination> {
-  saved = access.thread(db, user, id, :read)
+  saved = access.thread(db, user, id, :move)
   access.crits_for_painter(db, accounts, user, saved).map(crit_id => Destination {
     crit: wall.listed_crit(db, user, crit_id),
     misfit: access.misfit(db, id, saved, access.crit(db, user, crit_id, :read)),

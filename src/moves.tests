@@ -291,6 +291,7 @@ test "a thread is moved only once a crit has been picked and confirmed" with sce
     tab.click(css("dialog .title", text: "Night"))
     tab.click("Move it")
     expect class.order() == ["Harbor"] and tab.address() == "/threads/{harbor}"
+    expect not tab.screen().contains("already in a crit")
     expect tab.is_visible("In Night")
       and not tab.is_visible(button)
       and not tab.is_visible("Move it")
@@ -322,11 +323,12 @@ test "a thread that fits none of its painter's crits has no button, and says why
         "Can't move into Night. This thread already has words or comments, so it has to wait until the crit begins.",
       ]
 
-    expect class.eve.send(Server.moves.destinations(late)).is_empty()
+    expect class.eve.send(Server.moves.destinations(late)) fails e and e.kind is :forbidden
     _ = class.begin()
     expect becomes_true(2s, () => tab.is_visible(button)) and tab.count(css(".misfit")) == 0
     class.tess.send(Server.threads.end_silence(late))
     expect becomes_true(2s, () => not tab.is_visible(button))
+    expect not tab.screen().contains("can't be moved")
   })
 }
 
