@@ -274,13 +274,26 @@ pub fn crits(db: State, user: User) -> List<Text> {
   db.crits.all().reversed().keys()
 }
 
-// Returns the ids of those in which `user` can still hang, with the newest first.
-pub fn crits_to_hang_in(db: State, user: User) -> List<Text> {
-  crits(db, user).filter(id => crit_refusal(db, user, id, crit(db, user, id, :read), :hang) is none)
+// Returns those in which `user` can still hang, and their ids, with the newest first.
+pub fn crits_to_hang_in(db: State, user: User) -> List<(Text, Crit)> {
+  check_let_in(user)
+  crits_open_to(db, user.id, user.role)
+}
+
+fn crits_open_to(db: State, painter_id: Text, rank: Int) -> List<(Text, Crit)> {
+  db.crits.all().reversed().keys().filter_map(id => {
+    saved = try db.crits.get(id)
+    if hanging_bar(db, painter_id, rank, id, saved) is none { some((copy id, saved)) } else { none }
+  })
 }
 
 // Returns the ids of a crit's threads, in the order they were hung or moved in.
 pub fn paintings(db: State, user: User, crit_id: Text) -> List<Text> {
+  claim succeeds == roles.is_let_in(user.role)
+  claim if succeeds {
+    every id: Text { result.has(id) == (db.threads.row(id)?.crit_id == crit_id) }
+  }
+
   check_let_in(user)
   db.threads.all_by(it => it.hanging_order).under(crit_id).keys()
 }
@@ -305,12 +318,15 @@ pub fn thread_to_move(db: State, accounts: Members, user: User, id: Text, crit_i
   saved
 }
 
-// Returns the ids of the crits in which the thread's painter could hang, with the newest first.
-pub fn crits_for_painter(db: State, accounts: Members, user: User, saved: Thread) -> List<Text> {
-  rank = painters_rank(accounts, user, saved)
-  crits(db, user).filter(id => {
-    hanging_bar(db, saved.painter_id, rank, id, crit(db, user, id, :read)) is none
-  })
+// Returns the crits in which the thread's painter could hang, as `crits_to_hang_in` does.
+pub fn crits_for_painter(
+  db: State,
+  accounts: Members,
+  user: User,
+  saved: Thread,
+) -> List<(Text, Crit)> {
+  check_let_in(user)
+  crits_open_to(db, saved.painter_id, painters_rank(accounts, user, saved))
 }
 
 fn painters_rank(accounts: Members, user: User, saved: Thread) -> Int {
@@ -325,12 +341,12 @@ pub fn misfit(db: State, id: Text, saved: Thread, target: Crit) -> Str? {
     return "The crit has a different word list, so the painting has to be hung there afresh."
   }
 
-  if target.stage is :hanging
-      and (db.impressions.count_under(id) > 0 or db.comments.count_under(id) > 0) {
+  chosen = db.impressions.keys_in(:under(id))
+  if target.stage is :hanging and (chosen.size > 0 or db.comments.count_under(id) > 0) {
     return "This thread already has words or comments, so it has to wait until the crit begins."
   }
 
-  if not db.impressions.keys_in(:under(id)).all(key => target.roll.has(key.1)) {
+  if not chosen.all(key => target.roll.has(key.1)) {
     return "Someone who isn't on the crit's roll has chosen words for this thread."
   }
 

@@ -202,6 +202,17 @@ proof fn same_answer(a: State, b: State, user: User, query: Query) {
   }
 
   if query is :progress(id) { same_progress(a, b, user, id) }
+  if query is :destinations(id, accounts) { same_destinations(a, b, accounts, user, id) }
+}
+
+proof fn same_destinations(a: State, b: State, accounts: Members, user: User, id: Text) {
+  require look_alike(a, b, user)
+  claim if moves.destinations_in(a, accounts, user, id) returns x
+      and moves.destinations_in(b, accounts, user, id) returns y {
+    identical(x, y)
+  }
+
+  same_keys(a, b, id)
 }
 
 proof fn same_progress(a: State, b: State, user: User, id: Text) {

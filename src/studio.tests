@@ -89,7 +89,9 @@ pub fn Class.hanging(self, title: Title, words: ThreeWords = meant) -> ExportCal
   opening(title, words: words, crit_id: @id)
 }
 
-pub fn Class.moving(self, thread_id: Text) -> ExportCall<()> { Server.moves.move_in(thread_id, @id) }
+pub fn Class.moving(self, thread_id: Text) -> ExportCall<()> {
+  Server.moves.move_in(thread_id, @id)
+}
 
 // Returns the titles of the crit's paintings, in hanging order.
 pub fn Class.order(self) -> List<Text> {

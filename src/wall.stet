@@ -5,7 +5,7 @@ import ./account
 import ./comparison { Comparison }
 import ./results
 import ./roles
-import ./state { Label, State, Thread, Title }
+import ./state { Crit, Label, State, Thread, Title }
 
 pub data CritLink { id: Text, title: Title }
 
@@ -40,7 +40,7 @@ pub data Wall {
 export query cards(user: User, db: State, before: Text?) -> Wall {
   revealed = access.revealed_threads(db, user, before else "")
   Wall {
-    crits: access.crits(db, user).map(id => listed_crit(db, user, id)),
+    crits: access.crits(db, user).map(id => listed_crit(id, access.crit(db, user, id, :read))),
     silent: cards_of(db, user, access.silent_threads(db, user)),
     revealed: cards_of(db, user, revealed.items),
     earlier: revealed.next,
@@ -51,11 +51,10 @@ export query cards(user: User, db: State, before: Text?) -> Wall {
 
 // The crits in which the user can still hang, with the newest first.
 export query crits_to_hang_in(user: User, db: State) -> List<ListedCrit> {
-  access.crits_to_hang_in(db, user).map(id => listed_crit(db, user, id))
+  access.crits_to_hang_in(db, user).map(((id, crit)) => listed_crit(id, crit))
 }
 
-pub fn listed_crit(db: State, user: User, id: Text) -> ListedCrit {
-  crit = access.crit(db, user, id, :read)
+pub fn listed_crit(id: Text, crit: Crit) -> ListedCrit {
   ListedCrit { id, title: crit.title, stage: crit.stage, set_up_at: crit.set_up_at }
 }
 

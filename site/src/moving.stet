@@ -13,7 +13,9 @@ pub view MoveControl(thread: Thread) {
   // moves the thread, the choice doesn't just vanish, and the server says why it's refused.
   var offered: List<ListedCrit>? = none
 
-  if thread.allowed.has(:move) { <Offer thread_id={thread.id} on.press={@offered = value}/> }
+  if thread.allowed.has(:move) {
+    <Offer thread_id={thread.id} on.press={@offered = value}/>
+  }
   if @offered is some(crits) {
     <MoveDialog thread={thread} crits={crits} on.close={@offered = none}/>
   }
@@ -43,6 +45,7 @@ view Offer(thread_id: Text, on.press: List<ListedCrit>) {
 
 view MoveDialog(thread: Thread, crits: List<ListedCrit>, on.close) {
   <dialog.Dialog aria-label="Choose a crit" on.close={on.close()}>
+    // allow(unchecked-edit): it only suggests the crit, when there's just one to pick
     <form
       class="moving"
       on.submit={
@@ -57,7 +60,13 @@ view MoveDialog(thread: Thread, crits: List<ListedCrit>, on.close) {
         <div class="destinations">
           for crit in crits {
             <label>
-              <input type="radio" name="crit_id" value={crit.id} checked={crits.size == 1} required/>
+              <input
+                type="radio"
+                name="crit_id"
+                value={crit.id}
+                checked={crits.size == 1}
+                required
+              />
               <span class="title">{crit.title}</span>
               <StageBadge stage={crit.stage}/>
               <small class="muted"><RelativeTime at={crit.set_up_at} is_past={true}/></small>
