@@ -33,12 +33,15 @@ view Offer(thread_id: Text, on.press: List<ListedCrit>) {
         </button>
       </div>
     }
-    for it in destinations key it.crit.id {
-      if it.misfit is some(reason) {
-        <p class="muted misfit">
-          "Can't move into " <a href="/crits/{it.crit.id}">{it.crit.title}</a> ". {reason}"
-        </p>
-      }
+    if fitting.size < destinations.size {
+      <div class="destinations">
+        for it in destinations key it.crit.id {
+          reason = it.misfit else continue
+          <p class="muted misfit">
+            "Can't move into " <a href="/crits/{it.crit.id}">{it.crit.title}</a> ". {reason}"
+          </p>
+        }
+      </div>
     }
   }
 }
