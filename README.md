@@ -2,7 +2,7 @@
 
 A written studio critique. A student opens a thread about a painting, and seals a statement and three words from the tutor's list. Classmates choose three words of their own and discuss the work, pointing to spots on its photo, while the painter reads and keeps private notes. When the tutor ends the silence, everyone sees which intentions came across, which were missed and what people saw unprompted, and the painter may reply. Each painter's page adds that up across their work.
 
-For a whole class, a tutor sets up a crit with a roll of students. Each hangs one painting, and once the tutor begins it they walk round choosing words, while the tutor watches a grid of who has chosen. Closing the crit ends its silences together, and its page adds up the results.
+For a whole class, a tutor sets up a crit with a roll of students. Each hangs one painting, and once the tutor begins it they walk round choosing words, while the tutor watches a grid of who has chosen. Closing the crit ends its silences together, and its page adds up the results. A silent thread that was opened outside its crit can be moved in, by its painter or a tutor.
 
 NOTES.md has the rules, the questions that the owner has settled, and those that are still open.
 
@@ -23,7 +23,7 @@ The proofs are about calls that return, and trust Stet's store and its sign-in, 
 
 **Of every change that the server can save** (src/rules.stet):
 - A thread is opened by a student in their own name, silent and sealed, with words from the tutor's list, or from its crit's.
-- A seal never changes, and nor does a thread's painter, label, photo, list or crit. Only a tutor who didn't paint it ends its silence, once.
+- A seal never changes, and nor does a thread's painter, label, photo or list. Only a tutor who didn't paint it ends its silence, once.
 - During the silence, the painter doesn't add or remove a comment in their thread, or reword anyone's name, even as a tutor. Nobody posts in another's name or rewrites a comment, and only its author or a tutor removes one. A comment is saved with the seat that its author has in that thread.
 - Only a classmate chooses words, for themselves, from the thread's list, and before the reveal. They stay for as long as the thread does.
 - Only a tutor takes a thread down, or its painter while it's silent and has never had words or a comment, even one that's been removed. The rows of its seal, words, comments and notebook go with it.
@@ -33,10 +33,12 @@ The proofs are about calls that return, and trust Stet's store and its sign-in, 
 **Of every change to a crit or its paintings** (src/crit_rules.stet):
 - Only a tutor sets up a crit, and it takes the studio's list, of at least six words. Its title, brief and list never change. Only a tutor deletes one, and only if it has no paintings.
 - A crit goes from hanging to looking to closed, and begins only with a painting. Only a tutor who isn't silent in it moves it on or changes its roll, and the roll of a closed one never changes.
-- Only a student on the roll hangs a painting or chooses words, and a student has one painting up in it at most.
+- Only someone on the roll gets a painting into it, by hanging or by a move, and only a student on the roll chooses words. A painter has one painting up in it at most, and that has the crit's list.
 - Nobody chooses words, comments or ends a silence before the crit begins.
-- After that no student gets a second seal in it: nobody withdraws, and a painter who's taken down hangs no other. Nobody else is barred in that way.
+- After that no student gets a second seal in it: nobody withdraws, and a painter who's taken down hangs or moves in no other. Nobody else is barred in that way.
 - A closed crit has no silent painting.
+- Only its painter or a tutor moves a thread into a crit, while it's silent, and only once. It never moves out, or from one crit to another.
+- A move changes nothing else of the thread, nor its seal, words, comments or notebook. It brings no words or comments into a crit that hasn't begun, and no words from anyone off the roll.
 
 The quotas, whether someone who changes a name is silent, and which paintings a crit has are read from the tables' indexes. That those count the right rows is only tested.
 
@@ -48,6 +50,7 @@ The rules don't cover rows that an earlier release saved. In particular, a comme
 - A tutor who isn't silent in a crit can begin it once it has a painting, and close it after that. Closing ends its remaining silences at one moment, and changes no other thread's time of reveal.
 - Anyone in the studio but a silent painter can post a comment, unless they've reached a quota or the thread's crit hasn't begun. That a reply, or one that points to a spot, is accepted is only tested. Any that's accepted is saved as it was sent.
 - If a thread is opened, its seal has the statement and the words that were sent, and it's in the crit that was named.
+- A move is accepted exactly when NOTES.md's conditions are met, which include that the painter is still a student, and don't depend on the seal. The thread is then in the crit that was named. No other thread, and no other table of the studio's, changes, and a move that's refused changes nothing.
 
 **Of secrets** (src/access.stet, src/main.stet and src/secrecy.stet):
 - Apart from the rules, only three functions can look inside a saved seal, a classmate's words or a notebook. Each gives what's in the row that was asked for. They give a seal or words to their owner, and to the rest of the studio only after the reveal, and a notebook only to its owner.
@@ -55,7 +58,7 @@ The rules don't cover rows that an earlier release saved. In particular, a comme
 - Someone who's waiting to be let in is refused, just as they would be by an empty studio.
 - The seal that a thread shows is its own, and it's shown after the reveal. The words that are listed for a classmate are theirs.
 
-The second and third cover the eleven queries that read the studio: a thread, the wall, a painter's page, the results, the choosers, the discussion, the notebook, the word list, a crit with its summary, the next painting and the tutor's grid. A new query isn't covered until it's added to `Query` in src/secrecy.stet. They say nothing of mutations, photos, or how long a reply takes.
+The second and third cover the thirteen queries that read the studio: a thread, the wall, a painter's page, the results, the choosers, the discussion, the notebook, the word list, a crit with its summary, the next painting, the tutor's grid, the crits in which a student can hang, and those that a thread can move into. For the last, they cover `destinations_in`, which the query only calls. A new query isn't covered until it's added to `Query` in src/secrecy.stet. They say nothing of mutations, photos, or how long a reply takes.
 
 **Of the results** (src/results.stet, src/comparison.stet, src/wall.stet and src/summary.stet):
 - A thread's results, on its own screen or on its card, are withheld from everyone during the silence, and given to anyone in the studio after it.
@@ -67,13 +70,14 @@ The second and third cover the eleven queries that read the studio: a thread, th
 
 ## What's only tested
 - That people can do the rest of what they're allowed to, such as opening, hanging or withdrawing a thread or setting up a crit, and that each refusal says why. src/model.tests and src/crit_model.tests play generated steps on the server and on plain models of the rules.
+- That a moved thread goes last in hanging order, and that the crits which are offered for a move or for hanging are the right ones.
 - That only students are put on a roll, and that only tutors see a roll or the grid.
 - That no mutation or other route gives a secret away, and that only tutors see email addresses. Tests play a scene twice with different secrets, and compare what a classmate, a tutor, an admin and a visitor are sent.
 - That visitors and disabled accounts see nothing of the studio, and that someone who's waiting gets no photo.
 - That a thread's photo is deleted when it's taken down, and that its text has left the server's files two days later.
 - That the word list has no two words that differ only in case, spacing, hidden marks or ligatures.
-- Races, lost replies, crashes and restarts (src/mishaps.tests, and the tests of a crit's stages).
-- Everything on the page, which threads the wall, a crit and a painter's page list, and the order of each list. src/night.tests follows one crit through the owner's cases.
+- Races, lost replies, crashes and restarts (src/mishaps.tests, and the tests of a crit's stages and of moves).
+- Everything on the page, which threads the wall, a crit and a painter's page list, and the order of each list. src/night.tests and src/harbour.tests follow the owner's cases for crits and for moves.
 
 That three words are three different ones, and that a roll has 2 to 60 different people, are checked on every call.
 
@@ -82,12 +86,12 @@ The app can't stop a painter from talking in the room or in someone else's threa
 ## The code
 Start at src/state.stet, which has the data, and src/access.stet, which says who may see and do what. Most other files in src/ export what the screens in site/src/ call. src/studio.tests sets up the tests' scenes.
 
-The page uses Stet's look, data_table, zoomable, uploads, dialog, menus, toasts, relative_time, avatar and icons, and combobox's MultiSelect for a roll. It leaves MultiSelect for words, since choosing three words means weighing the whole list at once, and not searching it. The tutor's grid is a data_table without its `grid` part, which is for editing cells.
+The page uses Stet's look, data_table, zoomable, uploads, dialog, menus, toasts, relative_time, avatar and icons, and combobox's MultiSelect for a roll. It leaves MultiSelect for words, since choosing three words means weighing the whole list at once, and not searching it. It leaves the combobox for picking a crit to move into as well, since a painter seldom has more than one or two. The tutor's grid is a data_table without its `grid` part, which is for editing cells.
 
 ## Putting it online
 Stet's pages are experimental, and `stet doc KNOWN.pages` lists their known bugs.
 
-This release opens an earlier one's data as it is. Once it has saved anything about a crit, an earlier release refuses to start on that data, so take a backup first if you may want to go back.
+This release opens an earlier one's data as it is. Once a thread has been moved into a crit, an earlier release refuses to start on that data, as one from before crits does once a crit is saved. So take a backup first if you may want to go back.
 
 For a hosting service, run `stet release --verify --target x86_64-linux-gnu` and then `stet deploy docker`, which adds a Dockerfile and out/backup. Ship everything in out/, and give it these settings. `stet doc DEPLOY BACKUPS` has the rest.
 - HOST=0.0.0.0 serves other machines, and PORT is 8080 by default. HOSTS lists the names that people call it by, separated by commas, such as notes.example.com or a router's nas.lan or nas.fritz.box. The server refuses any other, apart from an address or a local name such as localhost.
