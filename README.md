@@ -19,7 +19,7 @@ The server starts without those two settings too, but then nobody can let anyone
     stet accept            # records the saved types, after they change
 
 ## What's proved
-The proofs are about calls that return, and trust Stet's store and its sign-in, which says who is calling and what their role is.
+The proofs are about the server, and not the page. They don't rule out a call that crashes or never answers. They trust Stet's store and its sign-in, and take each person's role as given: who can let a student in, or make a tutor, is only tested.
 
 **Of every change that the server can save** (src/rules.stet):
 - A thread is opened by a student in their own name, silent and sealed, with words from the tutor's list, or from its crit's.
@@ -28,37 +28,42 @@ The proofs are about calls that return, and trust Stet's store and its sign-in, 
 - Only a classmate chooses words, for themselves, from the thread's list, and before the reveal. They stay for as long as the thread does.
 - Only a tutor takes a thread down, or its painter while it's silent and has never had words or a comment, even one that's been removed. The rows of its seal, words, comments and notebook go with it.
 - Only a tutor changes the word list or a name that has been given, and only the painter writes in their notebook.
-- Nobody goes over the quotas on silent threads and comments that NOTES.md gives.
+- Nobody goes over the quotas on silent threads and comments.
 
 **Of every change to a crit or its paintings** (src/crit_rules.stet):
 - Only a tutor sets up a crit, and it takes the studio's list, of at least six words. Its title, brief and list never change. Only a tutor deletes one, and only if it has no paintings.
 - A crit goes from hanging to looking to closed, and begins only with a painting. Only a tutor who isn't silent in it moves it on or changes its roll, and the roll of a closed one never changes.
-- Only someone on the roll gets a painting into it, by hanging or by a move, and only a student on the roll chooses words. A painter has one painting up in it at most, and that has the crit's list.
+- A painting is hung or moved in only if its painter is on the roll. A painter has one up at most, and it has the crit's list.
+- Only a student on the roll chooses words.
 - Nobody chooses words, comments or ends a silence before the crit begins.
-- After that no student gets a second seal in it: nobody withdraws, and a painter who's taken down hangs or moves in no other. Nobody else is barred in that way.
+- Once it has begun, no student gets a second seal in it. Nobody withdraws, and a painter whose thread is taken down can't hang or move in another. Nobody else is barred.
 - A closed crit has no silent painting.
 - Only its painter or a tutor moves a thread into a crit, while it's silent, and only once. It never moves out, or from one crit to another.
-- A move changes nothing else of the thread, nor its seal, words, comments or notebook. It brings no words or comments into a crit that hasn't begun, and no words from anyone off the roll.
+- A move leaves the thread's label, photo, seal, words, comments and notebook as they were. It brings no words or comments into a crit that hasn't begun, and no words from anyone off the roll.
 
-The quotas, whether someone who changes a name is silent, and which paintings a crit has are read from the tables' indexes. That those count the right rows is only tested.
+Several proofs, here and below, rely on the server's own counts of a person's silent threads and comments, and of the paintings in a crit. That those counts are right is only tested. So are the limits' numbers, such as 30 silent threads or six words.
 
 The rules don't cover rows that an earlier release saved. In particular, a comment that was removed before threads remembered it doesn't stop a withdrawal.
 
-**That people can do the main things** (the claims on the mutations):
+**Of what's accepted, and what it saves** (the claims on the mutations):
 - A classmate's words from the thread's list are accepted during the silence, and saved as they were sent. In a crit, it has to have begun and they have to be on its roll.
 - A tutor can end the silence on someone else's painting, unless its crit hasn't begun.
 - A tutor who isn't silent in a crit can begin it once it has a painting, and close it after that. Closing ends its remaining silences at one moment, and changes no other thread's time of reveal.
 - Anyone in the studio but a silent painter can post a comment, unless they've reached a quota or the thread's crit hasn't begun. That a reply, or one that points to a spot, is accepted is only tested. Any that's accepted is saved as it was sent.
-- If a thread is opened, its seal has the statement and the words that were sent, and it's in the crit that was named.
-- A move is accepted exactly when NOTES.md's conditions are met, which include that the painter is still a student, and don't depend on the seal. The thread is then in the crit that was named. No other thread, and no other table of the studio's, changes, and a move that's refused changes nothing.
+- If a thread is opened, its seal has the statement and the words that were sent, and it's in the crit that was named. That a student can open one is only tested.
+- A move puts the thread in the crit that was named, and changes nothing else in the studio. One that's refused changes nothing. A move is accepted exactly when all of these hold, whatever the seal says:
+  - Its painter or a tutor asks, and the thread is silent and outside any crit.
+  - The painter could hang there: they're a student on the roll, have no painting in it and aren't barred, and the crit hasn't closed.
+  - The thread has the crit's word list, and everyone who has chosen words for it is on the roll.
+  - The crit has begun, or the thread has no words or comments.
 
 **Of secrets** (src/access.stet, src/main.stet and src/secrecy.stet):
-- Apart from the rules, only three functions can look inside a saved seal, a classmate's words or a notebook. Each gives what's in the row that was asked for. They give a seal or words to their owner, and to the rest of the studio only after the reveal, and a notebook only to its owner.
-- During the silence, anyone else gets the same reply or the same refusal, whatever the painter has sealed and whichever words a classmate has chosen. That includes tutors and admins. The same goes, at any time, for whether a painter has a notebook and what's in it.
-- Someone who's waiting to be let in is refused, just as they would be by an empty studio.
+- A saved seal, or a classmate's saved words, can be read only by their owner until the reveal, and then by the whole studio. A notebook can only ever be read by its painter.
+- No query hints at them. During the silence, anyone else gets the same reply or the same refusal, whatever the painter has sealed and whichever words a classmate has chosen. That includes tutors and admins. The same goes, at any time, for whether a painter has a notebook and what's in it.
+- Someone who's waiting to be let in is refused by each query, just as they would be by an empty studio.
 - The seal that a thread shows is its own, and it's shown after the reveal. The words that are listed for a classmate are theirs.
 
-The second and third cover the thirteen queries that read the studio: a thread, the wall, a painter's page, the results, the choosers, the discussion, the notebook, the word list, a crit with its summary, the next painting, the tutor's grid, the crits in which a student can hang, and those that a thread can move into. For the last, they cover `destinations_in`, which the query only calls. A new query isn't covered until it's added to `Query` in src/secrecy.stet. They say nothing of mutations, photos, or how long a reply takes.
+"Query" here means the thirteen that are listed in `Query` in src/secrecy.stet, which are all but the two about accounts: your own, and the People list. The one that offers crits for a move is covered through `destinations_in`, which it only calls. That a secret isn't copied somewhere public as it's saved, or given away by a change's reply or by a photo, is only tested. How long a reply takes isn't checked.
 
 **Of the results** (src/results.stet, src/comparison.stet, src/wall.stet and src/summary.stet):
 - A thread's results, on its own screen or on its card, are withheld from everyone during the silence, and given to anyone in the studio after it.
@@ -71,6 +76,8 @@ The second and third cover the thirteen queries that read the studio: a thread, 
 ## What's only tested
 - That people can do the rest of what they're allowed to, such as opening, hanging or withdrawing a thread or setting up a crit, and that each refusal says why. src/model.tests and src/crit_model.tests play generated steps on the server and on plain models of the rules.
 - That a moved thread goes last in hanging order, and that the crits which are offered for a move or for hanging are the right ones.
+- That only a tutor lets someone in, and that only an admin gives out roles.
+- That the name beside a comment or a classmate's words is the right person's.
 - That only students are put on a roll, and that only tutors see a roll or the grid.
 - That no mutation or other route gives a secret away, and that only tutors see email addresses. Tests play a scene twice with different secrets, and compare what a classmate, a tutor, an admin and a visitor are sent.
 - That visitors and disabled accounts see nothing of the studio, and that someone who's waiting gets no photo.
