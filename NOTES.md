@@ -1,12 +1,7 @@
 # Notes
 
 ## Open questions
-The ticket on moving a thread leaves these open. In each, the move would break a rule below that the ticket doesn't name, so today it's refused, with the reason. None holds up a release.
-
-- **Can a thread move into a crit that has a different word list?** No, even if only a meaning differs, or all its sealed words are on the crit's list. A crit's list is the list of all its paintings, and classmates choose from the list that the painter chose from. An answer that depended on the sealed words would give them away. So if the studio's list is edited between a crit's set-up and a thread's opening, the painter has to hang afresh.
-- **Can a thread that has words or comments move into a crit that hasn't begun?** No, since nobody responds to a crit's painting before then, and a move loses nothing. It can move once the crit has begun, and brings them along. A comment that has been removed doesn't stop it.
-- **Can a thread move if someone who isn't on the roll has chosen words for it?** No, since only the roll chooses words in a crit. A tutor can put them on the roll first. The refusal doesn't name them, though a painter who has only one chooser can tell.
-- **Can a thread move if its painter is on the roll, but couldn't hang?** Not if they're no longer a student, or if their painting was taken down after the crit began. A tutor can still move the thread of a student who's disabled.
+None.
 
 ## Rules that always hold
 
@@ -87,6 +82,12 @@ These were open questions, and the owner has accepted each answer. The first fiv
 - A painting that's hung at the last moment doesn't stop a crit from closing, and is revealed with the rest. The confirmation follows the crit while it's open, but can't name a painting that arrives after the tutor has pressed.
 - Someone on a roll who's disabled or made a tutor stays on it until a tutor takes them off, and counts toward its 2 to 60, but nobody waits for them. The same goes for an invitation that's withdrawn.
 - Only tutors see a roll. A student is told whether they're on it.
+- A thread can't move into a crit that has a different word list, even if only a meaning differs, or all its sealed words are on the crit's list. An answer that depended on the sealed words would give them away. So if the studio's list is edited between a crit's set-up and a thread's opening, the painter has to hang afresh.
+- A thread that has words or comments can't move into a crit that hasn't begun. It can once the crit has, and brings them along. A comment that has been removed doesn't stop it.
+- A thread can't move if someone who isn't on the roll has chosen words for it. A tutor may put them on the roll first, but can't always, as when they've been disabled or made a tutor, or the roll is full. So the painter may have to hang afresh. The refusal doesn't name them, though a painter who has only one chooser can tell.
+- A thread can't move if its painter is no longer a student, or if their painting was taken down after the crit began. A tutor can still move the thread of a student who's disabled.
+- A latecomer can open a thread outside a crit and read its comments before they seal a painting in the crit.
+- Tutors are trusted with the names on invitations, even a tutor who is a silent painter.
 
 ### In a crit
 - A crit's painting counts toward its painter's 30 silent threads.

@@ -4,7 +4,7 @@ A written studio critique. A student opens a thread about a painting, and seals 
 
 For a whole class, a tutor sets up a crit with a roll of students. Each hangs one painting, and once the tutor begins it they walk round choosing words, while the tutor watches a grid of who has chosen. Closing the crit ends its silences together, and its page adds up the results. A silent thread that was opened outside its crit can be moved in, by its painter or a tutor.
 
-NOTES.md has the rules, the questions that the owner has settled, and those that are still open.
+NOTES.md has the rules, and the questions that the owner has settled.
 
 ## Starting it
 
