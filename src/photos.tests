@@ -1,7 +1,7 @@
 import calls
 import calls { Edit }
 import codec
-import test_tabs { becomes_true, css }
+import test_tabs { BrowserTab, becomes_true, css }
 import server/scenarios { StoredRow, anonymous, count_files_containing, stored_rows, wait }
 import ./account { joined }
 import ./main { play }
@@ -20,6 +20,12 @@ pub fn picture() -> List<u8> {
 
 pub fn upload(bytes: [u8]) -> Photo {
   Photo { client_file_name: "a.png", client_content_type: "image/png", bytes }
+}
+
+pub fn choose_photo(tab: BrowserTab) {
+  tab.add_file("field.png", "image/png", picture())
+  tab.drop_files(css(".drop-zone"), ["field.png"])
+  expect becomes_true(5s, () => tab.is_visible("Remove the photo"))
 }
 
 test "a photo is sent to the studio, and to nobody else" with scenarios {
@@ -89,9 +95,7 @@ test "a painter adds a photo, which a classmate looks at closely" with scenarios
     tab.add_file("notes.txt", "text/plain", "not a picture")
     tab.drop_files(css(".drop-zone"), ["notes.txt"])
     expect becomes_true(5s, () => tab.has_text(css(".drop-zone"), "isn't a picture"))
-    tab.add_file("field.png", "image/png", picture())
-    tab.drop_files(css(".drop-zone"), ["field.png"])
-    expect becomes_true(5s, () => tab.is_visible("Remove the photo"))
+    choose_photo(tab)
 
     tab.type("Title", "Field")
     tab.type("Your statement", "June.")
