@@ -5,7 +5,6 @@ import ./crits
 import ./main { play }
 import ./photos { choose_photo }
 import ./studio { Class, fill_in, ticked }
-import ./threads
 import ./wall
 
 fn is_asking(tab: BrowserTab) -> Bool {

@@ -1,7 +1,9 @@
 // The page. Each screen is a view with an address, in one of the files that's imported here.
 import calls { CallError }
 import site
+import widgets/dialog
 import ../../share/codes { waiting_code }
+import ../../src/threads
 import ./account_screen
 import ./crit_screen
 import ./layout { Layout }
@@ -18,6 +20,9 @@ import ./words_screen
 
 // A studio's computers are shared, so a half-written statement mustn't stay on one.
 const config = site.Config { erase_unsent_at_sign_out: true }
+
+// A photo can't be added to a thread later, so no screen seals without one unless it has asked.
+claim before Server.threads.open(photo: photo) { photo is not none or dialog.confirm returned true }
 
 // This takes a screen's place if there's no such address, or if a query that the screen awaits is
 // refused.
