@@ -109,5 +109,5 @@ These were open questions, and the owner has accepted each answer. The first fiv
 - A painter who becomes a tutor is still only the painter in their own threads.
 - Until a classmate has chosen words, the page folds the discussion away, so that their first impression is their own. They can unfold it.
 - The whole studio can open a painter's page. It and a crit's summary leave out a word that has three zeros.
-- A photo is optional. The page shrinks it to 2,000 pixels a side, which also drops its record of where it was taken.
+- A photo is optional, but none can be added later, so either form asks before it seals without one. The page shrinks it to 2,000 pixels a side, which also drops its record of where it was taken.
 - A half-written statement is kept on the painter's device until it's sealed or they sign out. Its photo isn't, and has to be chosen again after they leave the form.

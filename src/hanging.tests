@@ -118,6 +118,7 @@ test "a student hangs a painting from the crit's page, and it links back"
     tab.type("Your statement", "June.")
     for word in ["airy", "bold", "raw"] { tab.click(word) }
     tab.click("Seal and fall silent")
+    tab.click("Seal without a photo")
     expect tab.is_visible("You're keeping silent")
     tab.click("Night")
     expect tab.texts(css("h1, .cards h3")) == ["Night", "Harbor"]
@@ -142,6 +143,7 @@ test "a student who hangs is taken to their thread, whatever the network does"
     for word in meant { tab.click(word) }
     tab.set_network(each(:lost_request(1), :lost_reply(1), :repeat(5s)))
     tab.click("Seal and fall silent")
+    tab.click("Seal without a photo")
     wait(45s)
     expect tab.is_visible("You're keeping silent")
     expect ann.send(Server.crits.one(id)).cards.size == 1

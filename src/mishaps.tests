@@ -81,6 +81,7 @@ test "a thread is opened once, whatever the network does" with scenarios, test_t
     for word in meant { tab.click(word) }
     tab.set_network(each(:lost_request(1), :lost_reply(1), :repeat(5s)))
     tab.click("Seal and fall silent")
+    tab.click("Seal without a photo")
     wait(45s)
     expect tab.is_visible("You're keeping silent")
     expect bo.send(Server.wall.cards(none)).silent.count(card => card.is_mine) == 1

@@ -57,7 +57,8 @@ test "either form asks before it seals without a photo, by its button or by Ente
   })
 }
 
-test "a second Enter, or Escape, declines" with scenarios, test_tabs {
+test "a second Enter or an Escape declines, and the typing is still kept"
+    with scenarios, test_tabs {
   play(() => {
     Class { dev, .. } = Class()
     tab = dev.open_tab("/open")
@@ -67,5 +68,7 @@ test "a second Enter, or Escape, declines" with scenarios, test_tabs {
     tab.press(each("enter", "escape"))
     expect not is_asking(tab) and tab.value("Your statement") == "Up."
     expect dev.send(Server.wall.cards(none)).silent.is_empty()
+    tab.reload()
+    expect tab.value("Your statement") == "Up." and ticked(tab) == ["airy", "bold", "raw"]
   })
 }

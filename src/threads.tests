@@ -147,6 +147,7 @@ test "a painter seals a statement, which a classmate reads as soon as the tutor 
     painter.click("joyful")
     expect painter.is_disabled("tense")
     painter.click("Seal and fall silent")
+    painter.click("Seal without a photo")
     expect painter.is_visible("You're keeping silent")
 
     (classmate, tutor) = (bo.open_tab(painter.address()), tess.open_tab(painter.address()))

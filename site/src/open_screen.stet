@@ -2,6 +2,7 @@
 import drafts
 import editing { Draft }
 import router
+import widgets/dialog
 import widgets/toasts
 import ../../share/limits { fewest_listed_words }
 import ../../src/crits
@@ -72,7 +73,10 @@ view OpenForm(crit_id: Text?, terms: List<Term>) {
     edits={edit @draft}
     key={1}
     on.submit={
-      id = await Server.threads.open(crit_id, @photo, form)
+      chosen = @photo
+      if chosen is none and not await confirm_no_photo(form) { return }
+
+      id = await Server.threads.open(crit_id, chosen, form)
       toasts.show("Sealed. Your silence has begun.")
       router.push("/threads/{id}")
     }
@@ -120,4 +124,14 @@ view OpenForm(crit_id: Text?, terms: List<Term>) {
       <button class="primary" disabled={@is_preparing_photo}>"Seal and fall silent"</button>
     </footer>
   </form>
+}
+
+// This takes the form so that nothing is asked until the rest of it is in order.
+fn confirm_no_photo(thread: NewThread) -> Bool {
+  await dialog.confirm(
+    "Seal “{thread.label.title}” without a photo?",
+    detail: "It has no photo, and you can't add one later.",
+    accept: "Seal without a photo",
+    decline: "Go back",
+  )
 }
