@@ -97,6 +97,7 @@ These were open questions, and the owner has accepted each answer. The first fiv
 - Paintings are in the order they were hung, so one that's withdrawn and hung again goes last. A thread that's moved in counts as hung at that moment, though the wall and its painter's page still go by when it was opened.
 - "Move into a crit" offers the crits that would take the thread, newest first, and is left out if there are none. If the painter could hang in a crit but this thread can't move there, the thread tells them and tutors why.
 - The "Open a thread" form links to each crit in which the student can still hang, newest first. They may still open a thread outside it.
+- Following such a link moves all that was entered, with the photo, to the crit's form, apart from a word that isn't on the crit's list. Typing that was already there is listed under the form, with "Continue here". Nothing moves if the link is opened in a new tab, or if they can no longer hang there.
 - "Start looking" opens the first painting after the student's own that needs their words, wrapping round, or goes from the beginning if they have none. "Next painting" goes on from the one they're at, and is offered on any that doesn't need their words, such as one that was revealed while they looked.
 - The tutor's grid keeps a row for someone who chose words and was then taken off the roll. A painter whose thread was taken down is listed apart from those who haven't hung.
 
@@ -110,4 +111,5 @@ These were open questions, and the owner has accepted each answer. The first fiv
 - Until a classmate has chosen words, the page folds the discussion away, so that their first impression is their own. They can unfold it.
 - The whole studio can open a painter's page. It and a crit's summary leave out a word that has three zeros.
 - A photo is optional, but none can be added later, so either form asks before it seals without one. The page shrinks it to 2,000 pixels a side, which also drops its record of where it was taken.
-- A half-written statement is kept on the painter's device until it's sealed or they sign out. Its photo isn't, and has to be chosen again after they leave the form.
+- A half-written statement is kept on the painter's device until it's sealed or they sign out. Its photo isn't, and has to be chosen again after a reload, or after they leave the form by any link but "Hang it in …".
+- If the page is reloaded before it hears that a statement was sealed, that screen quotes the statement and asks whether it was saved.

@@ -73,3 +73,84 @@ test "other typing in the hanging form is kept beside what's brought" with scena
     expect tab.value("Your statement") == "First" and tab.is_visible("Second")
   })
 }
+
+test "a link that's followed from a blank form leaves the hanging form's typing in place"
+    with scenarios, test_tabs {
+  play(() => {
+    Class { dev, id, .. } = Class()
+    tab = dev.open_tab("/crits/{id}/hang")
+    tab.type("Your statement", "First")
+    tab.visit("/open")
+    tab.click("Hang it in Night")
+    expect tab.value("Your statement") == "First"
+  })
+}
+
+test "nothing is brought by any other way to the hanging form" with scenarios, test_tabs {
+  play(() => {
+    Class { dev, .. } = Class()
+    tab = dev.open_tab("/open")
+    tab.click("Hang it in Night")
+    tab.back()
+    tab.type("Your statement", "For later.")
+    if each(true, false) {
+      tab.forward()
+    } else {
+      for link in ["Wall", "Night", "Hang your painting"] { tab.click(link) }
+    }
+
+    expect_blank(tab)
+    tab.visit("/open")
+    expect tab.value("Your statement") == "For later."
+  })
+}
+
+test "the typing stays where it was if the crit closes as the link is followed"
+    with scenarios, test_tabs {
+  play(() => {
+    class = Class()
+    _ = class.begin()
+    tab = class.dev.open_tab("/open")
+    tab.type("Your statement", "Too late.")
+    tab.set_network(:late_request(1s), only: "/_calls/crits/one")
+    tab.click("Hang it in Night")
+    class.tess.send(Server.crits.close(class.id))
+    wait(2s)
+    expect tab.is_visible("You can't hang a painting in this crit now.")
+    tab.back()
+    expect tab.value("Your statement") == "Too late."
+  })
+}
+
+test "what's typed while the hanging form loads comes along too" with scenarios, test_tabs {
+  play(() => {
+    tab = Class().dev.open_tab("/open")
+    tab.type("Title", "Stairs")
+    tab.set_network(:late_reply(1s), only: "/_calls/crits/one")
+    tab.click("Hang it in Night")
+    expect tab.texts(css("h1")) == ["Open a thread"]
+    tab.type("Your statement", "Up.")
+    wait(2s)
+    expect tab.texts(css("h1")) == ["Hang your painting"]
+    expect tab.value("Title") == "Stairs" and tab.value("Your statement") == "Up."
+  })
+}
+
+test "a reload before the seal's reply asks whether it was saved, and no form offers it"
+    with scenarios, test_tabs {
+  play(() => {
+    Class { ann, id, .. } = Class()
+    tab = ann.open_tab("/open")
+    fill_in(tab, "Lamp", "It was left on for me.", ["airy", "bold", "raw"])
+    tab.click("Hang it in Night")
+    tab.set_network(:lost_reply(1))
+    tab.click("Seal and fall silent")
+    tab.click("Seal without a photo")
+    tab.reload()
+    expect ann.send(Server.crits.one(id)).cards.size == 1
+    tab.click("It was saved")
+    expect not tab.screen().contains("left on")
+    tab.visit("/open")
+    expect_blank(tab)
+  })
+}

@@ -16,6 +16,15 @@ import ./word_picker { WordPicker }
 view OpenScreen() at "/open" in Shell {
   live terms = await Server.word_list.list()
   live open_crits = await Server.wall.crits_to_hang_in()
+  var is_preparing_photo = false
+
+  // A photo that has only just been chosen would otherwise be left behind.
+  action go_once_prepared(crit_id: Text) {
+    restart if running
+
+    await until not @is_preparing_photo
+    router.push("/crits/{crit_id}/hang")
+  }
 
   <title>"Open a thread"</title>
   <header>
@@ -30,7 +39,18 @@ view OpenScreen() at "/open" in Shell {
         <p>"Is this painting for a crit? A thread that you open here is outside any crit."</p>
         <ul>
           for crit in @open_crits {
-            <li><a href="/crits/{crit.id}/hang">"Hang it in {crit.title}"</a></li>
+            <li>
+              <a
+                href="/crits/{crit.id}/hang"
+                on.click={
+                  if not @is_preparing_photo { return }
+                  event.prevent_default()
+                  go_once_prepared(crit.id)
+                }
+              >
+                "Hang it in {crit.title}"
+              </a>
+            </li>
           }
         </ul>
       </div>
@@ -39,12 +59,13 @@ view OpenScreen() at "/open" in Shell {
   if @terms.size < fewest_listed_words {
     <p class="empty">"The word list is too short to choose from. Ask your tutor to add to it."</p>
   } else {
-    <OpenForm crit_id={none} terms={@terms}/>
+    <OpenForm crit_id={none} terms={@terms} is_preparing_photo={edit @is_preparing_photo}/>
   }
 }
 
 view HangScreen(id: Text) at "/crits/{id}/hang" in Shell {
   live crit = await Server.crits.one(id)
+  var is_preparing_photo = false
 
   <title>"Hang your painting"</title>
   <header>
@@ -57,16 +78,46 @@ view HangScreen(id: Text) at "/crits/{id}/hang" in Shell {
     </hgroup>
   </header>
   if @crit.allowed.has(:hang) {
-    <OpenForm crit_id={id} terms={@crit.terms}/>
+    <OpenForm crit_id={id} terms={@crit.terms} is_preparing_photo={edit @is_preparing_photo}/>
   } else {
     <p class="empty">"You can't hang a painting in this crit now."</p>
   }
 }
 
-view OpenForm(crit_id: Text?, terms: List<Term>) {
+// What was in "Open a thread" as its link to a crit was followed. `stored` is that form's draft,
+// which stays on the device until the crit's form has taken it over.
+data Brought { crit_id: Text, draft: Draft<NewThread>, photo: File?, stored: drafts.Summary? }
+
+var brought: Brought? = none
+
+view OpenForm(crit_id: Text?, terms: List<Term>, edit is_preparing_photo: Bool) {
   var draft = Draft<NewThread>.blank()
   var photo: File? = none
-  var is_preparing_photo = false
+  live stored = drafts.all.first_where(it => it.has_form and it.unshown.is_empty())
+
+  // This waits until the form goes, since they can type on while the next screen loads.
+  task hand_over {
+    run while crit_id is none
+
+    on_exit(() => if router.arrival is :pushed and router.segments() is ["crits", id, "hang"] {
+      @brought = Brought { crit_id: id, draft: @draft, photo: @photo, stored: @stored }
+    })
+
+    await until false
+  }
+
+  // Autosave puts earlier typing back only if the form is still blank, and otherwise lists it with
+  // "Continue here". So this fills the form as soon as it's drawn, and never over other typing.
+  task take_over {
+    await next_draw()
+    arrived = @brought.take() else return
+    if arrived.crit_id != crit_id or @draft != Draft<NewThread>.blank() { return }
+
+    (@draft, @photo) = (arrived.draft, arrived.photo)
+    left = arrived.stored else return
+    await until not drafts.all.any(it => it.id == left.id and it.has_form)
+    drafts.discard(left)
+  }
 
   <form
     class="open"
