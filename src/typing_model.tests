@@ -1,13 +1,25 @@
 // Plays generated steps in one browser, beside a plain model of which form holds each half-written
-// statement. None may be lost, be left in a second form, or be offered again once it's sealed.
+// statement. None may be lost, be left in a second form, or be offered again once it has gone.
 import test_tabs { BrowserTab, css }
 import server/scenarios
+import ./account { sign_in_by_form }
+import ./half_written { end_sessions, holds, sign_out }
 import ./main { play }
 import ./studio { Class, fill_in, meant, roll_of, setting_up }
 
 type Form = open | night | dawn
 type Link = night | dawn
-type Step = type_in(Form) | follow(Link) | seal(Form) | take_up_other(Form) | reload
+type Ending = session_ends | signs_out | other_signs_in
+
+type Step =
+  | type_in(Form)
+  | follow(Link)
+  | seal(Form)
+  | take_up_other(Form)
+  | discard(Form)
+  | reload
+  | sign_in_after(Ending)
+
 type Steps = List<Step> where it.size <= 10
 
 table Link.title(self) -> Str {
@@ -70,12 +82,41 @@ fn Model.play(edit self, tab: BrowserTab, step: Step) {
         tab.click("Continue here")
       }
     }
+    :discard(form) => {
+      shown = @go_to(tab, form) else return
+      if shown.is_empty() or tab.texts(css("button")).count(it => it == "Discard") != 1 { return }
+      if @unsealed.count((_, it) => it == form) > 1 { return }
+      tab.click("Discard")
+      _ = @unsealed.swap_remove(shown)
+    }
     :reload => tab.reload()
+    :sign_in_after(ending) => {
+      @end_session(tab, ending)
+      sign_in_by_form(tab, "ann", "a-password")
+    }
   }
 }
 
-test "a statement is in the form that it was last typed in or brought to, until it's sealed" (
+fn Model.end_session(edit self, tab: BrowserTab, ending: Ending) {
+  if ending is :signs_out {
+    sign_out(tab)
+  } else {
+    end_sessions("ann")
+    tab.reload()
+  }
+
+  expect not tab.screen().contains("Statement ")
+  if ending is :session_ends { return }
+
+  @unsealed.clear()
+  if ending is :other_signs_in { sign_in_by_form(tab, "ben", "a-password") }
+  expect not holds(tab, "Statement ") and not tab.screen().contains("Statement ")
+  if ending is :other_signs_in { sign_out(tab) }
+}
+
+test "a statement is in the form that it was typed in or brought to, until it's sealed or erased" (
   steps: Steps,
+  session_ends: Bool,
 ) with scenarios, test_tabs {
   set_time_limit(10m)
   play(() => {
@@ -84,12 +125,17 @@ test "a statement is in the form that it was last typed in or brought to, until 
     var model = Model { addresses: ["/open", "/crits/{id}/hang", "/crits/{dawn}/hang"] }
     tab = ann.open_tab("/open")
     for step in [Step.type_in(:open)] + steps { model.play(tab, step) }
+    if session_ends { model.play(tab, :sign_in_after(:session_ends)) }
 
     for form in Form.all {
       _ = model.go_to(tab, form)
       screen = tab.screen()
       expect model.typed.filter(it => screen.contains(it))
         == model.typed.filter(it => model.unsealed.get(it) == form)
+    }
+
+    for statement in model.typed {
+      expect holds(tab, statement) == model.unsealed.has(statement)
     }
   })
 }
