@@ -61,6 +61,7 @@ Once a silence has ended, the whole studio sees that thread's seal and everyone'
 - Nobody posts in someone else's name, and nobody rewrites a comment. Only its author or a tutor removes one.
 - A comment is labeled with the seat that its author had when they posted it: painter, classmate or tutor.
 - Nobody but the painter ever sees their notebook.
+- Nobody is shown another's half-written statement, and signing out leaves none on the device.
 - Only a tutor changes the word list, or a name that has been given.
 
 ## Other rules that you'd notice
@@ -111,5 +112,5 @@ These were open questions, and the owner has accepted each answer. The first fiv
 - Until a classmate has chosen words, the page folds the discussion away, so that their first impression is their own. They can unfold it.
 - The whole studio can open a painter's page. It and a crit's summary leave out a word that has three zeros.
 - A photo is optional, but none can be added later, so either form asks before it seals without one. The page shrinks it to 2,000 pixels a side, which also drops its record of where it was taken.
-- A half-written statement is kept on the painter's device until it's sealed or they sign out. Its photo isn't, and has to be chosen again after a reload, or after they leave the form by any link but "Hang it in …".
+- A half-written statement is kept on the painter's device until it's sealed, they sign out or someone else signs in there. It outlasts a session that just ends, as after 30 days or a change of password. Its photo isn't, and has to be chosen again after a reload, or after they leave the form by any link but "Hang it in …".
 - If the page is reloaded before it hears that a statement was sealed, that screen quotes the statement and asks whether it was saved.

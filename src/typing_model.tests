@@ -87,6 +87,7 @@ fn Model.play(edit self, tab: BrowserTab, step: Step) {
       if shown.is_empty() or tab.texts(css("button")).count(it => it == "Discard") != 1 { return }
       if @unsealed.count((_, it) => it == form) > 1 { return }
       tab.click("Discard")
+      if tab.is_visible("Discard them all") { tab.click("Discard them all") }
       _ = @unsealed.swap_remove(shown)
     }
     :reload => tab.reload()

@@ -13,6 +13,7 @@ import ./portfolio_screen
 import ./reset_screens
 import ./set_up_screen
 import ./sign_in { Welcome }
+import ./spare_drafts
 import ./thread_screen
 import ./waiting_room { WaitingRoom }
 import ./wall_screen
@@ -20,6 +21,7 @@ import ./words_screen
 
 // A studio's computers are shared, so a half-written statement mustn't stay on one.
 const config = site.Config { erase_unsent_at_sign_out: true }
+claim before Server.sign_out(_) { spare_drafts.erase_spares called }
 
 // A photo can't be added to a thread later, so no screen seals without one unless it has asked.
 claim before Server.threads.open(photo: photo) { photo is not none or dialog.confirm returned true }

@@ -8,6 +8,7 @@ import widgets/menus
 import widgets/toasts
 import ../../src/account
 import ./sign_in { SignInAgain }
+import ./spare_drafts
 
 pub const app_name = "The Painter Stays Silent"
 
@@ -37,6 +38,7 @@ pub view Shell(children: view()) in Layout {
 
   task live { await Server.follow_changes() }
 
+  <spare_drafts.SpareDrafts user_id={@me.id}/>
   <div class="shell">
     <header>
       <a class="brand" href="/"><span class="wax" aria-hidden="true"></span>{app_name}</a>
@@ -77,7 +79,7 @@ view AccountMenu(name: Str) {
         <Avatar name={name}/> <span class="wide-only">{name}</span>
       }
       <menus.MenuLink href="/account">"Your account"</menus.MenuLink>
-      <menus.MenuItem on.click={Server.sign_out("/")}>"Sign out"</menus.MenuItem>
+      <menus.MenuItem on.click={spare_drafts.sign_out()}>"Sign out"</menus.MenuItem>
     </menus.Menu>
   </div>
 }

@@ -11,6 +11,7 @@ import ../../src/wall
 import ../../src/word_list { Term }
 import ./layout { Field, Shell }
 import ./photo_chooser { PhotoChooser }
+import ./spare_drafts
 import ./word_picker { WordPicker }
 
 view OpenScreen() at "/open" in Shell {
@@ -117,6 +118,13 @@ view OpenForm(crit_id: Text?, terms: List<Term>, edit is_preparing_photo: Bool) 
     left = arrived.stored else return
     await until not drafts.all.any(it => it.id == left.id and it.has_form)
     drafts.discard(left)
+  }
+
+  task keep_spare {
+    restart on @draft
+
+    await sleep(0ms)  // so that Autosave has stored the edit
+    spare_drafts.copy_drafts()
   }
 
   <form

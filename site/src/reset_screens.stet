@@ -1,7 +1,10 @@
 // A form that asks for a link by email, and the form that a reset link or an invitation opens.
+import browser
 import router
+import ../../src/account
 import ../../src/reset
 import ./layout { Doorway, Field }
+import ./spare_drafts
 
 view ForgotPassword() at "/forgot-password" in Doorway {
   var is_sent = false
@@ -35,8 +38,7 @@ view ChoosePassword() at "/reset" in Doorway {
   <h1>"Choose a password"</h1>
   if @is_set and router.fragment().is_empty() {
     <p role="status">"Your password has been set."</p>
-    // Someone else may be signed in on this browser.
-    <button class="primary" autofocus on.click={Server.sign_out("/")}>"Sign in with it"</button>
+    <button class="primary" autofocus on.click={await go_to_sign_in()}>"Sign in with it"</button>
   } else {
     <form
       class="card"
@@ -51,4 +53,14 @@ view ChoosePassword() at "/reset" in Doorway {
       <a href="/forgot-password">"Get a new link"</a>
     </form>
   }
+}
+
+// Someone else may be signed in on this browser. If nobody is, a sign-out would only erase the
+// statement that this person was writing before they forgot their password.
+fn go_to_sign_in() {
+  _ = await Server.account.me() catch error {
+    if error.kind is :signed_out { return window.location.assign("/") }
+  }
+
+  spare_drafts.sign_out()
 }
