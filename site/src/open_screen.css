@@ -2,6 +2,7 @@
 .open > footer { align-items: center; justify-content: end; grid-column: 1 / -1 }
 .open > footer > p { flex: 1 1 18rem; max-width: none }
 .open textarea { min-height: 7rem }
+.open .draft button + button { margin-left: .5rem }
 
 .can-hang { overflow-wrap: anywhere }
 .can-hang ul { max-height: 14.5rem; overflow-y: auto; line-height: 2 }
