@@ -1,0 +1,88 @@
+// No painter is barred from a crit by a tutor who wasn't told so.
+import test_tabs { BrowserTab, css, wait }
+import server/scenarios
+import ./crits
+import ./main { play }
+import ./people { invited }
+import ./studio { Class, meant, opening, saying }
+import ./discussion
+import ./threads
+
+fn warns(tab: BrowserTab, painter: Str) -> Bool {
+  tab.has_text(css("dialog"), "{painter} can't hang another in this crit.")
+}
+
+fn is_told_why(tab: BrowserTab) -> Bool {
+  tab.screen().contains("Nothing was deleted. This painting is now in a crit that has begun")
+}
+
+test "a thread that moves into a begun crit as the tutor accepts stays, until she's been warned"
+    with scenarios, test_tabs {
+  play(() => {
+    class = Class()
+    Class { tess, ann, ben, .. } = class
+    _ = ann.send(class.hanging("Lamp"))
+    tess.send(Server.crits.begin(class.id))
+    harbour = ben.send(opening("Harbour"))
+    ann.send(saying(harbour, "So cold."))
+    tab = tess.open_tab("/threads/{harbour}")
+    tab.click("Take this thread down")
+    expect not warns(tab, "ben")
+
+    // The move comes while she reads, or once her acceptance is already on its way.
+    if each(true, false) {
+      ben.send(class.moving(harbour))
+      wait(2s)
+      tab.click("Delete")
+    } else {
+      tab.set_network(:late_request(1s))
+      tab.click("Delete")
+      ben.send(class.moving(harbour))
+      wait(2s)
+    }
+
+    expect class.order() == ["Lamp", "Harbour"] and is_told_why(tab)
+    expect ben.send(Server.threads.one(harbour)).seal?.words == meant
+    expect ben.send(Server.discussion.list(harbour)).size == 1
+
+    tab.click("Take this thread down")
+    expect warns(tab, "ben")
+    tab.click("Delete")
+    expect class.order() == ["Lamp"]
+    expect ben.send(class.hanging("Again")) fails e
+      and e.message.starts_with("Your painting was taken down")
+  })
+}
+
+test "a painting stays if its crit begins as the tutor accepts, and otherwise goes at once"
+    with scenarios, test_tabs {
+  play(() => {
+    class = Class()
+    uma = invited("uma", :tutor).0
+    lamp = class.ann.send(class.hanging("Lamp"))
+    _ = class.ben.send(class.hanging("Depot"))
+    tab = class.tess.open_tab("/threads/{lamp}")
+    tab.click("Take this thread down")
+    expect not warns(tab, "ann")
+
+    begins = each(true, false)
+    if begins { uma.send(Server.crits.begin(class.id)) }
+    tab.click("Delete")
+    expect is_told_why(tab) == begins and class.order().has("Lamp") == begins
+    if not begins { _ = class.ann.send(class.hanging("Again")) }
+  })
+}
+
+test "nobody can hang in a closed crit anyway, so a take-down there needs no warning"
+    with scenarios, test_tabs {
+  play(() => {
+    class = Class()
+    (harbor, _, _) = class.begin()
+    class.tess.send(Server.crits.close(class.id))
+    tab = class.tess.open_tab("/threads/{harbor}")
+    tab.click("Take this thread down")
+    expect not warns(tab, "ann")
+    tab.click("Delete")
+    expect class.order() == ["Depot", "Sink"]
+  })
+}
