@@ -163,8 +163,26 @@ export mutation end_silence(user: User, edit db: State, edit tx: Tx, id: Text) {
   db.threads.put(id, state.Thread { ..saved, revealed_at: tx.now })
 }
 
-export mutation take_down(user: User, edit db: State, id: Text) {
+// `was_warned` says that the confirmation told the tutor that the painter can't hang another.
+export mutation take_down(user: User, edit db: State, id: Text, was_warned: Bool = false) {
   claim if succeeds { not db.threads.has(id) }
+  claim if fails { identical(db, old db) }
+
+  // Without the warning, nobody is barred from a crit in which anyone can still hang.
+  claim every crit_id: Text {
+    if not was_warned and db.crits.row(crit_id) is some(crit) and crit.stage is not :closed {
+      (old db).crits.row(crit_id)?.taken_down == crit.taken_down
+    }
+  }
+
+  // A tutor is refused for no other reason.
+  claim if roles.is_tutor(user.role)
+      and (old db).threads.row(id) is some(thread)
+      and thread.painter_id != user.id
+      and (was_warned
+        or not (thread.crit_id is some(it) and (old db).crits.row(it)?.stage is some(:looking))) {
+    succeeds
+  }
 
   saved = access.thread_to_take_down(db, user, id)
   if saved.crit_id is some(crit_id) and access.crit_of(db, saved)?.stage is not some(:hanging) {
