@@ -48,6 +48,7 @@ Once a silence has ended, the whole studio sees that thread's seal and everyone'
 - Only a student on the roll hangs a painting, one each, and not once the crit has closed.
 - Nobody responds to a crit's painting before the crit begins: there are no words, no comments and no end to its silence.
 - Once a crit has begun, no student gets a second seal in it. Nobody withdraws, and a painter whose thread is taken down can't hang another, whatever happens to the roll. The crit keeps who that was, and nothing else of the thread.
+- No painter is barred from a crit by a tutor who wasn't told so. If the confirmation didn't say it, nothing is deleted, and the tutor is told why.
 - Only students on the roll choose words in a crit. The whole studio may read and discuss.
 - A closed crit has no silent painting. Closing ends the remaining silences at one moment, and leaves earlier reveals as they were.
 - Nothing about a crit gives away a seal or a classmate's words before that painting's reveal.
@@ -93,6 +94,7 @@ These were open questions, and the owner has accepted each answer. The first fiv
 ### In a crit
 - A crit's painting counts toward its painter's 30 silent threads.
 - A painter whose thread is taken down before the crit begins may hang another, as one who withdraws may.
+- A take-down in a closed crit has no warning about hanging another, since nobody can hang there.
 - A crit that has lost all its paintings can be deleted at any stage.
 - A student who has been invited can be put on a roll before they accept. One who's disabled or waiting can't.
 - Paintings are in the order they were hung, so one that's withdrawn and hung again goes last. A thread that's moved in counts as hung at that moment, though the wall and its painter's page still go by when it was opened.

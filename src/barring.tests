@@ -1,4 +1,5 @@
 // No painter is barred from a crit by a tutor who wasn't told so.
+import tasks
 import test_tabs { BrowserTab, css, wait }
 import server/scenarios
 import ./crits
@@ -70,6 +71,32 @@ test "a painting stays if its crit begins as the tutor accepts, and otherwise go
     tab.click("Delete")
     expect is_told_why(tab) == begins and class.order().has("Lamp") == begins
     if not begins { _ = class.ann.send(class.hanging("Again")) }
+  })
+}
+
+test "a take-down with no warning bars nobody, whether a move or the beginning comes with it"
+    with scenarios {
+  play(() => {
+    is_move = each(true, false)
+    simulate(only: [], () => {
+      class = Class()
+      Class { tess, dev, .. } = class
+      uma = invited("uma", :tutor).0
+      _ = class.ann.send(class.hanging("Lamp"))
+      if is_move { uma.send(Server.crits.begin(class.id)) }
+      id = dev.send(if is_move { opening("Stairs") } else { class.hanging("Stairs") })
+      replies = tasks.map_index(2, i => match (i, is_move) {
+        (0, _) => tess.post_call(Server.threads.take_down(id))
+        (_, true) => dev.post_call(class.moving(id))
+        (_, false) => uma.post_call(Server.crits.begin(class.id))
+      })
+
+      if replies[0].status() == 200 {
+        _ = dev.send(class.hanging("Again"))
+      } else {
+        expect replies.map(it => it.status()) == [400, 200] and class.order() == ["Lamp", "Stairs"]
+      }
+    })
   })
 }
 

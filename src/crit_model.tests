@@ -27,7 +27,7 @@ type Step =
   | choose(Painter, Painter, Choice)
   | comment(Person, Painter)
   | end_silence(Person, Painter)
-  | take_down(Person, Painter)
+  | take_down(Person, Painter, was_warned: Bool)
   | swap_on_roll(Person, Painter)
   | begin(Person)
   | close(Person)
@@ -78,7 +78,7 @@ data Model {
 fn Step.actor(self) -> Text {
   match self {
     :hang(painter) | :choose(painter, _, _) => painter.name
-    :comment(person, _) | :end_silence(person, _) | :take_down(person, _) => person.name
+    :comment(person, _) | :end_silence(person, _) | :take_down(person, _, _) => person.name
     :swap_on_roll(person, _) | :begin(person) | :close(person) => person.name
     :outside(:open(painter) | :choose(painter, _)) => painter.name
     :outside(:comment(person, _) | :move(person, _)) => person.name
@@ -176,7 +176,8 @@ fn Model.apply(edit self, step: Step, new_id: Text) -> Bool {
       if not @paintings[at].is_silent { return false }
       @paintings[at].is_silent = false
     }
-    :take_down(_, painter) => {
+    :take_down(_, painter, was_warned) => {
+      if @stage == "looking" and not was_warned { return false }
       at = @place_of(painter.name) else return false
       if not (if painter.name == actor { @stage == "hanging" } else { is_tutor }) { return false }
       _ = @paintings.remove(at)
@@ -275,8 +276,8 @@ fn send(step: Step, client: TestClient, admin: TestClient, id: Text, model: Mode
     :comment(_, painter) => client.post_call(saying(model.thread_of(painter), "Hm.")).status()
     :end_silence(_, painter) =>
       client.post_call(Server.threads.end_silence(model.thread_of(painter))).status()
-    :take_down(_, painter) =>
-      client.post_call(Server.threads.take_down(model.thread_of(painter))).status()
+    :take_down(_, painter, was_warned) =>
+      client.post_call(Server.threads.take_down(model.thread_of(painter), was_warned)).status()
     :swap_on_roll(_, painter) => {
       var names = copy model.roll
       swap(edit names, painter.name)

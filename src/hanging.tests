@@ -166,7 +166,7 @@ test "the form that opens a thread links to each crit in which the student can s
     // Ben has hung, and Dev would be a latecomer.
     (_, depot, _) = class.begin()
     expect becomes_true(2s, () => bens.count(links) == 0) and tab.count(links) == 2
-    tess.send(Server.threads.take_down(depot))
+    tess.send(Server.threads.take_down(depot, was_warned: true))
     expect class.ben.send(Server.wall.crits_to_hang_in()).is_empty()
     tess.send(Server.crits.close(class.id))
     expect becomes_true(2s, () => tab.texts(links) == ["Hang it in Dawn"])

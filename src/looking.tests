@@ -57,7 +57,7 @@ test "once a crit has begun nobody withdraws, and a painter who's taken down han
     expect class.dev.send(Server.threads.take_down(late)) fails e
       and e.message.starts_with("The critique has begun")
 
-    class.tess.send(Server.threads.take_down(late))
+    class.tess.send(Server.threads.take_down(late, was_warned: true))
     _ = class.tess.send(class.changing_roll(["ann", "eve"]))
     _ = class.tess.send(class.changing_roll(["ann", "dev", "eve"]))
     kill()
@@ -148,7 +148,7 @@ test "a painter who's taken down is told why they can't hang, and can still choo
     with scenarios, test_tabs {
   play(() => {
     class = Class()
-    class.tess.send(Server.threads.take_down(class.begin().1))
+    class.tess.send(Server.threads.take_down(class.begin().1, was_warned: true))
     notice = "Your painting was taken down, so you can't hang another in this crit."
     expect not class.ann.open_tab("/crits/{class.id}").is_visible(notice)
     tab = class.ben.open_tab("/crits/{class.id}")

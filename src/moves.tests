@@ -82,7 +82,7 @@ test "a move gives no second seal to a painter who has one up, or was taken down
     (harbor, _, _) = class.begin()
     expect refused(ann, class.moving(spare)) == "You already have a painting in this crit."
     expect refused(tess, class.moving(spare)) == "The painter already has a painting in this crit."
-    tess.send(Server.threads.take_down(harbor))
+    tess.send(Server.threads.take_down(harbor, was_warned: true))
     expect refused(ann, class.moving(spare)).starts_with("Your painting was taken down")
     expect refused(tess, class.moving(spare)).starts_with("The painter's last painting was taken")
     expect class.order() == ["Depot", "Sink"]

@@ -84,7 +84,7 @@ fn beginning(class: Class, hung: Hung) -> Text {
 
 fn taking_down(class: Class, devs: Text) {
   class.ann.send(saying(devs, "Hm."))
-  class.tess.send(Server.threads.take_down(devs))
+  class.tess.send(Server.threads.take_down(devs, was_warned: true))
   expect is_refused(class.dev, class.hanging("Later"))
   _ = class.tess.send(class.changing_roll(["ann", "ben", "cat", "eve"]))
   _ = class.tess.send(class.changing_roll(["ann", "ben", "cat", "dev", "eve"]))

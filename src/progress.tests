@@ -24,7 +24,7 @@ test "a tutor sees who on the roll hasn't hung, and whose painting was taken dow
     expect tab.texts(css(".unhung")) == ["Not hung: ann, ben, cat, dev, eve"]
 
     (_, depot, _) = class.begin()
-    tess.send(Server.threads.take_down(depot))
+    tess.send(Server.threads.take_down(depot, was_warned: true))
     tess.send(Server.people.set_disabled(id_of(tess, "eve"), true))
     expect becomes_true(2s, () => tab.texts(css(".unhung")) == ["Not hung: dev", "Taken down: ben"])
     tab.click(css(".unhung a", text: "dev"))
@@ -63,7 +63,7 @@ test "the grid's columns follow a take-down and a latecomer" with scenarios, tes
     class = Class()
     (_, depot, _) = class.begin()
     tab = class.tess.open_tab("/crits/{class.id}")
-    class.tess.send(Server.threads.take_down(depot))
+    class.tess.send(Server.threads.take_down(depot, was_warned: true))
     class.ann.send(Server.impressions.choose(class.dev.send(class.hanging("Late")), meant))
     expect becomes_true(2s, () => tab.count(css(".choices .chosen")) == 1)
     expect tab.texts(css("thead a")) == ["Harbor", "ann", "Sink", "cat", "Late", "dev"]

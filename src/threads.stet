@@ -185,7 +185,14 @@ export mutation take_down(user: User, edit db: State, id: Text, was_warned: Bool
   }
 
   saved = access.thread_to_take_down(db, user, id)
-  if saved.crit_id is some(crit_id) and access.crit_of(db, saved)?.stage is not some(:hanging) {
+  stage = access.crit_of(db, saved)?.stage
+  if stage is some(:looking) and not was_warned {
+    fail calls.invalid(
+      "Nothing was deleted. This painting is now in a crit that has begun, so its painter couldn't hang another. To take it down anyway, press the button again."
+    )
+  }
+
+  if saved.crit_id is some(crit_id) and stage is not some(:hanging) {
     // The rule `barring` needs to know that it's this painter's thread that goes.
     prove db.threads.all_with_key(it => it.crit_painter, (crit_id, saved.painter_id)).keys().has(id)
     _ = db.crits.update(crit_id, crit => crit.taken_down.push(saved.painter_id))
