@@ -14,7 +14,7 @@ pub view SpareDrafts(user_id: Text) {
   task put_back {
     run while not Server.session_ended
 
-    if Storage.get(:local, owner_key) is some(_) { return }
+    if Storage.get(:local, owner_key) is not none { return }
     lost = spare_keys().filter_map(spare => {
       (Text(try spare.strip_prefix("{prefix}{user_id}/")), try Storage.get(:device, spare))
     })
