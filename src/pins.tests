@@ -45,3 +45,58 @@ test "pins keep their numbers when others are removed, and a number isn't used a
     expect_pins(tab, [(2, "cat"), (4, "bo")])
   })
 }
+
+// ## A plain model
+
+type Picture = field | window
+type Author = ben | cat
+type Place = Int where 0 <= it <= 3
+
+// A removal counts back from the newest comment, going round if there are too few.
+type Step = pin(Picture, Author) | say(Picture) | remove(Picture, Place) | restart
+type Steps = List<Step> where it.size <= 20
+
+// Each comment has its pin's number and author, or none.
+data Discussion { id: Text, comments: List<(Int, Text)?> = [], pins_so_far: Int = 0 }
+
+test "a thread's nth pin is shown as n for as long as it's there" (steps: Steps)
+    with scenarios, test_tabs {
+  set_time_limit(10m)
+  play(() => {
+    Class { tess, ann, ben, cat, .. } = Class()
+    var threads =
+      Picture.all.map(_ => Discussion { id: ann.send(opening("Field", photo: upload(picture()))) })
+
+    for step in [Step.pin(:field, :ben), :pin(:field, :cat)] + steps {
+      match step {
+        :pin(picture, author) => {
+          edit thread = threads[Int(picture)]
+          (if author is :ben { ben } else { cat }).send(pinning(thread.id))
+          thread.pins_so_far += 1
+          thread.comments.push((thread.pins_so_far, author.name))
+        }
+        :say(picture) => {
+          edit thread = threads[Int(picture)]
+          ben.send(saying(thread.id, "Hm."))
+          thread.comments.push(none)
+        }
+        :remove(picture, place) => {
+          edit thread = threads[Int(picture)]
+          if thread.comments.is_empty() { continue }
+          at = thread.comments.size - 1 - place % thread.comments.size
+          comment_id = copy tess.send(Server.discussion.list(thread.id))[at].id
+          tess.send(Server.discussion.remove(thread.id, comment_id))
+          _ = thread.comments.remove(at)
+        }
+        :restart => {
+          kill()
+          start([])
+        }
+      }
+    }
+
+    for thread in threads {
+      expect_pins(tess.open_tab("/threads/{thread.id}"), thread.comments.filter_map(it => it))
+    }
+  })
+}
