@@ -61,6 +61,7 @@ Once a silence has ended, the whole studio sees that thread's seal and everyone'
 ### The rest
 - Nobody posts in someone else's name, and nobody rewrites a comment. Only its author or a tutor removes one.
 - A comment is labeled with the seat that its author had when they posted it: painter, classmate or tutor.
+- A pin's number never changes, and never passes to another pin in its thread, even once it has been removed.
 - Nobody but the painter ever sees their notebook.
 - Nobody is shown another's half-written statement, and signing out leaves none on the device.
 - Only a tutor changes the word list, or a name that has been given.
@@ -112,6 +113,7 @@ These were open questions, and the owner has accepted each answer. The first fiv
 - Words that were chosen still count if their chooser later leaves or becomes a tutor.
 - A painter who becomes a tutor is still only the painter in their own threads.
 - Until a classmate has chosen words, the page folds the discussion away, so that their first impression is their own. They can unfold it.
+- A thread's pins are numbered from 1 as they're posted. Those from before numbers were saved have the ones that they showed at the upgrade, and the next follows the last of those.
 - The whole studio can open a painter's page. It and a crit's summary leave out a word that has three zeros.
 - A photo is optional, but none can be added later, so either form asks before it seals without one. The page shrinks it to 2,000 pixels a side, which also drops its record of where it was taken.
 - A half-written statement is kept on the painter's device until it's sealed, they sign out or someone else signs in there. It outlasts a session that just ends, as after 30 days or a change of password. Its photo isn't, and has to be chosen again after a reload, or after they leave the form by any link but "Hang it in …".

@@ -4,6 +4,7 @@ import codec
 import test_tabs { BrowserTab, becomes_true, css }
 import server/scenarios { StoredRow, anonymous, count_files_containing, stored_rows, wait }
 import ./account { joined }
+import ./discussion { Spot }
 import ./main { play }
 import ./studio { Studio, meant, opening, saying }
 import ./threads { Photo }
@@ -58,7 +59,7 @@ test "a thread that's taken down leaves nothing behind, not even its photo" with
       ann.send(Server.threads.take_down(field))
     } else {
       bo.send(Server.impressions.choose(field, meant))
-      bo.send(saying(field, "So green."))
+      bo.send(Server.discussion.post(field, none, Spot { across: 10, down: 20 }, "So green."))
       tess.send(Server.threads.end_silence(field))
       tess.send(Server.threads.take_down(field))
     }

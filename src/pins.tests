@@ -1,5 +1,6 @@
 // A pin's number never changes, and never passes to another pin.
 import calls { ExportCall }
+import tasks
 import test_tabs { BrowserTab, css }
 import server/scenarios { TestClient, kill, start }
 import ./discussion { Spot }
@@ -43,6 +44,24 @@ test "pins keep their numbers when others are removed, and a number isn't used a
     kill()
     start([])
     expect_pins(tab, [(2, "cat"), (4, "bo")])
+  })
+}
+
+test "pins that are posted as the last one is removed each get a new number" with scenarios {
+  play(() => {
+    simulate(only: [], () => {
+      Class { ann, ben, cat, dev, .. } = Class()
+      id = ann.send(opening("Field", photo: upload(picture())))
+      ben.send(pinning(id))
+      _ = tasks.map_index(3, i => match i {
+        0 => remove_own(ben, id)
+        1 => cat.send(pinning(id))
+        else => dev.send(pinning(id))
+      })
+
+      expect ann.send(Server.discussion.list(id)).filter_map(it => it.pin?.number).sorted()
+        == [2, 3]
+    })
   })
 }
 

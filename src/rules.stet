@@ -119,7 +119,10 @@ fn has_had_response(db: State, id: Text) -> Bool {
 pub fn leaves_nothing(before: State, after: State) -> Bool {
   after.threads.all_changes(before.threads, (id, _, new_thread) => {
     new_thread is not none
-      or not (after.seals.has(id) or after.notebooks.has(id) or has_responses(after, id))
+      or not (after.seals.has(id)
+        or after.notebooks.has(id)
+        or after.last_pins.has(id)
+        or has_responses(after, id))
   })
 }
 
@@ -207,6 +210,37 @@ pub fn seating(before: State, after: State, by: Author) -> Bool {
   })
 }
 
+// ## Pins
+
+// A pin comes with its comment, or later if an earlier release saved that, and goes only with it.
+pub fn pinning(before: State, after: State) -> Bool {
+  after.pins.all_changes(before.pins, (key, old_number, new_number) => {
+    match (old_number, new_number) {
+      (none, _) => new_number is none or after.comments.get(key)?.spot is not none
+      (_, none) => not after.comments.has(key)
+      else => new_number == old_number
+    }
+  })
+    and after.comments.all_changes(before.comments, (key, _, comment) => {
+      added = comment else return not after.pins.has(key)
+      added.spot is none or after.pins.has(key)
+    })
+}
+
+// A new pin's number is above all that its thread has had, and the thread never forgets those.
+pub fn fresh_pins(before: State, after: State) -> Bool {
+  after.pins.all_changes(before.pins, ((thread_id, _), old_number, new_number) => {
+    (none, some(number)) = (old_number, new_number) else return true
+    last_pin(before, thread_id) < number <= last_pin(after, thread_id)
+  })
+    and after.last_pins.all_changes(before.last_pins, (id, _, last) => {
+      if last is none { return not after.threads.has(id) }
+      last_pin(before, id) <= last_pin(after, id)
+    })
+}
+
+fn last_pin(db: State, thread_id: Text) -> Int { db.last_pins.get(thread_id) else 0 }
+
 // ## Notebooks
 
 pub fn note_taking(before: State, after: State, by: Author) -> Bool {
@@ -217,8 +251,8 @@ pub fn note_taking(before: State, after: State, by: Author) -> Bool {
 }
 
 // ## Quotas
-// A student's other rows are at most one for each thread, so these bound all that they can add.
-// They only test a new row, so someone who is over a quota can still remove one.
+// A student's other rows are at most one for each thread or comment, so these bound all that they
+// can add. They only test a new row, so someone who is over a quota can still remove one.
 
 pub fn thread_quota(before: State, after: State) -> Bool {
   after.threads.all_changes(before.threads, (_, old_thread, new_thread) => {

@@ -5,7 +5,7 @@ import server/backend_uploads { SavedFile }
 import server/private_rows { Private }
 import server/saved_state
 import ./roles { Role }
-import ./state { Comment, Impression, Label, Notebook, Seal, Seat, Term, ThreeWords, Word }
+import ./state { Comment, Impression, Label, Notebook, Seal, Seat, Spot, Term, ThreeWords, Word }
 
 const listed: List<Word> = ["bold", "raw", "still", "warm"]
 
@@ -271,6 +271,51 @@ test "a comment has the seat that its author had in the thread" {
   }
 }
 
+fn point(edit db: State, comment_id: Text, number: Int?) {
+  post(edit db, "silent", "cy", comment_id: comment_id)
+  _ = db.comments.update(("silent", comment_id), it => { it.spot = Spot { across: 1, down: 2 } })
+  if number is some(given) { db.pins.put(("silent", comment_id), given) }
+}
+
+// Cy has pin 2 in "silent", which has lost pins 1 and 3.
+fn is_allowed_with_pins(make_edit: fn(edit State)) -> Bool {
+  var db = sample()
+  point(edit db, "cys", 2)
+  db.last_pins.put("silent", 3)
+  mark(edit db, "silent")
+  is_allowed_from(db, "cy", none, make_edit)
+}
+
+test "a comment that points to a spot has a pin, whose number never changes" {
+  key: (Text, Text) = ("silent", "cys")
+  expect is_allowed_with_pins(db => {
+    db.comments.remove(key)
+    db.pins.remove(key)
+  })
+
+  expect not is_allowed_with_pins(db => {
+    db.last_pins.put("silent", 4)
+    match each(0..5) {
+      0 => db.pins.put(key, each(1, 4))
+      1 => db.pins.remove(key)
+      2 => db.comments.remove(key)
+      3 => point(edit db, "new", none)
+      else => db.pins.put(("silent", "bos"), 4)
+    }
+  })
+}
+
+test "a pin's number is never used again" {
+  (number, last) = (each(1, 3, 4), each(3, 4))
+  expect (number == 4 and last == 4) == is_allowed_with_pins(db => {
+    point(edit db, "new", number)
+    db.last_pins.put("silent", last)
+  })
+
+  expect not is_allowed_with_pins(db => db.last_pins.put("silent", 2))
+  expect not is_allowed_with_pins(db => db.last_pins.remove("silent"))
+}
+
 test "only a tutor takes a thread down, or its painter before anyone has responded" {
   expect is_allowed("ann", db => take_down(edit db, "untouched"))
   expect not is_allowed("bo", db => take_down(edit db, "untouched"))
@@ -287,6 +332,10 @@ test "a thread that's taken down leaves nothing" {
     db.threads.remove(id)
     db.seals.remove(id)
   })
+
+  var pinned = sample()
+  pinned.last_pins.put("erased", 1)
+  expect not is_allowed_from(pinned, "tess", none, db => take_down(edit db, "erased"))
 }
 
 test "only the painter writes in their notebook" {

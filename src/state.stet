@@ -169,6 +169,13 @@ pub CommentIndexes is store.Indexes<(Text, Text), Comment> {
   }
 }
 
+// No two pins in a thread have the same number.
+pub data PinIndexes { number: store.Index<(Text, Int)> }
+
+pub PinIndexes is store.Indexes<(Text, Text), Int> {
+  fn add_keys(edit self, key: (Text, Text), number: Int) { @number.add_unique((key.0, number)) }
+}
+
 pub type Notes = Text where it.char_count() <= 10_000, "Keep your notes to 10,000 characters."
 
 pub data Notebook { text: Notes }
@@ -188,6 +195,12 @@ pub type State {
   // By thread id and then id.
   pub comments: store.Table<(Text, Text), Comment, store.InMemory, CommentIndexes> = store.Table(),
   pub notebooks: store.Table<Text, Private<Notebook>> = store.Table(),  // by thread id
+
+  // The number of each comment that points to a spot, by that comment's key.
+  pub pins: store.Table<(Text, Text), Int, store.InMemory, PinIndexes> = store.Table(),
+
+  // By thread id. It's the highest number that a pin there has had, even one that has been removed.
+  pub last_pins: store.Table<Text, Int> = store.Table(),
 }
 
 pub State is store.Tables
@@ -235,6 +248,8 @@ pub State is saved_state.Stored {
       impressions: _,
       comments: _,
       notebooks: _,
+      pins: _,
+      last_pins: _,
     } = after
 
     by = Author { id: tx.user_id, rank: tx.role }
@@ -323,6 +338,16 @@ pub State is saved_state.Stored {
       rules.seating(before, after, by),
     )
     proved require seating
+
+    pinning = tx.keeps_rule(
+      "a comment that points to a spot has a pin, whose number never changes",
+      rules.pinning(before, after),
+    )
+    proved require pinning
+
+    fresh_pins =
+      tx.keeps_rule("a pin's number is never used again", rules.fresh_pins(before, after))
+    proved require fresh_pins
 
     note_taking = tx.keeps_rule(
       "only the painter writes in their notebook",

@@ -203,4 +203,6 @@ export mutation take_down(user: User, edit db: State, id: Text, was_warned: Bool
   db.notebooks.remove(id)
   _ = db.impressions.remove_range(:under(id))
   _ = db.comments.remove_range(:under(id))
+  _ = db.pins.remove_range(:under(id))
+  db.last_pins.remove(id)
 }

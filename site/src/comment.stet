@@ -5,7 +5,7 @@ import widgets/dialog
 import widgets/relative_time { RelativeTime }
 import ../../src/discussion { Comment }
 import ../../src/threads { Thread }
-import ./spots { Detail, pin_number }
+import ./spots { Detail }
 
 // `comments` is the whole discussion, in which to find the one that this replies to.
 pub view CommentRow(thread: Thread, comment: Comment, comments: List<Comment>, on.reply) {
@@ -43,8 +43,8 @@ pub view CommentRow(thread: Thread, comment: Comment, comments: List<Comment>, o
         }
       </p>
     </div>
-    if comment.spot is some(spot) {
-      <Detail thread_id={thread.id} spot={spot} number={pin_number(comments, comment.id)}/>
+    if comment.pin is some(pin) {
+      <Detail thread_id={thread.id} spot={pin.spot} number={pin.number}/>
     }
   </li>
 }

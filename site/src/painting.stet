@@ -19,7 +19,7 @@ pub view Painting(thread: Thread, comments: List<Comment>) {
       <button class="ghost small" on.click={@is_close_up = true}>
         <Icon name={icons.zoom_in}/>"Look closer"
       </button>
-      if comments.any(it => it.spot is not none) {
+      if comments.any(it => it.pin is not none) {
         <button class="ghost small" on.click={@shows_pins = not @shows_pins}>
           <Icon name={icons.map_pin}/>
           if @shows_pins { "Hide pins" } else { "Show pins" }

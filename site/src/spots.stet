@@ -1,17 +1,11 @@
 // A comment can point to a spot on the painting's photo.
 import widgets/dialog
-import ../../src/discussion { Comment, Spot }
-
-// The numbers follow the order of the comments that point somewhere.
-pub fn pin_number(comments: [Comment], id: Str) -> Int {
-  (comments.filter(it => it.spot is not none).find_where(it => it.id == id) else 0) + 1
-}
+import ../../src/discussion { Comment, Pin, Spot }
 
 // Draw these inside a box that's the size of the photo.
 pub view Pins(comments: List<Comment>) {
   for comment in comments {
-    spot = comment.spot else continue
-    number = pin_number(comments, comment.id)
+    Pin { number, spot } = comment.pin else continue
     <button
       class="plain pin"
       style.left="{spot.across}%"
