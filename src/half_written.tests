@@ -69,6 +69,23 @@ test "it's in the form after a sign-in has reached its 30 days" with scenarios, 
   })
 }
 
+test "it's in the form after a seal was refused because the session had ended"
+    with scenarios, test_tabs {
+  play(() => {
+    _ = Class()
+    tab = signed_in_tab("ben", "/open")
+    fill_in(tab, "Porch", text, ["airy", "bold", "raw"])
+    tab.click("Seal and fall silent")
+    tab.set_network(:late_request(1s))
+    tab.click("Seal without a photo")
+    end_sessions("ben")
+    wait(5s)
+    tab.reload()
+    sign_in_by_form(tab, "ben", "a-password")
+    expect tab.value("Your statement") == text and ticked(tab) == ["airy", "bold", "raw"]
+  })
+}
+
 test "it's in the form after a forgotten password is reset on the same device"
     with scenarios, test_tabs {
   play(() => {
