@@ -12,21 +12,22 @@ NOTES.md has the rules, and the questions that the owner has settled.
 
 Open http://127.0.0.1:8081 and sign in. You're the first tutor, and are called "Admin" until you rename yourself under People. Write the word list, or start from the suggested one. Students create their own accounts, with a code that `stet run` prints in place of mailing it, and you let them in under People. Admins also make other tutors, and can demote or disable each other.
 
-The server starts without those two settings too, but then nobody can let anyone in. It needs Node 22.15 or later to test or to watch.
+The server starts without those two settings too, but then nobody can let anyone in. It needs Node 22.15 or later to test or to watch, and Python 3 for one of the scripts.
 
     stet test --scripts    # runs the tests, and opens the built page in Chromium
     stet prove             # proves the claims
     stet accept            # records the saved types, after they change
 
 ## What's proved
-The proofs are about the server, and not the page. They don't rule out a call that crashes or never answers. They trust Stet's store and its sign-in, and take each person's role as given: who can let a student in, or make a tutor, is only tested.
+The proofs are about the server, apart from the two that are listed last. They don't rule out a call that crashes or never answers. They trust Stet's store and its sign-in, and take each person's role as given: who can let a student in, or make a tutor, is only tested.
 
 **Of every change that the server can save** (src/rules.stet):
 - A thread is opened by a student in their own name, silent and sealed, with words from the tutor's list, or from its crit's.
 - A seal never changes, and nor does a thread's painter, label, photo or list. Only a tutor who didn't paint it ends its silence, once.
 - During the silence, the painter doesn't add or remove a comment in their thread, or reword anyone's name, even as a tutor. Nobody posts in another's name or rewrites a comment, and only its author or a tutor removes one. A comment is saved with the seat that its author has in that thread.
+- A comment that points to a spot is saved with a pin's number, which never changes, and goes only with the comment. A new pin's number is higher than any that its thread had before.
 - Only a classmate chooses words, for themselves, from the thread's list, and before the reveal. They stay for as long as the thread does.
-- Only a tutor takes a thread down, or its painter while it's silent and has never had words or a comment, even one that's been removed. The rows of its seal, words, comments and notebook go with it.
+- Only a tutor takes a thread down, or its painter while it's silent and has never had words or a comment, even one that's been removed. The rows of its seal, words, comments, pins and notebook go with it.
 - Only a tutor changes the word list or a name that has been given, and only the painter writes in their notebook.
 - Nobody goes over the quotas on silent threads and comments.
 
@@ -50,6 +51,7 @@ The rules don't cover rows that an earlier release saved. In particular, a comme
 - A tutor can end the silence on someone else's painting, unless its crit hasn't begun.
 - A tutor who isn't silent in a crit can begin it once it has a painting, and close it after that. Closing ends its remaining silences at one moment, and changes no other thread's time of reveal.
 - Anyone in the studio but a silent painter can post a comment, unless they've reached a quota or the thread's crit hasn't begun. That a reply, or one that points to a spot, is accepted is only tested. Any that's accepted is saved as it was sent.
+- A take-down bars nobody from a crit that's still open, unless the page says that the tutor was warned. A tutor's take-down of someone else's thread is refused for no other reason, and one that's refused changes nothing. That the page says so just when its confirmation had the warning is only tested.
 - If a thread is opened, its seal has the statement and the words that were sent, and it's in the crit that was named. That a student can open one is only tested.
 - A move puts the thread in the crit that was named, and changes nothing else in the studio. One that's refused changes nothing. A move is accepted exactly when all of these hold, whatever the seal says:
   - Its painter or a tutor asks, and the thread is silent and outside any crit.
@@ -73,9 +75,13 @@ The rules don't cover rows that an earlier release saved. In particular, a comme
 
 **Of walking round** (src/walk.stet): the next painting is the nearest that needs the student's words, going forward and wrapping round, and there's none only if none does. Which paintings need them, and where the walk starts, are only tested.
 
+**Of the page** (site/src/app.stet): no screen seals without a photo until it has asked a question and been told yes, and none signs out without first running the code that erases the spare copy of a half-written statement. What the question says, and that the erasing leaves nothing, are only tested.
+
 ## What's only tested
 - That people can do the rest of what they're allowed to, such as opening, hanging or withdrawing a thread or setting up a crit, and that each refusal says why. src/model.tests and src/crit_model.tests play generated steps on the server and on plain models of the rules.
 - That a moved thread goes last in hanging order, and that the crits which are offered for a move or for hanging are the right ones.
+- That pins count up from 1, that the number on the page is the one that's saved, and that pins from an earlier release keep the numbers that they showed (src/pins.tests and test/old_pins.py).
+- That a half-written statement goes along with "Hang it in …", outlasts a session, and is erased at a sign-out or at someone else's sign-in. src/typing_model.tests plays generated steps of those.
 - That only a tutor lets someone in, and that only an admin gives out roles.
 - That the name beside a comment or a classmate's words is the right person's.
 - That only students are put on a roll, and that only tutors see a roll or the grid.
@@ -84,21 +90,23 @@ The rules don't cover rows that an earlier release saved. In particular, a comme
 - That a thread's photo is deleted when it's taken down, and that its text has left the server's files two days later.
 - That the word list has no two words that differ only in case, spacing, hidden marks or ligatures.
 - Races, lost replies, crashes and restarts (src/mishaps.tests, and the tests of a crit's stages and of moves).
-- Everything on the page, which threads the wall, a crit and a painter's page list, and the order of each list. src/night.tests and src/harbour.tests follow the owner's cases for crits and for moves.
+- Everything else on the page, which threads the wall, a crit and a painter's page list, and the order of each list. src/night.tests and src/harbour.tests follow the owner's cases for crits and for moves.
 
-That three words are three different ones, and that a roll has 2 to 60 different people, are checked on every call.
+That three words are three different ones, that a roll has 2 to 60 different people, and that no two of a thread's pins share a number are checked on every call.
 
-The app can't stop a painter from talking in the room or in someone else's thread, or from opening a second thread about the same painting (the owner has accepted that, as NOTES.md records). Whoever can read the server's disk can read the seals.
+The app can't stop a painter from talking in the room or in someone else's thread, or from opening a second thread about the same painting (the owner has accepted that, as NOTES.md records). Whoever can read the server's disk can read the seals. Whoever can look inside a browser's storage can read a half-written statement that's kept there, even after its painter's session has ended, so sign out on a shared computer.
 
 ## The code
 Start at src/state.stet, which has the data, and src/access.stet, which says who may see and do what. Most other files in src/ export what the screens in site/src/ call. src/studio.tests sets up the tests' scenes.
+
+The forms that seal keep their typing with Stet's drafts. Stet can't erase those at a sign-out without also erasing them when a session ends, so site/src/spare_drafts.stet keeps a copy for that case.
 
 The page uses Stet's look, data_table, zoomable, uploads, dialog, menus, toasts, relative_time, avatar and icons, and combobox's MultiSelect for a roll. It leaves MultiSelect for words, since choosing three words means weighing the whole list at once, and not searching it. It leaves the combobox for picking a crit to move into as well, since a painter seldom has more than one or two. The tutor's grid is a data_table without its `grid` part, which is for editing cells.
 
 ## Putting it online
 Stet's pages are experimental, and `stet doc KNOWN.pages` lists their known bugs.
 
-This release opens an earlier one's data as it is. Once a thread has been moved into a crit, an earlier release refuses to start on that data, as one from before crits does once a crit is saved. So take a backup first if you may want to go back.
+This release opens an earlier one's data, and saves its pins' numbers as it first starts. An earlier release refuses to start on data that has any such number, or a move or a crit if it's from before those. So take a backup first if you may want to go back.
 
 For a hosting service, run `stet release --verify --target x86_64-linux-gnu` and then `stet deploy docker`, which adds a Dockerfile and out/backup. Ship everything in out/, and give it these settings. `stet doc DEPLOY BACKUPS` has the rest.
 - HOST=0.0.0.0 serves other machines, and PORT is 8080 by default. HOSTS lists the names that people call it by, separated by commas, such as notes.example.com or a router's nas.lan or nas.fritz.box. The server refuses any other, apart from an address or a local name such as localhost.

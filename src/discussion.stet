@@ -115,6 +115,7 @@ fn number_pin(edit db: State, key: (Text, Text)) {
 // runs at each start, and gives such pins those numbers for good.
 pub fn number_old_pins(edit db: State) {
   for key in db.comments.keys_in(:all) {
+    // The rules `pinning` and `fresh_pins` need these.
     invariant every id: Text { (old db).last_pins.row(id) is none or db.last_pins.has(id) }
     invariant every id: Text { last_pin(old db, id) <= last_pin(db, id) }
     invariant every it: (Text, Text) {
