@@ -5,7 +5,7 @@ import server/scenarios
 import ./crits
 import ./main { play }
 import ./people { invited }
-import ./studio { Class, meant, opening, saying }
+import ./studio { Class, class_of_four, meant, opening, saying }
 import ./discussion
 import ./threads
 
@@ -111,5 +111,27 @@ test "nobody can hang in a closed crit anyway, so a take-down there needs no war
     expect not warns(tab, "ann")
     tab.click("Delete")
     expect class.order() == ["Depot", "Sink"]
+  })
+}
+
+test "a painter who's taken down in a closed crit is listed for the tutor, and isn't told"
+    with scenarios, test_tabs {
+  play(() => {
+    class = class_of_four()
+    Class { tess, ann, ben, id, .. } = class
+    _ = ann.send(class.hanging("Harbor"))
+    depot = ben.send(class.hanging("Depot"))
+    tess.send(Server.crits.begin(id))
+    tess.send(Server.crits.close(id))
+    tab = tess.open_tab("/threads/{depot}")
+    tab.click("Take this thread down")
+    expect not warns(tab, "ben")
+    tab.click("Delete")
+
+    tab.visit("/crits/{id}")
+    expect tab.texts(css(".unhung")) == ["Not hung: cat, dev", "Taken down: ben"]
+    bens = ben.open_tab("/crits/{id}")
+    expect bens.texts(css("h1, .cards h3")) == ["Night", "Harbor"]
+    expect not bens.screen().lower_ascii().contains("taken down")
   })
 }

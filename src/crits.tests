@@ -4,7 +4,7 @@ import server/scenarios
 import ./account { joined, signed_in }
 import ./main { play }
 import ./people { id_of, invited }
-import ./studio { Class, roll_of, setting_up }
+import ./studio { Class, class_of_four, roll_of, setting_up }
 import ./word_list
 
 test "only a tutor sets up a crit, of students, once the list has six words" with scenarios {
@@ -129,5 +129,16 @@ test "a tutor takes a withdrawn invitation off a roll, and deletes the crit"
     tab.click("Delete this crit")
     tab.click("Delete")
     expect tab.is_visible("The studio wall") and not tab.is_visible("Night")
+  })
+}
+
+test "a disabled student is still listed and counted on the roll" with scenarios, test_tabs {
+  play(() => {
+    Class { tess, id, .. } = class_of_four()
+    tess.send(Server.people.set_disabled(id_of(tess, "dev"), true))
+    tab = tess.open_tab("/crits/{id}")
+    tab.click("Change the roll")
+    expect tab.has_text(css("dialog"), "dev (no longer a student)")
+    expect tab.is_visible("4 on the roll")
   })
 }

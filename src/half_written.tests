@@ -1,8 +1,9 @@
 // A half-written statement outlasts its painter's session, but not a sign-out or another's sign-in.
-import test_tabs { BrowserTab, TabStorageArea, open_tab, wait }
+import test_tabs { BrowserTab, TabStorageArea, becomes_true, open_tab, wait }
 import server/scenarios { checkpoint }
 import ./account { join_by_form, mailed_code, sign_in_by_form, signed_in }
 import ./main { play }
+import ./photos { choose_photo }
 import ./studio { Class, fill_in, ticked }
 
 const text = "It's the porch light."
@@ -51,6 +52,21 @@ test "it's in either form after the password is changed on another device"
     expect not tab.screen().contains(text)
     sign_in_by_form(tab, "ben", "another-password")
     expect_kept(tab)
+  })
+}
+
+test "it's in the form, with its photo, after its painter signs in again without a reload"
+    with scenarios, test_tabs {
+  play(() => {
+    _ = Class()
+    tab = signed_in_tab("cat", "/open")
+    fill_in(tab, "Sink", text, ["heavy", "lonely", "still"])
+    choose_photo(tab)
+    signed_in("cat").send(Server.account.change_password("a-password", "another-password"))
+    expect becomes_true(1m, () => tab.is_visible("Your session has ended."))
+    sign_in_by_form(tab, "cat", "another-password")
+    expect tab.value("Your statement") == text and ticked(tab) == ["heavy", "lonely", "still"]
+    expect tab.is_visible("Remove the photo")
   })
 }
 

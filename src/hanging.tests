@@ -9,7 +9,7 @@ import ./impressions
 import ./main { play }
 import ./notebook
 import ./people { id_of }
-import ./studio { Class, meant, opening, roll_of, saying, setting_up }
+import ./studio { Class, class_of_four, meant, opening, roll_of, saying, setting_up }
 import ./threads
 import ./word_list
 import ./wall
@@ -147,6 +147,26 @@ test "a student who hangs is taken to their thread, whatever the network does"
     wait(45s)
     expect tab.is_visible("You're keeping silent")
     expect ann.send(Server.crits.one(id)).cards.size == 1
+  })
+}
+
+test "a painter who's off the roll is told that withdrawing leaves them no painting"
+    with scenarios, test_tabs {
+  play(() => {
+    class = class_of_four()
+    tab = class.ann.open_tab("/threads/{class.ann.send(class.hanging("Harbor"))}")
+    tab.click("Withdraw this thread")
+    expect tab.is_visible("Nobody has responded yet, so you can still start again.")
+    tab.click("Cancel")
+
+    _ = class.tess.send(class.changing_roll(["ben", "cat", "dev"]))
+    wait(2s)
+    tab.click("Withdraw this thread")
+    expect tab.is_visible("You're off this crit's roll, so you can't hang another.")
+    tab.click("Delete")
+    expect class.order().is_empty()
+    expect class.ann.send(class.hanging("Again")) fails e
+      and e.message == "Only students on this crit's roll hang a painting."
   })
 }
 

@@ -9,7 +9,7 @@ import ./main { play }
 import ./moves
 import ./notebook
 import ./photos { picture, upload }
-import ./studio { Class, opening, roll_of, setting_up }
+import ./studio { Class, class_of_four, opening, roll_of, setting_up }
 import ./threads
 
 const button = "Move into a crit"
@@ -17,8 +17,7 @@ const button = "Move into a crit"
 test "Harbour and other threads are moved into their crits" with scenarios, test_tabs {
   set_time_limit(5m)
   play(() => {
-    class = Class()
-    _ = class.tess.send(class.changing_roll(["ann", "ben", "cat", "dev"]))
+    class = class_of_four()
     harbour = opening_outside(class)
     moving_harbour(class, harbour)
     anns_second = staying_outside(class)

@@ -57,6 +57,20 @@ test "either form asks before it seals without a photo, by its button or by Ente
   })
 }
 
+test "a photo that was removed doesn't come along to the hanging form, which then asks"
+    with scenarios, test_tabs {
+  play(() => {
+    tab = Class().ben.open_tab("/open")
+    fill_in(tab, "Depot", "The last bus.", ["airy", "bold", "raw"])
+    choose_photo(tab)
+    tab.click("Remove the photo")
+    tab.click("Hang it in Night")
+    expect tab.texts(css("h1")) == ["Hang your painting"]
+    tab.click("Seal and fall silent")
+    expect is_asking(tab)
+  })
+}
+
 test "a second Enter or an Escape declines, and the typing is still kept"
     with scenarios, test_tabs {
   play(() => {

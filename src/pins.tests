@@ -47,6 +47,21 @@ test "pins keep their numbers when others are removed, and a number isn't used a
   })
 }
 
+test "each thread numbers its own pins, and one that's refused takes no number"
+    with scenarios, test_tabs {
+  play(() => {
+    Class { tess, ann, ben, cat, .. } = Class()
+    field = ann.send(opening("Field", photo: upload(picture())))
+    window = ann.send(opening("Window", photo: upload(picture())))
+    ben.send(pinning(field))
+    expect ann.send(pinning(field)) fails e
+      and e.message == "You can't post until the tutor ends your silence."
+    for id in [window, field] { cat.send(pinning(id)) }
+    expect_pins(tess.open_tab("/threads/{field}"), [(1, "ben"), (2, "cat")])
+    expect_pins(tess.open_tab("/threads/{window}"), [(1, "cat")])
+  })
+}
+
 test "pins that are posted as the last one is removed each get a new number" with scenarios {
   play(() => {
     simulate(only: [], () => {

@@ -92,6 +92,13 @@ pub fn Class.new() -> Class {
   Class { tess, ann, ben, cat, dev, eve, fay, id }
 }
 
+// The same, but with just Ann, Ben, Cat and Dev on the roll.
+pub fn class_of_four() -> Class {
+  class = Class()
+  _ = class.tess.send(class.changing_roll(["ann", "ben", "cat", "dev"]))
+  class
+}
+
 pub fn Class.changing_roll(self, names: [Str]) -> ExportCall<Roll> {
   saved = @tess.send(Server.crits.one(@id)).roll else panic("a tutor sees the roll")
   Server.crits.change_roll(@id, Edit.of(saved, roll_of(@tess, names)))

@@ -2,7 +2,7 @@ import test_tabs { css }
 import server/scenarios
 import ./account { signed_in }
 import ./main { play }
-import ./studio { student }
+import ./studio { Class, student }
 
 test "the tutor adds, explains and removes words, and a student only reads them"
     with scenarios, test_tabs {
@@ -124,6 +124,20 @@ test "a word that's removed by mistake comes back with its meaning" with scenari
     expect not tab.is_visible("Never lets the eye settle")
     tab.click("Undo")
     expect tab.is_visible("Never lets the eye settle")
+  })
+}
+
+test "a form offers to show meanings only if its list has some" with scenarios, test_tabs {
+  play(() => {
+    Class { tess, dev, id, .. } = Class()
+    _ = tess.send(Server.word_list.set_meaning("raw", Edit.of("", "Unsmoothed")))
+    tab = dev.open_tab("/open")
+    expect not tab.is_visible("Unsmoothed")
+    tab.click("Show meanings")
+    expect tab.is_visible("Unsmoothed")
+
+    tab.visit("/crits/{id}/hang")
+    expect tab.is_visible("0 of 3 chosen") and not tab.is_visible("Show meanings")
   })
 }
 
