@@ -11,7 +11,7 @@ import ../../src/wall
 import ../../src/word_list { Term }
 import ./layout { Field, Shell }
 import ./photo_chooser { PhotoChooser }
-import ./spare_drafts
+import ./spare_drafts { SpareOf }
 import ./word_picker { WordPicker }
 
 view OpenScreen() at "/open" in Shell {
@@ -120,13 +120,7 @@ view OpenForm(crit_id: Text?, terms: List<Term>, edit is_preparing_photo: Bool) 
     drafts.discard(left)
   }
 
-  task keep_spare {
-    restart on @draft
-
-    await sleep(0ms)  // so that Autosave has stored the edit
-    spare_drafts.copy_drafts()
-  }
-
+  <SpareOf draft={@draft}/>
   <form
     class="open"
     edits={edit @draft}
