@@ -4,9 +4,6 @@
 .open textarea { min-height: 7rem }
 .open .draft button + button { margin-left: .5rem }
 
-.can-hang { overflow-wrap: anywhere }
-.can-hang ul { max-height: 14.5rem; overflow-y: auto; line-height: 2 }
-
 @media (min-width: 56rem) {
   .open { grid-template-columns: 2fr 3fr }
 }
