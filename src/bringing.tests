@@ -5,7 +5,8 @@ import ./crits
 import ./main { play }
 import ./photos { choose_photo }
 import ./state { Label }
-import ./studio { Class, fill_in, ticked }
+import ./studio { Class }
+import ./tabs { fill_in, ticked }
 import ./threads { Seal }
 import ./word_list
 

@@ -1,10 +1,11 @@
 // A half-written statement outlasts its painter's session, but not a sign-out or another's sign-in.
-import test_tabs { BrowserTab, TabStorageArea, becomes_true, open_tab, wait }
+import test_tabs { BrowserTab, becomes_true, open_tab, wait }
 import server/scenarios { checkpoint }
-import ./account { join_by_form, mailed_code, sign_in_by_form, signed_in }
+import ./account { end_sessions, join_by_form, mailed_code, sign_in_by_form, sign_out, signed_in }
 import ./main { play }
 import ./photos { choose_photo }
-import ./studio { Class, fill_in, ticked }
+import ./studio { Class }
+import ./tabs { fill_in, is_on_device, ticked }
 
 const text = "It's the porch light."
 
@@ -14,23 +15,6 @@ fn signed_in_tab(name: Str, address: Str) -> BrowserTab {
   tab
 }
 
-// Setting a password ends the account's other sessions, even if it's the same one.
-pub fn end_sessions(name: Str) {
-  signed_in(name).send(Server.account.change_password("a-password", "a-password"))
-}
-
-pub fn sign_out(tab: BrowserTab) {
-  tab.click("Your menu")
-  tab.click("Sign out")
-}
-
-// This sees what everyone at the device shares, and the storage of whoever is signed in.
-pub fn holds(tab: BrowserTab, sought: Str) -> Bool {
-  TabStorageArea.all.any(area => {
-    tab.stored_keys(area).any(key => tab.stored(area, key)?.contains(sought) == true)
-  })
-}
-
 fn expect_kept(tab: BrowserTab) {
   expect tab.value("Your statement") == text and ticked(tab) == ["airy", "bold"]
 }
@@ -38,7 +22,7 @@ fn expect_kept(tab: BrowserTab) {
 fn expect_gone_for_good(tab: BrowserTab) {
   sign_in_by_form(tab, "ben", "a-password")
   tab.visit("/open")
-  expect tab.value("Your statement") == "" and not holds(tab, text)
+  expect tab.value("Your statement") == "" and not is_on_device(tab, text)
 }
 
 test "it's in either form after the password is changed on another device"
@@ -133,7 +117,7 @@ test "it's erased when someone else signs in or joins, with or without a reload"
     _ = Class()
     tab = signed_in_tab("ben", "/open")
     fill_in(tab, "Porch", text, ["airy", "bold"])
-    expect holds(tab, text)
+    expect is_on_device(tab, text)
     end_sessions("ben")
     if each(true, false) { tab.reload() } else { wait(1m) }
     if each(true, false) {
@@ -144,7 +128,7 @@ test "it's erased when someone else signs in or joins, with or without a reload"
       expect tab.is_visible("You're at the studio door")
     }
 
-    expect not holds(tab, text) and not tab.screen().contains(text)
+    expect not is_on_device(tab, text) and not tab.screen().contains(text)
     sign_out(tab)
     expect_gone_for_good(tab)
   })
@@ -162,7 +146,7 @@ test "it's erased when its painter signs out, from any tab and even offline"
     leaving.set_network(:ok)
     wait(5s)
     tab.reload()
-    expect not holds(tab, text)
+    expect not is_on_device(tab, text)
     expect_gone_for_good(tab)
   })
 }
@@ -174,7 +158,7 @@ test "it's erased when someone who resets their own password signs its painter o
     tab = signed_in_tab("ben", "/open")
     fill_in(tab, "Porch", text, ["airy", "bold"])
     reset_password(tab, "ann")
-    expect not holds(tab, text)
+    expect not is_on_device(tab, text)
     expect_gone_for_good(tab)
   })
 }

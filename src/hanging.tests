@@ -10,6 +10,7 @@ import ./main { play }
 import ./notebook
 import ./people { id_of }
 import ./studio { Class, class_of_four, meant, opening, roll_of, saying, setting_up }
+import ./tabs { fill_in }
 import ./threads
 import ./word_list
 import ./wall
@@ -114,9 +115,7 @@ test "a student hangs a painting from the crit's page, and it links back"
     expect not fay.open_tab("/crits/{id}").is_visible("Hang your painting")
     tab = ann.open_tab("/crits/{id}")
     tab.click("Hang your painting")
-    tab.type("Title", "Harbor")
-    tab.type("Your statement", "June.")
-    for word in ["airy", "bold", "raw"] { tab.click(word) }
+    fill_in(tab, "Harbor", "June.", ["airy", "bold", "raw"])
     tab.click("Seal and fall silent")
     tab.click("Seal without a photo")
     expect tab.is_visible("You're keeping silent")
@@ -138,9 +137,7 @@ test "a student who hangs is taken to their thread, whatever the network does"
   play(() => {
     Class { ann, id, .. } = Class()
     tab = ann.open_tab("/crits/{id}/hang")
-    tab.type("Title", "Harbor")
-    tab.type("Your statement", "June.")
-    for word in meant { tab.click(word) }
+    fill_in(tab, "Harbor", "June.", meant)
     tab.set_network(each(:lost_request(1), :lost_reply(1), :repeat(5s)))
     tab.click("Seal and fall silent")
     tab.click("Seal without a photo")

@@ -8,6 +8,7 @@ import ./impressions
 import ./main { play }
 import ./results
 import ./studio { Studio, meant, opening, saying, statement, student }
+import ./tabs { fill_in }
 import ./threads
 import ./wall
 
@@ -76,9 +77,7 @@ test "a thread is opened once, whatever the network does" with scenarios, test_t
   play(() => {
     Studio { bo, .. } = Studio()
     tab = bo.open_tab("/open")
-    tab.type("Title", "Field")
-    tab.type("Your statement", "June.")
-    for word in meant { tab.click(word) }
+    fill_in(tab, "Field", "June.", meant)
     tab.set_network(each(:lost_request(1), :lost_reply(1), :repeat(5s)))
     tab.click("Seal and fall silent")
     tab.click("Seal without a photo")

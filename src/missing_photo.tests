@@ -4,7 +4,8 @@ import server/scenarios
 import ./crits
 import ./main { play }
 import ./photos { choose_photo }
-import ./studio { Class, fill_in, ticked }
+import ./studio { Class }
+import ./tabs { fill_in, ticked }
 import ./wall
 
 fn is_asking(tab: BrowserTab) -> Bool {

@@ -12,6 +12,7 @@ import ./people { id_of }
 import ./results
 import ./state { ThreeWords }
 import ./studio { Class, meant, opening, saying }
+import ./tabs { table_rows }
 import ./threads
 import ./word_list
 
@@ -105,7 +106,7 @@ fn choosing(class: Class, hung: Hung) {
   expect tess.open_tab("/threads/{hung.anns}").texts(css(".turnout"))
     == ["3 of 4 chosen. Still to choose: eve."]
   expect becomes_true(2s, () => {
-    rows(grid, ".choices", 5)
+    table_rows(grid, ".choices", 5)
       == ["ann 2 ■ ○ ○", "ben 1 ✓ ■ ○", "cat 1 ✓ ○ ■", "dev 2 ✓ ○ ○", "eve 3 ○ ○ ○"]
   })
 
@@ -191,8 +192,6 @@ fn choose_on_page(student: TestClient, thread_id: Text, words: ThreeWords) -> Br
   tab
 }
 
-fn rows(tab: BrowserTab, table: Str, width: Int) -> List<Text> {
-  tab.texts(css("{table} tbody td, {table} tbody th")).chunks(width).map(row => row.join(" "))
+fn summary(tab: BrowserTab) -> List<Text> {
+  table_rows(tab, `[aria-label="Word by word"]`, 4).sorted()
 }
-
-fn summary(tab: BrowserTab) -> List<Text> { rows(tab, `[aria-label="Word by word"]`, 4).sorted() }

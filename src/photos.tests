@@ -7,6 +7,7 @@ import ./account { joined }
 import ./discussion { Spot }
 import ./main { play }
 import ./studio { Studio, meant, opening, saying }
+import ./tabs { fill_in }
 import ./threads { Photo }
 import ./wall
 import ./impressions
@@ -98,9 +99,7 @@ test "a painter adds a photo, which a classmate looks at closely" with scenarios
     expect becomes_true(5s, () => tab.has_text(css(".drop-zone"), "isn't a picture"))
     choose_photo(tab)
 
-    tab.type("Title", "Field")
-    tab.type("Your statement", "June.")
-    for word in meant { tab.click(word) }
+    fill_in(tab, "Field", "June.", meant)
     tab.click("Seal and fall silent")
 
     classmate = bo.open_tab(tab.address())

@@ -3,6 +3,7 @@ import server/scenarios
 import ./impressions
 import ./main { play }
 import ./studio { Studio, meant, opening }
+import ./tabs { table_rows }
 import ./threads
 
 test "a painter's page adds up their revealed threads, word by word" with scenarios, test_tabs {
@@ -23,7 +24,7 @@ test "a painter's page adds up their revealed threads, word by word" with scenar
     tab.click("My work")
     expect tab.texts(css(".cards h3")) == ["Window", "Sink", "Field", "Harbor"]
     expect tab.is_visible("3 of 6 intentions came across")
-    expect tab.texts(css("tbody td, tbody th")).chunks(4).map(row => row.join(" ")) == [
+    expect table_rows(tab, "table", 4) == [
       "tender 2 1 0",
       "warm 1 1 1",
       "airy 1 0 0",

@@ -4,6 +4,7 @@ import ./impressions
 import ./main { play }
 import ./people { id_of }
 import ./studio { Class, meant }
+import ./tabs { table_rows }
 import ./threads
 
 test "only a tutor sees a crit's progress" with scenarios, test_tabs {
@@ -48,10 +49,7 @@ test "the grid marks who has chosen as they do, and keeps someone who chose and 
     expected: List<Text> = [
       "ann 1 ■ ○ –", "ben 0 ✓ ■ ✓", "cat 2 ○ ○ ■", "eve off – ✓ –", "fay 2 ○ ○ –",
     ]
-    expect becomes_true(2s, () => {
-      tab.texts(css(".choices tbody td, .choices tbody th")).chunks(5).map(row => row.join(" "))
-        == expected
-    })
+    expect becomes_true(2s, () => table_rows(tab, ".choices", 5) == expected)
 
     tab.click(css(".choices tbody a", text: "cat"))
     expect tab.address() == "/painters/{id_of(class.tess, "cat")}"
@@ -67,6 +65,6 @@ test "the grid's columns follow a take-down and a latecomer" with scenarios, tes
     class.ann.send(Server.impressions.choose(class.dev.send(class.hanging("Late")), meant))
     expect becomes_true(2s, () => tab.count(css(".choices .chosen")) == 1)
     expect tab.texts(css("thead a")) == ["Harbor", "ann", "Sink", "cat", "Late", "dev"]
-    expect tab.texts(css(".choices tbody td, .choices tbody th"))[..5].join(" ") == "ann 1 ■ ○ ✓"
+    expect table_rows(tab, ".choices", 5)[0] == "ann 1 ■ ○ ✓"
   })
 }

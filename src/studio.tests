@@ -1,6 +1,5 @@
 // Helpers that set a studio up for the other files' scenes.
 import calls { Edit, ExportCall }
-import test_tabs { BrowserTab, css }
 import server/scenarios { TestClient }
 import ./account { joined, signed_in }
 import ./crits { NewCrit, Roll }
@@ -34,17 +33,6 @@ pub fn opening(
 
 pub fn saying(thread_id: Text, text: CommentText) -> ExportCall<()> {
   Server.discussion.post(thread_id, none, none, text)
-}
-
-// Fills in "Open a thread", or a crit's hanging form.
-pub fn fill_in(tab: BrowserTab, title: Str, text: Str, words: [Str]) {
-  tab.type("Title", title)
-  tab.type("Your statement", text)
-  for word in words { tab.click(word) }
-}
-
-pub fn ticked(tab: BrowserTab) -> List<Text> {
-  tab.texts(css(".choices .word")).filter(word => tab.is_checked(word))
 }
 
 // Tess is the tutor, and has listed the suggested words. Ann has opened the thread `id` about her

@@ -4,6 +4,7 @@ import ./account { joined, signed_in }
 import ./main { play }
 import ./people { id_of }
 import ./studio { Studio, meant, opening, saying, statement, student }
+import ./tabs { fill_in }
 import ./word_list
 import ./impressions
 import ./discussion
@@ -139,9 +140,7 @@ test "a painter seals a statement, which a classmate reads as soon as the tutor 
   play(() => {
     Studio { tess, ann, bo, .. } = Studio()
     painter = ann.open_tab("/open")
-    painter.type("Title", "Field")
-    painter.type("Your statement", "It's always June there.")
-    for word in ["warm", "airy"] { painter.click(word) }
+    fill_in(painter, "Field", "It's always June there.", ["warm", "airy"])
     painter.click("Seal and fall silent")
     expect painter.is_visible("Choose three different words.")
     painter.click("joyful")

@@ -2,10 +2,10 @@
 // statement. None may be lost, be left in a second form, or be offered again once it has gone.
 import test_tabs { BrowserTab, css }
 import server/scenarios
-import ./account { sign_in_by_form }
-import ./half_written { end_sessions, holds, sign_out }
+import ./account { end_sessions, sign_in_by_form, sign_out }
 import ./main { play }
-import ./studio { Class, fill_in, meant, roll_of, setting_up }
+import ./studio { Class, meant, roll_of, setting_up }
+import ./tabs { fill_in, is_on_device }
 
 type Form = open | night | dawn
 type Link = night | dawn
@@ -50,12 +50,7 @@ fn Model.play(edit self, tab: BrowserTab, step: Step) {
     :type_in(form) => {
       shown = @go_to(tab, form) else return
       statement = "Statement {@typed.size}."
-      fill_in(
-        tab,
-        "Lamp",
-        statement,
-        meant.filter(word => not tab.is_checked(word)).map(it => it[..]),
-      )
+      fill_in(tab, "Lamp", statement, meant.filter(word => not tab.is_checked(word)))
       _ = @unsealed.swap_remove(shown)
       @unsealed[statement] = form
       @typed.push(statement)
@@ -111,7 +106,7 @@ fn Model.end_session(edit self, tab: BrowserTab, ending: Ending) {
 
   @unsealed.clear()
   if ending is :other_signs_in { sign_in_by_form(tab, "ben", "a-password") }
-  expect not holds(tab, "Statement ") and not tab.screen().contains("Statement ")
+  expect not is_on_device(tab, "Statement ") and not tab.screen().contains("Statement ")
   if ending is :other_signs_in { sign_out(tab) }
 }
 
@@ -136,7 +131,7 @@ test "a statement is in the form that it was typed in or brought to, until it's 
     }
 
     for statement in model.typed {
-      expect holds(tab, statement) == model.unsealed.has(statement)
+      expect is_on_device(tab, statement) == model.unsealed.has(statement)
     }
   })
 }
