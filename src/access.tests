@@ -10,7 +10,7 @@ import ./discussion { Spot }
 import ./main { play }
 import ./moves
 import ./notebook { Notes }
-import ./people { id_of, invited }
+import ./people { give_role, id_of, invited }
 import ./photos { picture, upload }
 import ./studio { Class, Studio, meant, opening, roll_of, saying, setting_up, student }
 import ./word_list
@@ -272,7 +272,7 @@ fn set_up_users(name: Str) -> Customer {
 
   // Each of these has records of their own, so has something to lose.
   (leaver, leaver_id) = painter_with_notes("left-{name}")
-  admin.send(Server.people.set_role(leaver_id, :tutor))
+  give_role("left-{name}", :tutor, by: admin)
   (sent_out, sent_out_id) = painter_with_notes("out-{name}")
   (disabled, disabled_id) = painter_with_notes("gone-{name}")
   admin.send(Server.people.set_disabled(disabled_id, true))

@@ -6,7 +6,7 @@ import ./account { signed_in }
 import ./crits
 import ./impressions
 import ./main { play }
-import ./people { id_of, invited }
+import ./people { give_role, invited }
 import ./studio { Class, meant, opening, roll_of, saying, setting_up }
 import ./threads
 import ./wall
@@ -49,7 +49,7 @@ test "a crit is closed only once it has begun, by a tutor who isn't silent in it
     expect class.tess.send(closing) fails e and e.message == "The crit hasn't begun yet."
     (_, depot, _) = class.begin()
     expect class.eve.send(closing) fails e and e.message == "Only a tutor runs a crit."
-    signed_in("admin").send(Server.people.set_role(id_of(class.tess, "ben"), each(:tutor, :admin)))
+    give_role("ben", each(:tutor, :admin))
     expect class.ben.send(closing) fails e and e.message.contains("your own painting is silent")
 
     class.tess.send(Server.threads.end_silence(depot))

@@ -1,13 +1,13 @@
 // Plays generated steps in one crit, on the server and on a plain model of NOTES.md, and compares
 // what each person is then told. The model uses none of the server's code, so keep it that way.
 import calls { Edit }
-import server/scenarios { TestClient, kill, start }
+import server/scenarios { TestClient }
 import ./account { signed_in }
 import ./crits
 import ./impressions
-import ./main { play }
+import ./main { play, restart }
 import ./moves
-import ./people { id_of }
+import ./people { give_role, id_of }
 import ./progress
 import ./roles
 import ./state { ThreeWords }
@@ -289,11 +289,11 @@ fn send(step: Step, client: TestClient, admin: TestClient, id: Text, model: Mode
     :close(_) => client.post_call(Server.crits.close(id)).status()
     :swap_role(painter) => {
       role: roles.Role = if model.tutors.has(painter.name) { :student } else { :tutor }
-      admin.post_call(Server.people.set_role(id_of(admin, painter.name), role)).status()
+      give_role(painter.name, role, by: admin)
+      200
     }
     :restart => {
-      kill()
-      start([])
+      restart()
       200
     }
   }
@@ -314,7 +314,7 @@ fn play_steps(steps: [Step]) {
   play(() => {
     clients = Map.of(Person.all, person => (Text(person.name), student(person.name)))
     admin = signed_in("admin")
-    admin.send(Server.people.set_role(id_of(admin, "tess"), :tutor))
+    give_role("tess", :tutor)
     admin.send(Server.word_list.add_suggested())
     id = admin.send(setting_up("Night", roll_of(admin, ["ann", "ben", "cat"])))
     var model = Model {}

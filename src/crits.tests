@@ -3,7 +3,7 @@ import test_tabs { becomes_true, css }
 import server/scenarios
 import ./account { joined, signed_in }
 import ./main { play }
-import ./people { id_of, invited }
+import ./people { give_role, id_of, invited }
 import ./studio { Class, class_of_four, roll_of, setting_up }
 import ./word_list
 
@@ -55,7 +55,7 @@ test "only a tutor changes a roll, on which a leaver may stay but not be put" wi
     (tess, id) = (copy class.tess, copy class.id)
     expect class.ann.send(class.changing_roll(["ann", "ben"])) fails e and e.kind is :forbidden
 
-    signed_in("admin").send(Server.people.set_role(id_of(tess, "eve"), :tutor))
+    give_role("eve", :tutor)
     _ = tess.send(class.changing_roll(["ann", "eve", "fay"]))
     expect tess.send(Server.crits.one(id)).roll == roll_of(tess, ["ann", "eve", "fay"])
     _ = tess.send(class.changing_roll(["ann", "fay"]))

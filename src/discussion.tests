@@ -1,9 +1,9 @@
 import test_tabs { becomes_true, css, wait }
 import server/scenarios
-import ./account { joined, signed_in }
+import ./account { joined }
 import ./impressions
 import ./main { play }
-import ./people { id_of }
+import ./people { give_role }
 import ./photos { picture, upload }
 import ./studio { Studio, meant, opening, saying, student }
 import ./threads
@@ -11,8 +11,7 @@ import ./threads
 test "the painter can't post or reply until the silence ends, even as an admin" with scenarios {
   play(() => {
     Studio { tess, ann, bo, id } = Studio()
-    admin = signed_in("admin")
-    admin.send(Server.people.set_role(id_of(admin, "ann"), each(:student, :admin)))
+    give_role("ann", each(:student, :admin))
     bo.send(saying(id, "Is that a boat?"))
     bos = ann.send(Server.discussion.list(id))[0].id
     for reply_to in [none, some(copy bos)] {
@@ -31,13 +30,9 @@ test "the painter can't post or reply until the silence ends, even as an admin" 
 test "a comment keeps the seat that its author had when they posted it" with scenarios {
   play(() => {
     Studio { tess, ann, bo, id } = Studio()
-    admin = signed_in("admin")
     tess.send(Server.threads.end_silence(id))
     bo.send(saying(id, "Hm."))
-    for name in ["ann", "bo"] {
-      admin.send(Server.people.set_role(id_of(admin, name), :tutor))
-    }
-
+    for name in ["ann", "bo"] { give_role(name, :tutor) }
     bo.send(saying(id, "Look again."))
     ann.send(saying(id, "I have."))
     expect tess.send(Server.discussion.list(id)).map(it => "{it.author} {it.seat.name}")

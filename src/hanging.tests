@@ -3,12 +3,11 @@ import calls { Edit }
 import tasks
 import test_tabs { becomes_true, css, wait }
 import server/scenarios
-import ./account { signed_in }
 import ./crits
 import ./impressions
 import ./main { play }
 import ./notebook
-import ./people { id_of }
+import ./people { give_role }
 import ./studio { Class, class_of_four, meant, opening, roll_of, saying, setting_up }
 import ./tabs { fill_in }
 import ./threads
@@ -97,7 +96,7 @@ test "a tutor who is silent in one crit can't change its roll, but can another's
   play(() => {
     class = Class()
     _ = class.ben.send(class.hanging("Depot"))
-    signed_in("admin").send(Server.people.set_role(id_of(class.tess, "ben"), :tutor))
+    give_role("ben", :tutor)
     expect class.ben.send(class.changing_roll(["ann", "ben"])) fails e
       and e.message.contains("your own painting is silent")
 

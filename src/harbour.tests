@@ -2,10 +2,10 @@
 import calls { Edit }
 import tasks
 import test_tabs { becomes_true, css }
-import server/scenarios { TestClient, kill, start }
+import server/scenarios { TestClient }
 import ./crits
 import ./impressions
-import ./main { play }
+import ./main { play, restart }
 import ./moves
 import ./notebook
 import ./photos { picture, upload }
@@ -52,10 +52,7 @@ fn moving_harbour(class: Class, harbour: Text) {
   move_on_page(ben, harbour, "Night")
 
   for is_restarted in [false, true] {
-    if is_restarted {
-      kill()
-      start([])
-    }
+    if is_restarted { restart() }
 
     expect class.order() == ["Field", "Harbour"] and unhung(class) == ["Not hung: cat, dev"]
     now = ben.send(Server.threads.one(harbour))

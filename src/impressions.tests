@@ -1,6 +1,6 @@
 import test_tabs { becomes_true, css, wait }
 import server/scenarios { TestClient }
-import ./account { joined, signed_in }
+import ./account { joined }
 import ./main { play }
 import ./people { id_of }
 import ./studio { Studio, meant, student }

@@ -1,12 +1,12 @@
 // A crit's second stage, in which the students on its roll choose words.
 import tasks
 import test_tabs { becomes_true, css }
-import server/scenarios { kill, start }
+import server/scenarios
 import ./account { signed_in }
 import ./crits
 import ./impressions
-import ./main { play }
-import ./people { id_of }
+import ./main { play, restart }
+import ./people { give_role }
 import ./results
 import ./studio { Class, meant, saying }
 import ./threads
@@ -18,7 +18,7 @@ test "a tutor who isn't silent in a crit begins it, once, when it has a painting
     expect class.tess.send(beginning) fails e and e.message.contains("until it has a painting")
     _ = class.ben.send(class.hanging("Depot"))
     expect class.ann.send(beginning) fails e and e.message == "Only a tutor runs a crit."
-    signed_in("admin").send(Server.people.set_role(id_of(class.tess, "ben"), :admin))
+    give_role("ben", :admin)
     expect class.ben.send(beginning) fails e and e.message.contains("your own painting is silent")
 
     class.tess.send(beginning)
@@ -60,8 +60,7 @@ test "once a crit has begun nobody withdraws, and a painter who's taken down han
     class.tess.send(Server.threads.take_down(late, was_warned: true))
     _ = class.tess.send(class.changing_roll(["ann", "eve"]))
     _ = class.tess.send(class.changing_roll(["ann", "dev", "eve"]))
-    kill()
-    start([])
+    restart()
     expect class.dev.send(class.hanging("Later")) fails e
       and e.message.starts_with("Your painting was taken down")
     _ = class.eve.send(class.hanging("Again"))

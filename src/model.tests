@@ -1,13 +1,13 @@
 // Plays generated steps on the server and on a plain model of NOTES.md, and compares what each
 // person is then told. The model uses none of the server's code, so keep it that way.
 import calls { ExportCall }
-import server/scenarios { TestClient, kill, start }
+import server/scenarios { TestClient }
 import ./account { signed_in }
 
 import ./discussion
 import ./impressions
-import ./main { play }
-import ./people { id_of }
+import ./main { play, restart }
+import ./people { give_role, id_of }
 import ./portfolio
 import ./results
 import ./roles
@@ -169,12 +169,9 @@ fn play_steps(steps: [Step]) {
         :swap_role(person) => {
           model.is_tutor[Int(person)] = not model.is_tutor[Int(person)]
           role: roles.Role = if model.is_tutor[Int(person)] { :tutor } else { :student }
-          admin.send(Server.people.set_role(id_of(admin, person.name), role))
+          give_role(person.name, role, by: admin)
         }
-        :restart => {
-          kill()
-          start([])
-        }
+        :restart => restart()
         :choose(person, picture, _)
             | :comment(person, picture)
             | :remove_first_comment(person, picture)

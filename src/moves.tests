@@ -1,14 +1,14 @@
 import calls { Edit, ExportCall }
 import tasks
 import test_tabs { becomes_true, css, wait }
-import server/scenarios { TestClient, kill, start }
+import server/scenarios { TestClient }
 import ./account { signed_in }
 import ./crits
 import ./discussion
 import ./impressions
-import ./main { play }
+import ./main { play, restart }
 import ./moves
-import ./people { id_of }
+import ./people { give_role, id_of }
 import ./results
 import ./studio { Class, meant, opening, roll_of, saying, setting_up }
 import ./threads
@@ -31,8 +31,7 @@ test "a moved thread goes last, and stays ahead of what's hung or moved later" w
     _ = class.ann.send(class.hanging("Harbor"))
     class.ben.send(class.moving(bens))
     _ = class.dev.send(class.hanging("Late"))
-    kill()
-    start([])
+    restart()
     class.tess.send(class.moving(cats))
     _ = class.eve.send(class.hanging("Later"))
     expect class.order() == ["Harbor", "Depot", "Late", "Sink", "Later"]
@@ -95,14 +94,13 @@ test "a thread isn't moved if its painter is no longer a student, but is if they
   play(() => {
     class = Class()
     Class { tess, ann, ben, .. } = class
-    (admin, anns, bens) =
-      (signed_in("admin"), ann.send(opening("Harbor")), ben.send(opening("Depot")))
-    admin.send(Server.people.set_role(id_of(tess, "ann"), each(:tutor, :waiting)))
+    (anns, bens) = (ann.send(opening("Harbor")), ben.send(opening("Depot")))
+    give_role("ann", each(:tutor, :waiting))
     expect refused(tess, class.moving(anns)) == "Only students on this crit's roll hang a painting."
     _ = refused(ann, class.moving(anns))
     expect tess.send(Server.moves.destinations(anns)).is_empty()
 
-    admin.send(Server.people.set_disabled(id_of(tess, "ben"), true))
+    signed_in("admin").send(Server.people.set_disabled(id_of(tess, "ben"), true))
     tess.send(class.moving(bens))
     expect class.order() == ["Depot"]
   })

@@ -3,12 +3,12 @@
 import calls
 import tasks
 import test_tabs { BrowserTab, becomes_true, css, wait }
-import server/scenarios { TestClient, kill, start }
+import server/scenarios { TestClient }
 import ./account { signed_in }
 import ./crits
 import ./impressions
-import ./main { play }
-import ./people { id_of }
+import ./main { play, restart }
+import ./people { give_role, id_of }
 import ./results
 import ./state { ThreeWords }
 import ./studio { Class, meant, opening, saying }
@@ -90,8 +90,7 @@ fn taking_down(class: Class, devs: Text) {
   _ = class.tess.send(class.changing_roll(["ann", "ben", "cat", "eve"]))
   _ = class.tess.send(class.changing_roll(["ann", "ben", "cat", "dev", "eve"]))
   expect is_refused(class.dev, class.hanging("Later"))
-  kill()
-  start([])
+  restart()
   expect is_refused(class.dev, class.hanging("Later"))
 }
 
@@ -144,7 +143,7 @@ fn ending_one_silence(class: Class, hung: Hung) {
 
 fn promoting_ben(class: Class) {
   Class { tess, ben, id, .. } = class
-  signed_in("admin").send(Server.people.set_role(id_of(tess, "ben"), :tutor))
+  give_role("ben", :tutor)
   expect is_refused(ben, Server.crits.close(id))
     and is_refused(ben, class.changing_roll(["ann", "eve"]))
   expect tess.send(Server.crits.one(id)).cards.map(it => it.revealed_at is none)

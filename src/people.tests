@@ -17,6 +17,13 @@ pub fn invited(name: Str, role: Role = :student) -> (TestClient, Text) {
   (signed_in(name), id_of(admin, name))
 }
 
+// An admin signs in to do this, unless one is given. An account has only 20 sessions, so a scene
+// that keeps an admin's through many changes has to pass it.
+pub fn give_role(name: Str, role: Role, by: TestClient? = none) {
+  admin = by else signed_in("admin")
+  admin.send(Server.people.set_role(id_of(admin, name), role))
+}
+
 pub fn id_of(staff: TestClient, name: Str) -> Text {
   everyone = staff.send(Server.people.list())
   copy (everyone.first_where(it => it.email == "{name}@example.com") else panic("not listed")).id
@@ -100,13 +107,12 @@ test "a painter who has become a tutor can't speak through a name until their si
     with scenarios {
   play(() => {
     Studio { tess, ann, bo, id } = Studio()
-    admin = signed_in("admin")
-    admin.send(Server.people.set_role(id_of(admin, "ann"), each(:tutor, :admin)))
+    give_role("ann", each(:tutor, :admin))
     bo.send(saying(id, "Is that a boat?"))
 
     // The thread shows both names: one on its label, and the other over the comment.
     name: UserName = each("ann", "bo")
-    renaming = Server.people.rename(id_of(admin, name), Edit.of(name, "It's a bed. Pick lonely"))
+    renaming = Server.people.rename(id_of(tess, name), Edit.of(name, "It's a bed. Pick lonely"))
     expect ann.send(renaming) fails e and e.kind is :forbidden
 
     tess.send(Server.threads.end_silence(id))
@@ -118,8 +124,7 @@ test "a silent painter who is a tutor can still invite someone, but not again by
     with scenarios {
   play(() => {
     Studio { ann, .. } = Studio()
-    admin = signed_in("admin")
-    admin.send(Server.people.set_role(id_of(admin, "ann"), :tutor))
+    give_role("ann", :tutor)
     for _ in 0..2 {
       ann.send(Server.people.invite("Di", "di@example.com", :student))
     }

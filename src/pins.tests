@@ -2,9 +2,9 @@
 import calls { ExportCall }
 import tasks
 import test_tabs { BrowserTab, css }
-import server/scenarios { TestClient, kill, start }
+import server/scenarios { TestClient }
 import ./discussion { Spot }
-import ./main { play }
+import ./main { play, restart }
 import ./photos { picture, upload }
 import ./studio { Class, opening, saying, student }
 
@@ -37,12 +37,10 @@ test "pins keep their numbers when others are removed, and a number isn't used a
     expect_pins(tab, [(2, "cat"), (3, "dev")])
 
     remove_own(dev, id)
-    kill()
-    start([])
+    restart()
     student("bo").send(pinning(id))
     expect_pins(tab, [(2, "cat"), (4, "bo")])
-    kill()
-    start([])
+    restart()
     expect_pins(tab, [(2, "cat"), (4, "bo")])
   })
 }
@@ -122,10 +120,7 @@ test "a thread's nth pin is shown as n for as long as it's there" (steps: Steps)
           tess.send(Server.discussion.remove(thread.id, comment_id))
           _ = thread.comments.remove(at)
         }
-        :restart => {
-          kill()
-          start([])
-        }
+        :restart => restart()
       }
     }
 

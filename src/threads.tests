@@ -1,8 +1,8 @@
 import test_tabs { becomes_true, css, wait }
-import server/scenarios { anonymous, kill, start }
+import server/scenarios { anonymous }
 import ./account { joined, signed_in }
-import ./main { play }
-import ./people { id_of }
+import ./main { play, restart }
+import ./people { give_role }
 import ./studio { Studio, meant, opening, saying, statement, student }
 import ./tabs { fill_in }
 import ./word_list
@@ -31,12 +31,12 @@ test "only a tutor ends a silence, once, and not on their own painting" with sce
     expect bo.send(ending) fails e and e.message == "Only a tutor can end the silence."
     expect ann.send(ending) fails e and e.kind is :forbidden
 
-    admin = signed_in("admin")
-    admin.send(Server.people.set_role(id_of(admin, "ann"), :admin))
+    give_role("ann", :admin)
     expect ann.send(ending) fails e and e.message.contains("your own painting")
 
     tess.send(ending)
-    expect admin.send(ending) fails e and e.message == "The silence has already been ended."
+    expect signed_in("admin").send(ending) fails e
+      and e.message == "The silence has already been ended."
   })
 }
 
@@ -100,8 +100,7 @@ test "a painter can't withdraw after reading a comment that's then removed" with
     bo.send(saying(id, "It's so cheerful."))
     comment_id = copy ann.send(Server.discussion.list(id))[0].id
     each(copy bo, copy tess).send(Server.discussion.remove(id, comment_id))
-    kill()
-    start([])
+    restart()
 
     expect ann.send(Server.discussion.list(id)).is_empty()
     expect not ann.send(Server.threads.one(id)).may_take_down
