@@ -1,10 +1,10 @@
 // No painter is barred from a crit by a tutor who wasn't told so.
-import tasks
 import test_tabs { BrowserTab, css, wait }
 import server/scenarios
 import ./crits
 import ./main { play }
 import ./people { invited }
+import ./requests { race }
 import ./studio { Class, class_of_four, meant, opening, saying }
 import ./discussion
 import ./threads
@@ -85,16 +85,17 @@ test "a take-down with no warning bars nobody, whether a move or the beginning c
       _ = class.ann.send(class.hanging("Lamp"))
       if is_move { uma.send(Server.crits.begin(class.id)) }
       id = dev.send(if is_move { opening("Stairs") } else { class.hanging("Stairs") })
-      replies = tasks.map_index(2, i => match (i, is_move) {
-        (0, _) => tess.post_call(Server.threads.take_down(id))
-        (_, true) => dev.post_call(class.moving(id))
-        (_, false) => uma.post_call(Server.crits.begin(class.id))
-      })
+      rival = if is_move {
+        dev.new_call(class.moving(id))
+      } else {
+        uma.new_call(Server.crits.begin(class.id))
+      }
 
-      if replies[0].status() == 200 {
+      statuses = race([tess.new_call(Server.threads.take_down(id)), rival])
+      if statuses[0] == 200 {
         _ = dev.send(class.hanging("Again"))
       } else {
-        expect replies.map(it => it.status()) == [400, 200] and class.order() == ["Lamp", "Stairs"]
+        expect statuses == [400, 200] and class.order() == ["Lamp", "Stairs"]
       }
     })
   })

@@ -1,5 +1,4 @@
 // Closing a crit, which ends all its silences together.
-import tasks
 import test_tabs { becomes_true, css, wait }
 import server/scenarios
 import ./account { signed_in }
@@ -7,6 +6,7 @@ import ./crits
 import ./impressions
 import ./main { play }
 import ./people { give_role, invited }
+import ./requests { race }
 import ./studio { Class, meant, opening, roll_of, saying, setting_up }
 import ./threads
 import ./wall
@@ -63,14 +63,12 @@ test "a painting that's hung as its crit closes is refused, or is revealed with 
     simulate(only: [], () => {
       class = Class()
       _ = class.begin()
-      replies = tasks.map_index(2, i => if i == 0 {
-        class.dev.post_call(class.hanging("Late"))
-      } else {
-        class.tess.post_call(Server.crits.close(class.id))
-      })
-
+      statuses = race([
+        class.dev.new_call(class.hanging("Late")),
+        class.tess.new_call(Server.crits.close(class.id)),
+      ])
       cards = class.fay.send(Server.crits.one(class.id)).cards
-      expect (replies[0].status(), replies[1].status(), cards.size) is (200, 200, 4) | (403, 200, 3)
+      expect (statuses, cards.size) is ([200, 200], 4) | ([403, 200], 3)
       expect cards.all(it => it.revealed_at is not none and it.revealed_at == cards[0].revealed_at)
     })
   })

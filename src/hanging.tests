@@ -1,6 +1,5 @@
 // A crit's first stage, in which students hang their paintings and nobody responds.
 import calls { Edit }
-import tasks
 import test_tabs { becomes_true, css, wait }
 import server/scenarios
 import ./crits
@@ -8,6 +7,7 @@ import ./impressions
 import ./main { play }
 import ./notebook
 import ./people { give_role }
+import ./requests { race }
 import ./studio { Class, class_of_four, meant, opening, roll_of, saying, setting_up }
 import ./tabs { fill_in }
 import ./threads
@@ -81,13 +81,11 @@ test "a painting that's hung as its crit is deleted isn't left without one" with
   play(() => {
     simulate(only: [], () => {
       class = Class()
-      replies = tasks.map_index(2, i => if i == 0 {
-        class.ann.post_call(class.hanging("Harbor"))
-      } else {
-        class.tess.post_call(Server.crits.delete(class.id))
-      })
-
-      expect replies.map(reply => reply.status()) is [200, 403] | [404, 200]
+      statuses = race([
+        class.ann.new_call(class.hanging("Harbor")),
+        class.tess.new_call(Server.crits.delete(class.id)),
+      ])
+      expect statuses is [200, 403] | [404, 200]
     })
   })
 }

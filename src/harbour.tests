@@ -1,6 +1,5 @@
 // The owner's cases for moving a thread into its crit. Each part goes on from the one before.
 import calls { Edit }
-import tasks
 import test_tabs { becomes_true, css }
 import server/scenarios { TestClient }
 import ./crits
@@ -9,6 +8,7 @@ import ./main { play, restart }
 import ./moves
 import ./notebook
 import ./photos { picture, upload }
+import ./requests { race }
 import ./studio { Class, class_of_four, opening, roll_of, setting_up }
 import ./threads
 
@@ -108,10 +108,12 @@ fn racing(class: Class, harbour: Text, anns: Text) {
   tab = ann.open_tab("/threads/{anns}")
   tab.click(button)
   expect tab.texts(css("dialog .title")) == ["Dusk", "Day"]
-  rivals = [(copy ann, day), (copy tess, dusk)]
-  replies = tasks.map_index(2, i => rivals[i].0.post_call(Server.moves.move_in(anns, rivals[i].1)))
+  statuses = race([
+    ann.new_call(Server.moves.move_in(anns, day)),
+    tess.new_call(Server.moves.move_in(anns, dusk)),
+  ])
   sizes = [day, dusk].map(id => ann.send(Server.crits.one(id)).cards.size)
-  expect (replies.map(it => it.status()), sizes) is ([200, 403], [1, 0]) | ([403, 200], [0, 1])
+  expect (statuses, sizes) is ([200, 403], [1, 0]) | ([403, 200], [0, 1])
 }
 
 fn closing(class: Class, harbour: Text) {

@@ -1,5 +1,4 @@
 // A crit's second stage, in which the students on its roll choose words.
-import tasks
 import test_tabs { becomes_true, css }
 import server/scenarios
 import ./account { signed_in }
@@ -7,6 +6,7 @@ import ./crits
 import ./impressions
 import ./main { play, restart }
 import ./people { give_role }
+import ./requests { race }
 import ./results
 import ./studio { Class, meant, saying }
 import ./threads
@@ -73,8 +73,8 @@ test "a latecomer who hangs from two devices at once gets one painting" with sce
       class = Class()
       _ = class.begin()
       devices = [copy class.dev, signed_in("dev")]
-      replies = tasks.map_index(2, i => devices[i].post_call(class.hanging("Late")))
-      expect replies.map(reply => reply.status()).sorted() == [200, 403]
+      statuses = race(devices.map(it => it.new_call(class.hanging("Late"))))
+      expect statuses.sorted() == [200, 403]
       expect class.tess.send(Server.crits.one(class.id)).cards.map(it => it.painter)
         == ["ann", "ben", "cat", "dev"]
     })
@@ -86,13 +86,11 @@ test "of a withdrawal and the beginning of its crit, only one happens" with scen
     simulate(only: [], () => {
       class = Class()
       harbor = class.ann.send(class.hanging("Harbor"))
-      replies = tasks.map_index(2, i => if i == 0 {
-        class.ann.post_call(Server.threads.take_down(harbor))
-      } else {
-        class.tess.post_call(Server.crits.begin(class.id))
-      })
-
-      expect replies.map(reply => reply.status()).sorted() == [200, 403]
+      statuses = race([
+        class.ann.new_call(Server.threads.take_down(harbor)),
+        class.tess.new_call(Server.crits.begin(class.id)),
+      ])
+      expect statuses.sorted() == [200, 403]
     })
   })
 }

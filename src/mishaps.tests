@@ -1,11 +1,11 @@
 // What happens between people, and when the network or the server fails them.
-import tasks
 import test_tabs { css, wait }
 import server/scenarios { kill, start }
 import ./account { signed_in }
 import ./discussion
 import ./impressions
 import ./main { play }
+import ./requests { race }
 import ./results
 import ./studio { Studio, meant, opening, saying, statement, student }
 import ./tabs { fill_in }
@@ -18,13 +18,10 @@ test "of classmates who choose as the silence ends, just those who were told so 
     simulate(only: [], () => {
       Studio { tess, ann, bo, id } = Studio()
       classmates = [bo, student("cy"), student("di")]
-      replies = tasks.map_index(4, i => match classmates.get(i) {
-        some(classmate) => classmate.post_call(Server.impressions.choose(id, meant))
-        none => tess.post_call(Server.threads.end_silence(id))
-      })
-
-      accepted = replies[..3].count(reply => reply.status() == 200)
-      expect accepted + replies.count(reply => reply.status() == 403) == 3
+      choices = classmates.map(it => it.new_call(Server.impressions.choose(id, meant)))
+      statuses = race(choices + [tess.new_call(Server.threads.end_silence(id))])
+      accepted = statuses[..3].count(it => it == 200)
+      expect accepted + statuses.count(it => it == 403) == 3
       expect ann.send(Server.results.of_thread(id))?.chooser_count == accepted
     })
   })
@@ -35,8 +32,8 @@ test "of two tutors who end a silence at once, one does" with scenarios {
     simulate(only: [], () => {
       Studio { tess, id, .. } = Studio()
       tutors = [tess, signed_in("admin")]
-      replies = tasks.map_index(2, i => tutors[i].post_call(Server.threads.end_silence(id)))
-      expect replies.map(reply => reply.status()).sorted() == [200, 403]
+      statuses = race(tutors.map(it => it.new_call(Server.threads.end_silence(id))))
+      expect statuses.sorted() == [200, 403]
     })
   })
 }
@@ -45,13 +42,11 @@ test "a painter can't withdraw a thread from under a classmate's words" with sce
   play(() => {
     simulate(only: [], () => {
       Studio { ann, bo, id, .. } = Studio()
-      replies = tasks.map_index(2, i => if i == 0 {
-        ann.post_call(Server.threads.take_down(id))
-      } else {
-        bo.post_call(Server.impressions.choose(id, meant))
-      })
-
-      expect replies.count(reply => reply.status() == 200) == 1
+      statuses = race([
+        ann.new_call(Server.threads.take_down(id)),
+        bo.new_call(Server.impressions.choose(id, meant)),
+      ])
+      expect statuses.count(it => it == 200) == 1
     })
   })
 }
@@ -62,13 +57,11 @@ test "a painter can't slip a withdrawal in as a comment is removed" with scenari
       Studio { ann, bo, id, .. } = Studio()
       bo.send(saying(id, "Hm."))
       comment_id = copy ann.send(Server.discussion.list(id))[0].id
-      replies = tasks.map_index(2, i => if i == 0 {
-        bo.post_call(Server.discussion.remove(id, comment_id))
-      } else {
-        ann.post_call(Server.threads.take_down(id))
-      })
-
-      expect replies.map(reply => reply.status()) == [200, 403]
+      statuses = race([
+        bo.new_call(Server.discussion.remove(id, comment_id)),
+        ann.new_call(Server.threads.take_down(id)),
+      ])
+      expect statuses == [200, 403]
     })
   })
 }

@@ -1,7 +1,6 @@
-import calls { Edit, ExportCall }
-import tasks
+import calls { Edit }
 import test_tabs { becomes_true, css, wait }
-import server/scenarios { TestClient }
+import server/scenarios
 import ./account { signed_in }
 import ./crits
 import ./discussion
@@ -9,20 +8,11 @@ import ./impressions
 import ./main { play, restart }
 import ./moves
 import ./people { give_role, id_of }
+import ./requests { race, refused }
 import ./results
 import ./studio { Class, meant, opening, roll_of, saying, setting_up }
 import ./threads
 import ./word_list
-
-// Returns the reason.
-fn refused(client: TestClient, call: ExportCall<()>) -> Text {
-  client.send(call) catch e {
-    expect e.kind is :forbidden | :not_found
-    return e.message
-  }
-
-  panic("it was accepted")
-}
 
 test "a moved thread goes last, and stays ahead of what's hung or moved later" with scenarios {
   play(() => {
@@ -64,8 +54,12 @@ test "only its painter or a tutor moves a thread, once, and while it's silent" w
     expect refused(class.ben, class.moving(harbor))
       == "Only its painter or a tutor can move a thread."
     expect refused(mover, class.moving(over)).starts_with("The silence has ended")
-    expect refused(mover, class.moving("made-up")) == "That thread has been taken down."
-    expect refused(mover, Server.moves.move_in(harbor, "made-up")) == "That crit has been deleted."
+    expect mover.send(class.moving("made-up")) fails e
+      and e.kind is :not_found
+      and e.message == "That thread has been taken down."
+    expect mover.send(Server.moves.move_in(harbor, "made-up")) fails e
+      and e.kind is :not_found
+      and e.message == "That crit has been deleted."
     expect class.order().is_empty()
 
     mover.send(class.moving(harbor))
@@ -190,21 +184,16 @@ test "a thread that has words from off the roll stays out until their chooser is
   })
 }
 
-// Returns the status of Dev's move into Night, and of the call that's made at the same time.
-fn race(class: Class, thread_id: Text, other: fn() -> Int) -> List<Int> {
-  tasks.map_index(2, i => {
-    if i == 0 { Int(class.dev.post_call(class.moving(thread_id)).status()) } else { other() }
-  })
-}
-
 test "a thread that's moved into two crits at once ends up in one" with scenarios {
   play(() => {
     simulate(only: [], () => {
       class = Class()
       late = class.dev.send(opening("Late"))
       dawn = class.tess.send(setting_up("Dawn", roll_of(class.tess, ["dev", "fay"])))
-      statuses =
-        race(class, late, () => class.tess.post_call(Server.moves.move_in(late, dawn)).status())
+      statuses = race([
+        class.dev.new_call(class.moving(late)),
+        class.tess.new_call(Server.moves.move_in(late, dawn)),
+      ])
       expect (statuses, class.dev.send(Server.threads.one(late)).crit?.title) is (
         [200, 403],
         some("Night"),
@@ -218,7 +207,8 @@ test "a painter who moves one thread as they hang another gets one painting" wit
     simulate(only: [], () => {
       class = Class()
       (late, phone) = (class.dev.send(opening("Late")), signed_in("dev"))
-      statuses = race(class, late, () => phone.post_call(class.hanging("Later")).status())
+      statuses =
+        race([class.dev.new_call(class.moving(late)), phone.new_call(class.hanging("Later"))])
       expect (statuses, class.order()) is ([200, 403], ["Late"]) | ([403, 200], ["Later"])
     })
   })
@@ -231,8 +221,10 @@ test "a thread that's moved as its crit closes stays silent outside, or is revea
       class = Class()
       _ = class.begin()
       late = class.dev.send(opening("Late"))
-      statuses =
-        race(class, late, () => class.tess.post_call(Server.crits.close(class.id)).status())
+      statuses = race([
+        class.dev.new_call(class.moving(late)),
+        class.tess.new_call(Server.crits.close(class.id)),
+      ])
       thread = class.fay.send(Server.threads.one(late))
       expect (statuses, thread.crit, thread.revealed_at) is ([200, 200], some(_), some(_))
         | ([403, 200], none, none)
@@ -247,7 +239,8 @@ test "words that are chosen as a thread is moved don't get into a crit that hasn
       class = Class()
       late = class.dev.send(opening("Late"))
       choosing = Server.impressions.choose(late, meant)
-      expect race(class, late, () => class.eve.post_call(choosing).status()).sorted() == [200, 403]
+      statuses = race([class.dev.new_call(class.moving(late)), class.eve.new_call(choosing)])
+      expect statuses.sorted() == [200, 403]
     })
   })
 }

@@ -1,7 +1,5 @@
 // One crit from start to finish, as the owner's cases for crits tell it. Each part goes on from the
 // one before. The last case, a painting that's hung as its crit closes, is in closing.tests.
-import calls
-import tasks
 import test_tabs { BrowserTab, becomes_true, css, wait }
 import server/scenarios { TestClient }
 import ./account { signed_in }
@@ -9,6 +7,7 @@ import ./crits
 import ./impressions
 import ./main { play, restart }
 import ./people { give_role, id_of }
+import ./requests { race, refused }
 import ./results
 import ./state { ThreeWords }
 import ./studio { Class, meant, opening, saying }
@@ -36,21 +35,22 @@ test "a class goes through the crit called Night" with scenarios, test_tabs {
 fn hanging(class: Class) -> Hung {
   Class { tess, ann, ben, cat, fay, id, .. } = class
   fays = fay.send(opening("Window"))
-  expect is_refused(tess, Server.crits.begin(id))
+  expect refused(tess, Server.crits.begin(id)).contains("until it has a painting")
   tess.send(Server.word_list.add("warm", ""))
   tess.send(Server.word_list.remove("airy"))
 
   anns = ann.send(class.hanging("Harbor", words: ["lonely", "restless", "tender"]))
-  for student in [copy ann, copy fay] { expect is_refused(student, class.hanging("Field")) }
+  expect refused(ann, class.hanging("Field")).contains("already have a painting")
+  expect refused(fay, class.hanging("Field")).contains("on this crit's roll")
   expect ben.send(class.hanging("Depot", words: ["bold", "raw", "warm"])) fails e
     and e.kind is :invalid
   bens = ben.send(class.hanging("Depot", words: ["airy", "bold", "raw"]))
   cat.send(Server.threads.take_down(cat.send(class.hanging("Tap"))))
   cats = cat.send(class.hanging("Sink", words: ["heavy", "lonely", "still"]))
 
-  expect is_refused(ben, Server.impressions.choose(anns, meant))
-  expect is_refused(tess, saying(anns, "Hm."))
-    and is_refused(tess, Server.threads.end_silence(anns))
+  expect refused(ben, Server.impressions.choose(anns, meant)).contains("hasn't begun")
+  expect refused(tess, saying(anns, "Hm.")).contains("hasn't begun")
+  expect refused(tess, Server.threads.end_silence(anns)).contains("hasn't begun")
   expect tess.open_tab("/crits/{id}").texts(css(".unhung")) == ["Not hung: dev, eve"]
   Hung { anns, bens, cats, fays }
 }
@@ -59,10 +59,10 @@ fn hanging(class: Class) -> Hung {
 fn beginning(class: Class, hung: Hung) -> Text {
   Class { tess, cat, dev, eve, fay, id, .. } = class
   tess.send(Server.crits.begin(id))
-  expect is_refused(cat, Server.threads.take_down(hung.cats))
+  expect refused(cat, Server.threads.take_down(hung.cats)).contains("has begun")
   devices = [copy dev, signed_in("dev")]
-  replies = tasks.map_index(2, i => devices[i].post_call(class.hanging("Late")))
-  expect replies.map(reply => reply.status()).sorted() == [200, 403]
+  statuses = race(devices.map(it => it.new_call(class.hanging("Late"))))
+  expect statuses.sorted() == [200, 403]
 
   for (student, left, first) in [
     (copy cat, 3, "Late"),
@@ -78,7 +78,7 @@ fn beginning(class: Class, hung: Hung) -> Text {
   }
 
   fay.send(saying(hung.anns, "Is that a boat?"))
-  expect is_refused(fay, Server.impressions.choose(hung.anns, meant))
+  expect refused(fay, Server.impressions.choose(hung.anns, meant)).contains("on this crit's roll")
   expect not fay.open_tab("/crits/{id}").is_visible("Needs your words")
   tess.send(Server.crits.one(id)).cards[3].id
 }
@@ -86,12 +86,12 @@ fn beginning(class: Class, hung: Hung) -> Text {
 fn taking_down(class: Class, devs: Text) {
   class.ann.send(saying(devs, "Hm."))
   class.tess.send(Server.threads.take_down(devs, was_warned: true))
-  expect is_refused(class.dev, class.hanging("Later"))
+  expect refused(class.dev, class.hanging("Later")).contains("taken down")
   _ = class.tess.send(class.changing_roll(["ann", "ben", "cat", "eve"]))
   _ = class.tess.send(class.changing_roll(["ann", "ben", "cat", "dev", "eve"]))
-  expect is_refused(class.dev, class.hanging("Later"))
+  expect refused(class.dev, class.hanging("Later")).contains("taken down")
   restart()
-  expect is_refused(class.dev, class.hanging("Later"))
+  expect refused(class.dev, class.hanging("Later")).contains("taken down")
 }
 
 fn choosing(class: Class, hung: Hung) {
@@ -111,7 +111,7 @@ fn choosing(class: Class, hung: Hung) {
 
   eve.send(Server.impressions.choose(hung.anns, ["airy", "bold", "still"]))
   _ = tess.send(class.changing_roll(["ann", "ben", "cat", "dev"]))
-  expect is_refused(eve, Server.impressions.choose(hung.anns, meant))
+  expect refused(eve, Server.impressions.choose(hung.anns, meant)).contains("on this crit's roll")
 
   ann.send(Server.impressions.choose(hung.bens, ["bold", "heavy", "raw"]))
   last = choose_on_page(cat, hung.bens, ["bold", "lonely", "still"])
@@ -144,11 +144,11 @@ fn ending_one_silence(class: Class, hung: Hung) {
 fn promoting_ben(class: Class) {
   Class { tess, ben, id, .. } = class
   give_role("ben", :tutor)
-  expect is_refused(ben, Server.crits.close(id))
-    and is_refused(ben, class.changing_roll(["ann", "eve"]))
+  expect refused(ben, Server.crits.close(id)).contains("your own painting is silent")
+  expect refused(ben, class.changing_roll(["ann", "eve"])).contains("your own painting is silent")
   expect tess.send(Server.crits.one(id)).cards.map(it => it.revealed_at is none)
     == [false, true, true]
-  expect is_refused(tess, Server.crits.delete(id))
+  expect refused(tess, Server.crits.delete(id)).contains("has paintings")
 }
 
 fn closing(class: Class, hung: Hung) {
@@ -175,13 +175,9 @@ fn closing(class: Class, hung: Hung) {
   ]
 
   cat.send(saying(hung.cats, "It's my mother's."))
-  expect is_refused(tess, class.changing_roll(["ann", "eve"]))
+  expect refused(tess, class.changing_roll(["ann", "eve"])) == "The crit has closed."
   expect eve.send(Server.threads.one(hung.fays)).revealed_at is none
   eve.send(Server.impressions.choose(hung.fays, meant))
-}
-
-fn is_refused<T: Owned>(client: TestClient, call: calls.ExportCall<T>) -> Bool {
-  client.post_call(call).status() == 403
 }
 
 fn choose_on_page(student: TestClient, thread_id: Text, words: ThreeWords) -> BrowserTab {

@@ -1,11 +1,11 @@
 // A pin's number never changes, and never passes to another pin.
 import calls { ExportCall }
-import tasks
 import test_tabs { BrowserTab, css }
 import server/scenarios { TestClient }
 import ./discussion { Spot }
 import ./main { play, restart }
 import ./photos { picture, upload }
+import ./requests { race }
 import ./studio { Class, opening, saying, student }
 
 fn pinning(thread_id: Text) -> ExportCall<()> {
@@ -66,12 +66,10 @@ test "pins that are posted as the last one is removed each get a new number" wit
       Class { ann, ben, cat, dev, .. } = Class()
       id = ann.send(opening("Field", photo: upload(picture())))
       ben.send(pinning(id))
-      _ = tasks.map_index(3, i => match i {
-        0 => remove_own(ben, id)
-        1 => cat.send(pinning(id))
-        else => dev.send(pinning(id))
-      })
-
+      removing = Server.discussion.remove(id, ben.send(Server.discussion.list(id))[0].id)
+      statuses =
+        race([ben.new_call(removing), cat.new_call(pinning(id)), dev.new_call(pinning(id))])
+      expect statuses == [200, 200, 200]
       expect ann.send(Server.discussion.list(id)).filter_map(it => it.pin?.number).sorted()
         == [2, 3]
     })
