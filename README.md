@@ -90,7 +90,7 @@ The rules don't cover rows that an earlier release saved. In particular, a comme
 - That a thread's photo is deleted when it's taken down, and that its text has left the server's files two days later.
 - That the word list has no two words that differ only in case, spacing, hidden marks or ligatures.
 - Races, lost replies, crashes and restarts (src/mishaps.tests, and the tests of a crit's stages and of moves).
-- Everything else on the page, which threads the wall, a crit and a painter's page list, and the order of each list. src/night.tests and src/harbour.tests follow the owner's cases for crits and for moves.
+- Everything else on the page, which threads the wall, a crit and a painter's page list, and the order of each list. src/whole_crit.tests and src/whole_crit_with_moves.tests follow the owner's cases for crits and for moves.
 
 That three words are three different ones, that a roll has 2 to 60 different people, and that no two of a thread's pins share a number are checked on every call.
 

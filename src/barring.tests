@@ -24,27 +24,27 @@ test "a thread that moves into a begun crit as the tutor accepts stays, until sh
     Class { tess, ann, ben, .. } = class
     _ = ann.send(class.hanging("Lamp"))
     tess.send(Server.crits.begin(class.id))
-    harbour = ben.send(opening("Harbour"))
-    ann.send(saying(harbour, "So cold."))
-    tab = tess.open_tab("/threads/{harbour}")
+    bridge = ben.send(opening("Bridge"))
+    ann.send(saying(bridge, "So cold."))
+    tab = tess.open_tab("/threads/{bridge}")
     tab.click("Take this thread down")
     expect not warns(tab, "ben")
 
     // The move comes while she reads, or once her acceptance is already on its way.
     if each(true, false) {
-      ben.send(class.moving(harbour))
+      ben.send(class.moving(bridge))
       wait(2s)
       tab.click("Delete")
     } else {
       tab.set_network(:late_request(1s))
       tab.click("Delete")
-      ben.send(class.moving(harbour))
+      ben.send(class.moving(bridge))
       wait(2s)
     }
 
-    expect class.order() == ["Lamp", "Harbour"] and is_told_why(tab)
-    expect ben.send(Server.threads.one(harbour)).seal?.words == meant
-    expect ben.send(Server.discussion.list(harbour)).size == 1
+    expect class.order() == ["Lamp", "Bridge"] and is_told_why(tab)
+    expect ben.send(Server.threads.one(bridge)).seal?.words == meant
+    expect ben.send(Server.discussion.list(bridge)).size == 1
 
     tab.click("Take this thread down")
     expect warns(tab, "ben")

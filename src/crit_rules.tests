@@ -14,9 +14,9 @@ fn studio() -> State {
   }
 
   for id in ["empty", "hanging", "looking", "closed"] { set_up(edit db, id) }
-  move(edit db, "closed", :closed)
+  set_stage(edit db, "closed", :closed)
   hang(edit db, "hung", "ann", "looking")
-  move(edit db, "looking", :looking)
+  set_stage(edit db, "looking", :looking)
   bar(edit db, "looking", "cy")
   hang(edit db, "early", "ann", "hanging")
   for name in ["ann", "bo", "cy", "di"] { open(edit db, "{name}'s", name) }
@@ -42,7 +42,7 @@ fn move_in(edit db: State, id: Str, crit_id: Text?) {
   _ = db.threads.update(id, thread => { thread = Thread { ..thread, crit_id, move_id: "later" } })
 }
 
-fn move(edit db: State, id: Str, stage: Stage) {
+fn set_stage(edit db: State, id: Str, stage: Stage) {
   _ = db.crits.update(id, crit => { crit.stage = stage })
 }
 
@@ -87,8 +87,8 @@ test "only a tutor who isn't silent in a crit changes its stage or its roll" {
   expect not is_allowed("bo", db => change_roll(edit db, "empty"))
   expect is_allowed("ann", role: :tutor, db => change_roll(edit db, "empty"))
   expect not is_allowed("ann", role: :admin, db => change_roll(edit db, "hanging"))
-  expect not is_allowed("ann", role: :admin, db => move(edit db, "hanging", :looking))
-  expect not is_allowed("bo", db => move(edit db, "hanging", :looking))
+  expect not is_allowed("ann", role: :admin, db => set_stage(edit db, "hanging", :looking))
+  expect not is_allowed("bo", db => set_stage(edit db, "hanging", :looking))
 }
 
 test "only a tutor deletes a crit, and only one that has no paintings" {
@@ -127,11 +127,11 @@ test "nobody responds to a crit's painting before the crit begins" {
 }
 
 test "a crit begins once it has a painting, and never goes back" {
-  expect is_allowed("tess", db => move(edit db, "hanging", :looking))
-  expect not is_allowed("tess", db => move(edit db, "empty", :looking))
-  expect not is_allowed("tess", db => move(edit db, "empty", :closed))
-  expect not is_allowed("tess", db => move(edit db, "looking", :hanging))
-  expect not is_allowed("tess", db => move(edit db, "closed", each(:hanging, :looking)))
+  expect is_allowed("tess", db => set_stage(edit db, "hanging", :looking))
+  expect not is_allowed("tess", db => set_stage(edit db, "empty", :looking))
+  expect not is_allowed("tess", db => set_stage(edit db, "empty", :closed))
+  expect not is_allowed("tess", db => set_stage(edit db, "looking", :hanging))
+  expect not is_allowed("tess", db => set_stage(edit db, "closed", each(:hanging, :looking)))
 }
 
 test "once a crit has begun, no student gets a second seal in it" {
@@ -162,11 +162,11 @@ test "only students on the roll choose words in a crit" {
 }
 
 test "a closed crit has no silent painting, and its roll never changes" {
-  expect not is_allowed("tess", db => move(edit db, "looking", :closed))
+  expect not is_allowed("tess", db => set_stage(edit db, "looking", :closed))
   expect not is_allowed("tess", db => change_roll(edit db, "closed"))
   expect is_allowed("tess", db => {
     end(edit db, "hung")
-    move(edit db, "looking", :closed)
+    set_stage(edit db, "looking", :closed)
   })
 }
 

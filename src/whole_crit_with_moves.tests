@@ -14,53 +14,53 @@ import ./threads
 
 const button = "Move into a crit"
 
-test "Harbour and other threads are moved into their crits" with scenarios, test_tabs {
+test "Bridge and other threads are moved into their crits" with scenarios, test_tabs {
   set_time_limit(5m)
   play(() => {
     class = class_of_four()
-    harbour = opening_outside(class)
-    moving_harbour(class, harbour)
+    bridge = opening_outside(class)
+    moving_bridge(class, bridge)
     anns_second = staying_outside(class)
     moving_a_latecomer(class)
-    racing(class, harbour, anns_second)
-    closing(class, harbour)
+    racing(class, bridge, anns_second)
+    closing(class, bridge)
   })
 }
 
-// Returns Harbour's id.
+// Returns Bridge's id.
 fn opening_outside(class: Class) -> Text {
   Class { ann, ben, fay, id, .. } = class
   expect ben.open_tab("/open").attribute(css("a", text: "Hang it in Night"), "href")
     == "/crits/{id}/hang"
   expect not fay.open_tab("/open").screen().contains("Night")
-  harbour = ben.send(opening("Harbour", words: ["airy", "bold", "raw"], photo: upload(picture())))
-  _ = ben.send(Server.notebook.save(harbour, Edit.of("", "Too blue?")))
+  bridge = ben.send(opening("Bridge", words: ["airy", "bold", "raw"], photo: upload(picture())))
+  _ = ben.send(Server.notebook.save(bridge, Edit.of("", "Too blue?")))
 
   form = ann.open_tab("/open")
   expect form.screen().contains("Night")
   _ = ann.send(class.hanging("Field"))
   expect becomes_true(2s, () => not form.screen().contains("Night"))
   expect unhung(class) == ["Not hung: ben, cat, dev"]
-  harbour
+  bridge
 }
 
-fn moving_harbour(class: Class, harbour: Text) {
+fn moving_bridge(class: Class, bridge: Text) {
   Class { ann, ben, id, .. } = class
-  expect not ann.open_tab("/threads/{harbour}").is_visible(button)
-  expect ann.send(class.moving(harbour)) fails e and e.kind is :forbidden
-  was = ben.send(Server.threads.one(harbour))
-  move_on_page(ben, harbour, "Night")
+  expect not ann.open_tab("/threads/{bridge}").is_visible(button)
+  expect ann.send(class.moving(bridge)) fails e and e.kind is :forbidden
+  was = ben.send(Server.threads.one(bridge))
+  move_on_page(ben, bridge, "Night")
 
   for is_restarted in [false, true] {
     if is_restarted { restart() }
 
-    expect class.order() == ["Field", "Harbour"] and unhung(class) == ["Not hung: cat, dev"]
-    now = ben.send(Server.threads.one(harbour))
+    expect class.order() == ["Field", "Bridge"] and unhung(class) == ["Not hung: cat, dev"]
+    now = ben.send(Server.threads.one(bridge))
     expect (now.label, now.seal, now.opened_at) == (was.label, was.seal, was.opened_at)
     expect now.seal?.words is some(["airy", "bold", "raw"])
-    expect ann.get("/photos/{harbour}").bytes() == picture()
-    expect ben.send(Server.notebook.notes(harbour)) == "Too blue?"
-    link = css(".cards li:has(a[href='/threads/{harbour}']) .in-crit a")
+    expect ann.get("/photos/{bridge}").bytes() == picture()
+    expect ben.send(Server.notebook.notes(bridge)) == "Too blue?"
+    link = css(".cards li:has(a[href='/threads/{bridge}']) .in-crit a")
     expect ann.open_tab("/").attribute(link, "href") == "/crits/{id}"
   }
 }
@@ -91,18 +91,18 @@ fn moving_a_latecomer(class: Class) {
   cats = cat.send(opening("Sink"))
   move_on_page(tess, cats, "Night")
   tab = ben.open_tab("/crits/{id}")
-  expect tab.texts(css(".cards h3")) == ["Field", "Harbour", "Sink"]
+  expect tab.texts(css(".cards h3")) == ["Field", "Bridge", "Sink"]
   expect tab.is_visible("2 paintings still need your words.")
   tab.click("Start looking")
   expect tab.address() == "/threads/{cats}"
 }
 
-fn racing(class: Class, harbour: Text, anns: Text) {
+fn racing(class: Class, bridge: Text, anns: Text) {
   Class { tess, ann, ben, .. } = class
   day = tess.send(setting_up("Day", roll_of(tess, ["ann", "ben"])))
   dusk = tess.send(setting_up("Dusk", roll_of(tess, ["ann", "ben"])))
   for mover in [copy ben, copy tess] {
-    expect mover.send(Server.moves.move_in(harbour, day)) fails e and e.kind is :forbidden
+    expect mover.send(Server.moves.move_in(bridge, day)) fails e and e.kind is :forbidden
   }
 
   tab = ann.open_tab("/threads/{anns}")
@@ -116,10 +116,10 @@ fn racing(class: Class, harbour: Text, anns: Text) {
   expect (statuses, sizes) is ([200, 403], [1, 0]) | ([403, 200], [0, 1])
 }
 
-fn closing(class: Class, harbour: Text) {
+fn closing(class: Class, bridge: Text) {
   Class { tess, ann, dev, id, .. } = class
-  ann.send(Server.impressions.choose(harbour, ["airy", "bold", "still"]))
-  dev.send(Server.impressions.choose(harbour, ["bold", "heavy", "still"]))
+  ann.send(Server.impressions.choose(bridge, ["airy", "bold", "still"]))
+  dev.send(Server.impressions.choose(bridge, ["bold", "heavy", "still"]))
   devs = dev.send(opening("Late"))
   tess.send(Server.crits.close(id))
   expect dev.open_tab("/crits/{id}").is_visible("2 of 3 intentions came across")
