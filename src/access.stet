@@ -7,8 +7,9 @@ import server/private_rows
 import server/private_rows { Private }
 import server/store
 import ../share/codes { waiting_code }
+import ../share/stages { Stage }
 import ./roles
-import ./state { Comment, Crit, Notes, Roll, Seal, Seat, Stage, State, Term, Thread, ThreeWords }
+import ./state { Comment, Crit, Notes, Roll, Seal, Seat, State, Term, Thread, ThreeWords }
 
 fn check_let_in(user: User) {
   claim succeeds == roles.is_let_in(user.role)
@@ -197,7 +198,7 @@ pub type CritAction = read | hang | see_progress | change_roll | begin | close |
 fn crit_refusal(db: State, user: User, id: Text, saved: Crit, action: CritAction) -> Str? {
   match action {
     :read => none
-    :hang => hanging_bar(db, user.id, user.role, id, saved)?.reason(true)
+    :hang => hanging_obstacle(db, user.id, user.role, id, saved)?.reason(true)
     _ if not roles.is_tutor(user.role) => "Only a tutor runs a crit."
     :see_progress => none
     :delete if db.threads.count_by(it => it.crit, id) > 0 =>
@@ -217,9 +218,9 @@ fn crit_refusal(db: State, user: User, id: Text, saved: Crit, action: CritAction
 }
 
 // What keeps a painter from adding a painting to a crit, whether it's hung or moved in.
-type Bar = closed | off_roll | has_painting | taken_down
+type Obstacle = closed | off_roll | has_painting | taken_down
 
-fn hanging_bar(db: State, painter_id: Text, rank: Int, id: Text, saved: Crit) -> Bar? {
+fn hanging_obstacle(db: State, painter_id: Text, rank: Int, id: Text, saved: Crit) -> Obstacle? {
   if saved.stage is :closed { return :closed }
   if not (roles.is_student(rank) and saved.roll.has(painter_id)) { return :off_roll }
   if db.threads.count_by(it => it.crit_painter, (id, painter_id)) > 0 { return :has_painting }
@@ -227,7 +228,7 @@ fn hanging_bar(db: State, painter_id: Text, rank: Int, id: Text, saved: Crit) ->
   none
 }
 
-table Bar.reason(self, is_to_painter: Bool) -> Str {
+table Obstacle.reason(self, is_to_painter: Bool) -> Str {
   :closed       | _     => "The crit has closed, so nothing more can be hung."
   :off_roll     | _     => "Only students on this crit's roll hang a painting."
   :has_painting | true  => "You already have a painting in this crit."
@@ -283,7 +284,11 @@ pub fn crits_to_hang_in(db: State, user: User) -> List<(Text, Crit)> {
 fn crits_open_to(db: State, painter_id: Text, rank: Int) -> List<(Text, Crit)> {
   db.crits.all().reversed().keys().filter_map(id => {
     saved = try db.crits.get(id)
-    if hanging_bar(db, painter_id, rank, id, saved) is none { some((copy id, saved)) } else { none }
+    if hanging_obstacle(db, painter_id, rank, id, saved) is none {
+      some((copy id, saved))
+    } else {
+      none
+    }
   })
 }
 
@@ -310,8 +315,8 @@ pub fn thread_to_move(db: State, accounts: Members, user: User, id: Text, crit_i
   saved = thread(db, user, id, :move)
   target = crit(db, user, crit_id, :read)
   rank = painters_rank(accounts, user, saved)
-  if hanging_bar(db, saved.painter_id, rank, crit_id, target) is some(bar) {
-    fail calls.forbidden(bar.reason(seat(user, saved) is :painter))
+  if hanging_obstacle(db, saved.painter_id, rank, crit_id, target) is some(obstacle) {
+    fail calls.forbidden(obstacle.reason(seat(user, saved) is :painter))
   }
 
   if misfit(db, id, saved, target) is some(reason) { fail calls.forbidden(reason) }

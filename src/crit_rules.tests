@@ -1,7 +1,8 @@
 // These tests break each rule about crits on purpose, as rules.tests does for the rest.
+import ../share/stages { Stage }
 import ./roles { Role }
 import ./rules { choose, end, is_allowed_from, open, post, sample, take_down }
-import ./state { Stage, Term }
+import ./state { Term }
 
 // The crit "empty" has no paintings. Ann has hung "early" in the crit "hanging", and "hung" in
 // "looking", where Cy's painting has been taken down. The crit "closed" has lost its paintings.

@@ -3,10 +3,11 @@ import calls
 import calls { Edit }
 import server/backend { Tx, User }
 import ../share/limits { fewest_listed_words }
+import ../share/stages { Stage }
 import ./access
 import ./access { CritAction }
 import ./roles
-import ./state { Brief, Stage, State, Term, Thread, Threads, Title }
+import ./state { Brief, State, Term, Thread, Threads, Title }
 import ./summary
 import ./summary { WordRecord }
 import ./walk

@@ -9,6 +9,7 @@ import server/private_rows { Private }
 import server/saved_state
 import server/store
 import ../share/limits { fewest_on_roll, most_on_roll }
+import ../share/stages { Stage }
 import ./crit_rules
 import ./roles { Role }
 import ./rules { Author }
@@ -51,8 +52,6 @@ pub type Brief = Text where it.char_count() <= 2_000, "Keep the brief to 2,000 c
 pub type Roll = List<Text>
   where fewest_on_roll <= it.size <= most_on_roll and Set.of(it).size == it.size,
     "Put 2 to 60 different students on the roll."
-
-pub type Stage = hanging | looking | closed
 
 // Each painting in a crit starts with a copy of its `terms`.
 pub data Crit {

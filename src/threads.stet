@@ -4,10 +4,11 @@ import server/backend { After, Tx, User }
 import server/backend_uploads { SavedFile }
 import server/private_rows { Private }
 import ../share/limits { fewest_listed_words, most_silent_threads }
+import ../share/stages { Stage }
 import ./access { Action }
 import ./account
 import ./roles
-import ./state { Label, Roll, Seat, Stage, State, Statement, Term, ThreeWords, Title }
+import ./state { Label, Roll, Seat, State, Statement, Term, ThreeWords, Title }
 
 pub data Seal { statement: Statement, words: ThreeWords }
 
@@ -186,18 +187,25 @@ export mutation take_down(user: User, edit db: State, id: Text, was_warned: Bool
 
   saved = access.thread_to_take_down(db, user, id)
   stage = access.crit_of(db, saved)?.stage
-  if stage is some(:looking) and not was_warned {
-    fail calls.invalid(
-      "Nothing was deleted. This painting is now in a crit that has begun, so its painter couldn't hang another. To take it down anyway, press the button again."
-    )
-  }
+  if stage?.take_down_needs_warning() == true and not was_warned { fail calls.invalid(not_warned) }
+  if stage?.take_down_bars() == true { bar_painter(edit db, id, saved) }
+  delete_rows(edit db, id)
+}
 
-  if saved.crit_id is some(crit_id) and stage is not some(:hanging) {
-    // The rule `barring` needs to know that it's this painter's thread that goes.
-    prove db.threads.all_with_key(it => it.crit_painter, (crit_id, saved.painter_id)).keys().has(id)
-    _ = db.crits.update(crit_id, crit => crit.taken_down.push(saved.painter_id))
-  }
+const not_warned = "Nothing was deleted. This painting is now in a crit that has begun, so its painter couldn't hang another. To take it down anyway, press the button again."
 
+fn bar_painter(edit db: State, id: Text, thread: state.Thread) {
+  proved require identical(db.threads.row(id), some(thread))
+
+  crit_id = thread.crit_id else panic("only a crit's painting has a stage")
+
+  // The rule `barring` needs to know that it's this painter's thread that goes.
+  prove db.threads.all_with_key(it => it.crit_painter, (crit_id, thread.painter_id)).keys().has(id)
+  _ = db.crits.update(crit_id, crit => crit.taken_down.push(thread.painter_id))
+}
+
+// Stet deletes the photo, since no row then refers to it.
+fn delete_rows(edit db: State, id: Text) {
   db.threads.remove(id)
   db.seals.remove(id)
   db.notebooks.remove(id)

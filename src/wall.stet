@@ -1,5 +1,6 @@
 // The studio wall, which lists the crits and has a card for each thread.
 import server/backend { User }
+import ../share/stages { Stage }
 import ./access
 import ./account
 import ./comparison { Comparison }
@@ -22,8 +23,6 @@ pub data Card {
   chooser_count: Size,
   comparison: Comparison?,
 }
-
-pub type Stage = state.Stage
 
 pub data ListedCrit { key id: Text, title: Title, stage: Stage, set_up_at: Moment }
 

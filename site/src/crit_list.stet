@@ -1,6 +1,7 @@
 // Crits as the wall lists them.
 import widgets/relative_time { RelativeTime }
-import ../../src/wall { ListedCrit, Stage }
+import ../../share/stages { Stage }
+import ../../src/wall { ListedCrit }
 
 pub view CritList(crits: List<ListedCrit>) {
   <ul class="crits">

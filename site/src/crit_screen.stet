@@ -1,7 +1,7 @@
 // One crit: its brief, its paintings, and what there is for this person to do.
 import icons { Icon }
+import ../../share/stages { Stage }
 import ../../src/crits
-import ../../src/wall { Stage }
 import ./cards { Cards }
 import ./crit_controls { CritControls }
 import ./crit_list { StageBadge }

@@ -16,18 +16,18 @@ pub view TakeDownButton(thread: Thread) {
 
 fn ask_and_take_down(thread: Thread) {
   loss = "The seal, everyone's words and the whole discussion will be deleted for good."
-  is_barring = thread.seat is not :painter and thread.crit?.stage is some(:looking)
+  warns = thread.seat is not :painter and thread.crit?.stage.take_down_needs_warning() == true
   detail: Text = match (thread.seat, thread.crit) {
     (:painter, some(crit)) if not crit.is_on_roll =>
       "You're off this crit's roll, so you can't hang another."
     (:painter, _) => "Nobody has responded yet, so you can still start again."
-    _ if is_barring => "{loss} {thread.painter} can't hang another in this crit."
+    _ if warns => "{loss} {thread.painter} can't hang another in this crit."
     else => loss
   }
 
   question = "Delete “{thread.label.title}”?"
   if await dialog.confirm(question, detail: detail, accept: "Delete", is_destructive: true) {
-    await Server.threads.take_down(thread.id, was_warned: is_barring)
+    await Server.threads.take_down(thread.id, was_warned: warns)
     toasts.show("The thread has been deleted.")
     router.replace("/")
   }
