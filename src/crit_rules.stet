@@ -6,6 +6,8 @@ import ./rules
 import ./rules { Author }
 import ./state { Crit, State, Thread }
 
+// ## Crits
+
 pub fn setting_up(before: State, after: State, by: Author) -> Bool {
   after.crits.all_changes(before.crits, (_, old_crit, new_crit) => {
     (none, some(crit)) = (old_crit, new_crit) else return true
@@ -16,7 +18,7 @@ pub fn setting_up(before: State, after: State, by: Author) -> Bool {
   })
 }
 
-// The fields that may change have the rules `running`, `moving_on`, `one_seal` and `barring`.
+// The fields that may change have the rules `running`, `changing_stage`, `one_seal` and `barring`.
 pub fn staying_put(before: State, after: State) -> Bool {
   after.crits.all_changes(before.crits, (_, old_crit, new_crit) => {
     (some(was), some(now)) = (old_crit, new_crit) else return true
@@ -32,7 +34,7 @@ pub fn running(before: State, after: State, by: Author) -> Bool {
   })
 }
 
-pub fn moving_on(before: State, after: State) -> Bool {
+pub fn changing_stage(before: State, after: State) -> Bool {
   after.crits.all_changes(before.crits, (id, old_crit, new_crit) => {
     (some(was), some(now)) = (old_crit, new_crit) else return true
     match (was.stage, now.stage) {
@@ -100,9 +102,6 @@ pub fn waiting_to_begin(before: State, after: State) -> Bool {
     and after.threads.all_changes(before.threads, (id, was, now) => {
       now is none or now?.revealed_at == was?.revealed_at or not is_waiting(before, id)
     })
-    and after.threads.all_changes(before.threads, (id, was, now) => {
-      not (has_moved(was, now) and is_waiting(after, id) and rules.has_responses(after, id))
-    })
 }
 
 // `hanging` refuses a second painting while the first is up, so this is about one that goes. Its
@@ -146,11 +145,6 @@ pub fn choosing_on_roll(before: State, after: State) -> Bool {
   after.impressions.all_changes(before.impressions, ((thread_id, classmate_id), _, chosen) => {
     chosen is none or crit_of(before, thread_id)?.roll.has(classmate_id) != false
   })
-    and after.threads.all_changes(before.threads, (id, was, now) => {
-      if not has_moved(was, now) { return true }
-      crit = crit_of(after, id) else return true
-      after.impressions.keys_in(:under(id)).all(key => crit.roll.has(key.1))
-    })
 }
 
 fn is_waiting(db: State, thread_id: Text) -> Bool {
@@ -162,11 +156,7 @@ fn crit_of(db: State, thread_id: Text) -> Crit? {
 }
 
 // ## Moves
-
-fn has_moved(old_thread: Thread?, new_thread: Thread?) -> Bool {
-  (some(was), some(now)) = (old_thread, new_thread) else return false
-  now.crit_id != was.crit_id
-}
+// `hanging` and `one_seal` hold for a thread that's moved in, just as for one that's hung.
 
 // A thread's place in the hanging order changes at no other time.
 pub fn moving_in(before: State, after: State, by: Author) -> Bool {
@@ -190,5 +180,17 @@ pub fn moving_whole(before: State, after: State) -> Bool {
       and after.notebooks.all_changes(before.notebooks, (key, _, _) => key != id)
       and after.impressions.all_changes(before.impressions, (key, _, _) => key.0 != id)
       and after.comments.all_changes(before.comments, (key, _, _) => key.0 != id)
+  })
+}
+
+// `waiting_to_begin` and `choosing_on_roll` test a response as it's made. This asks the same of
+// those that were made outside the crit, as their thread brings them in.
+pub fn moving_responses(before: State, after: State) -> Bool {
+  after.threads.all_changes(before.threads, (id, old_thread, new_thread) => {
+    (some(was), some(now)) = (old_thread, new_thread) else return true
+    if now.crit_id == was.crit_id { return true }
+    crit = crit_of(after, id) else return true
+    are_too_early = crit.stage is :hanging and rules.has_responses(after, id)
+    not are_too_early and after.impressions.keys_in(:under(id)).all(key => crit.roll.has(key.1))
   })
 }

@@ -14,14 +14,18 @@ fn Author.is_tutor_of(self, thread: Thread) -> Bool {
   roles.is_tutor(@rank) and @id != thread.painter_id
 }
 
+// ## Names and the word list
+
 // Someone who joins gives their own name, once.
 pub fn names(before: State, after: State, by: Author) -> Bool {
   roles.is_tutor(by.rank)
     or after.names.all_changes(before.names, (id, old_name, _) => id == by.id and old_name is none)
 }
 
-// Apart from its comments, names are the only text on a thread that can change. So this and
-// `silence` leave its painter no way to write on it, whatever their role.
+// A thread shows people's names, so a painter who has become a tutor could write on it by rewording
+// one. Its other text changes only with a comment, which `silence` covers, or with a move, which
+// adds a crit's title. Tutors write those titles, so `crit_rules.moving_in` doesn't let a painter
+// who is one move their own thread.
 pub fn silence_in_names(before: State, after: State, by: Author) -> Bool {
   before.threads.count_by(it => it.silent_painter, by.id) == 0
     or after.names.all_changes(before.names, (_, old_name, new_name) => {

@@ -236,6 +236,7 @@ pub State is saved_state.Stored {
 
   // This runs after every change, whichever mutation, job or sign-up made it. If a rule is broken,
   // nothing is saved. `stet prove` shows that no mutation breaks one that has a `proved require`.
+  // The rules have the same sections, and the same order, as in their files.
   fn rules(before: State, after: State, edit tx: saved_state.Tx) {
     // A new table won't compile until it's listed here. Give it a rule too.
     State {
@@ -253,12 +254,20 @@ pub State is saved_state.Stored {
 
     by = Author { id: tx.user_id, rank: tx.role }
 
+    // ## Names and the word list (rules.stet)
+
     names = tx.keeps_rule("only a tutor changes a name", rules.names(before, after, by))
     proved require names
+
+    silence_in_names =
+      tx.keeps_rule("a silent painter rewords no name", rules.silence_in_names(before, after, by))
+    proved require silence_in_names
 
     word_list =
       tx.keeps_rule("only a tutor changes the word list", rules.word_list(before, after, by))
     proved require word_list
+
+    // ## Threads (rules.stet)
 
     opening = tx.keeps_rule(
       "a student opens a thread in their own name, silent and sealed",
@@ -284,17 +293,17 @@ pub State is saved_state.Stored {
     )
     proved require remembering
 
-    staying_answered = tx.keeps_rule(
-      "a thread that has had a response never looks untouched again",
-      rules.staying_answered(before, after),
-    )
-    proved require staying_answered
-
     taking_down = tx.keeps_rule(
       "only a tutor takes a thread down, or its painter before anyone has responded",
       rules.taking_down(before, after, by),
     )
     proved require taking_down
+
+    staying_answered = tx.keeps_rule(
+      "a thread that has had a response never looks untouched again",
+      rules.staying_answered(before, after),
+    )
+    proved require staying_answered
 
     leaves_nothing = tx.keeps_rule(
       "a thread that's taken down leaves nothing",
@@ -302,12 +311,16 @@ pub State is saved_state.Stored {
     )
     proved require leaves_nothing
 
+    // ## Seals (rules.stet)
+
     sealing = tx.keeps_rule("a seal never changes", rules.sealing(before, after))
     proved require sealing
 
     sealed_words =
       tx.keeps_rule("sealed words come from the thread's list", rules.sealed_words(before, after))
     proved require sealed_words
+
+    // ## Classmates' words (rules.stet)
 
     choosing = tx.keeps_rule(
       "only a classmate chooses words, for themselves, and before the reveal",
@@ -319,12 +332,10 @@ pub State is saved_state.Stored {
       tx.keeps_rule("chosen words come from the thread's list", rules.chosen_words(before, after))
     proved require chosen_words
 
+    // ## Comments (rules.stet)
+
     silence = tx.keeps_rule("the painter stays silent", rules.silence(before, after, by))
     proved require silence
-
-    silence_in_names =
-      tx.keeps_rule("a silent painter rewords no name", rules.silence_in_names(before, after, by))
-    proved require silence_in_names
 
     commenting = tx.keeps_rule(
       "a comment is in its author's name, never changes, and only they or a tutor removes it",
@@ -338,6 +349,8 @@ pub State is saved_state.Stored {
     )
     proved require seating
 
+    // ## Pins (rules.stet)
+
     pinning = tx.keeps_rule(
       "a comment that points to a spot has a pin, whose number never changes",
       rules.pinning(before, after),
@@ -348,11 +361,15 @@ pub State is saved_state.Stored {
       tx.keeps_rule("a pin's number is never used again", rules.fresh_pins(before, after))
     proved require fresh_pins
 
+    // ## Notebooks (rules.stet)
+
     note_taking = tx.keeps_rule(
       "only the painter writes in their notebook",
       rules.note_taking(before, after, by),
     )
     proved require note_taking
+
+    // ## Quotas (rules.stet)
 
     thread_quota =
       tx.keeps_rule("a painter has only so many silent threads", rules.thread_quota(before, after))
@@ -363,6 +380,8 @@ pub State is saved_state.Stored {
       rules.comment_quota(before, after, tx.now),
     )
     proved require comment_quota
+
+    // ## Crits (crit_rules.stet)
 
     setting_up = tx.keeps_rule(
       "a tutor sets up a crit, with the studio's list",
@@ -382,17 +401,25 @@ pub State is saved_state.Stored {
     )
     proved require running
 
+    changing_stage = tx.keeps_rule(
+      "a crit begins once it has a painting, and never goes back",
+      crit_rules.changing_stage(before, after),
+    )
+    proved require changing_stage
+
+    closing = tx.keeps_rule(
+      "a closed crit has no silent painting, and its roll never changes",
+      crit_rules.closing(before, after),
+    )
+    proved require closing
+
     deleting = tx.keeps_rule(
       "only a tutor deletes a crit, and only one that has no paintings",
       crit_rules.deleting(before, after, by),
     )
     proved require deleting
 
-    moving_on = tx.keeps_rule(
-      "a crit begins once it has a painting, and never goes back",
-      crit_rules.moving_on(before, after),
-    )
-    proved require moving_on
+    // ## Paintings (crit_rules.stet)
 
     hanging = tx.keeps_rule(
       "a student on the roll hangs one painting, until the crit closes",
@@ -424,11 +451,7 @@ pub State is saved_state.Stored {
     )
     proved require choosing_on_roll
 
-    closing = tx.keeps_rule(
-      "a closed crit has no silent painting, and its roll never changes",
-      crit_rules.closing(before, after),
-    )
-    proved require closing
+    // ## Moves (crit_rules.stet)
 
     moving_in = tx.keeps_rule(
       "only its painter or a tutor moves a thread into a crit, once, while it's silent",
@@ -441,5 +464,11 @@ pub State is saved_state.Stored {
       crit_rules.moving_whole(before, after),
     )
     proved require moving_whole
+
+    moving_responses = tx.keeps_rule(
+      "a thread brings no response into a crit before it begins, and no words from off its roll",
+      crit_rules.moving_responses(before, after),
+    )
+    proved require moving_responses
   }
 }
