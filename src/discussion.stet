@@ -5,6 +5,7 @@ import server/backend { Tx, User }
 import ../share/limits { most_comments_in_day, most_comments_in_thread }
 import ./access
 import ./account
+import ./pins
 import ./roles
 import ./state { CommentText, Seat, State }
 
@@ -38,10 +39,7 @@ export query list(user: User, db: State, thread_id: Text) -> List<Comment> {
       posted_at: saved.posted_at,
       is_before_reveal: saved.is_before_reveal,
       reply_to: saved.reply_to,
-      pin: saved.spot.map(spot => Pin {
-        number: db.pins.get(row.key()) else panic("every spot has a number"),
-        spot,
-      }),
+      pin: saved.spot.map(spot => Pin { number: pins.number(db, row.key()), spot }),
       may_remove: access.may_remove_comment(user, thread, saved),
     }
   })
@@ -102,37 +100,8 @@ export mutation post(
 
   key = (thread_id, tx.new_id())
   db.comments.insert(key, comment)
-  if spot is not none { number_pin(edit db, key) }
+  if spot is not none { pins.add(edit db, key) }
 }
-
-fn number_pin(edit db: State, key: (Text, Text)) {
-  number = (db.last_pins.get(key.0) else 0) + 1
-  db.pins.insert(key, number)
-  db.last_pins.put(key.0, number)
-}
-
-// Earlier releases saved no numbers, and showed each pin's place among those in its thread. This
-// runs at each start, and gives such pins those numbers for good.
-pub fn number_old_pins(edit db: State) {
-  for key in db.comments.keys_in(:all) {
-    // The rules `pinning` and `fresh_pins` need these.
-    invariant every id: Text { (old db).last_pins.row(id) is none or db.last_pins.has(id) }
-    invariant every id: Text { last_pin(old db, id) <= last_pin(db, id) }
-    invariant every it: (Text, Text) {
-      if (old db).pins.has(it) or not db.pins.has(it) {
-        db.pins.row(it) == (old db).pins.row(it)
-      } else {
-        db.comments.row(it)?.spot is not none
-          and db.pins.row(it) is some(number)
-          and last_pin(old db, it.0) < number <= last_pin(db, it.0)
-      }
-    }
-
-    if db.comments.get(key)?.spot is not none and not db.pins.has(key) { number_pin(edit db, key) }
-  }
-}
-
-spec fn last_pin(db: State, thread_id: Text) -> Int { db.last_pins.row(thread_id) else 0 }
 
 fn check_quotas(db: State, user: User, thread_id: Text, now: Moment) {
   if db.comments.count_by(it => it.in_thread, (user.id, thread_id)) >= most_comments_in_thread {

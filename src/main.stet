@@ -14,7 +14,7 @@ import server/private_rows
 import server/rules
 import server/saved_state
 import ./access
-import ./discussion
+import ./old_pins
 import ./people
 import ./routes
 import ./secrecy  // so that its proofs are checked
@@ -39,7 +39,7 @@ fn main() {
     // After a deploy, a returning visitor then downloads only what has changed in the scripts.
     earlier_pages.remember(edit page, database.upload_folder().path)
     people.add_first_admin()
-    database.change(rules.no_caller(), (db, _) => discussion.number_old_pins(edit db))
+    database.change(rules.no_caller(), (db, _) => old_pins.give_numbers(edit db))
 
     // Up to four cores serve requests. They share what's provided above, and each has its own
     // copy of anything that's created inside this call (stet doc SERVICE.cores).

@@ -152,7 +152,7 @@ pub data Comment {
   posted_at: Moment,
   is_before_reveal: Bool,
   reply_to: Text? = none,
-  spot: Spot? = none,
+  spot: Spot? = none,  // Its pin's number is in `State.pins`.
 }
 
 // Each key begins with the author's id. It's followed by the thread's, or by the date in UTC.
@@ -195,7 +195,8 @@ pub type State {
   pub comments: store.Table<(Text, Text), Comment, store.InMemory, CommentIndexes> = store.Table(),
   pub notebooks: store.Table<Text, Private<Notebook>> = store.Table(),  // by thread id
 
-  // The number of each comment that points to a spot, by that comment's key.
+  // The number of each comment that points to a spot, by that comment's key. pins.stet says why it
+  // isn't in the comment.
   pub pins: store.Table<(Text, Text), Int, store.InMemory, PinIndexes> = store.Table(),
 
   // By thread id. It's the highest number that a pin there has had, even one that has been removed.
