@@ -5,8 +5,8 @@ import ../../src/crits
 import ./cards { Cards }
 import ./crit_controls { CritControls }
 import ./crit_list { StageBadge }
+import ./crit_tutor_panel { CritTutorPanel }
 import ./layout { Shell }
-import ./tutor_view { TutorView }
 import ./walking { StartLooking }
 import ./word_history { WordHistory }
 
@@ -41,7 +41,7 @@ view CritScreen(id: Text) at "/crits/{id}" in Shell {
 
   // The summary comes first once the crit has closed, and until then the paintings do.
   if @has_summary and @crit.stage is :closed { <WordHistory records={@crit.summary}/> }
-  if @crit.allowed.has(:see_progress) { <TutorView crit_id={id}/> }
+  if @crit.allowed.has(:see_progress) { <CritTutorPanel crit_id={id}/> }
   <section aria-label="Paintings">
     <h2 class="eyebrow">"Paintings"</h2>
     if @crit.cards.is_empty() { <p class="empty">"There are no paintings here yet."</p> }

@@ -5,6 +5,7 @@ import widgets/combobox { MultiSelect, Option }
 import ../../share/limits { most_on_roll }
 import ../../src/crits { Roll }
 import ../../src/people { Person }
+import ./students { is_in_class }
 
 pub view RollPicker(everyone: List<Person>, edit roll: Draft<Roll>) {
   var typed = ""
@@ -54,9 +55,6 @@ pub view RollPicker(everyone: List<Person>, edit roll: Draft<Roll>) {
     </div>
   </div>
 }
-
-// Anyone else can't hang or choose, even if they're still on a roll.
-pub fn is_in_class(person: Person) -> Bool { person.role is :student and not person.is_disabled }
 
 // Withdrawing an invitation is the only way that an account goes.
 pub fn name_on_roll(everyone: [Person], id: Str) -> Text {

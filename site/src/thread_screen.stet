@@ -12,7 +12,7 @@ import ./notebook_form { Notebook }
 import ./painting { Painting }
 import ./seal { Envelope, OpenedSeal }
 import ./take_down { TakeDownButton }
-import ./tutor_panel { TutorPanel }
+import ./thread_tutor_panel { ThreadTutorPanel }
 import ./walking { NextPainting }
 
 view ThreadScreen(id: Text) at "/threads/{id}" in Shell {
@@ -67,7 +67,9 @@ view DuringSilence(thread: Thread, impressions: List<Impression>) {
   if thread.seat is :classmate and thread.crit?.is_on_roll == false {
     <OffRoll chosen={@my_words}/>
   }
-  if thread.allowed.has(:end_silence) { <TutorPanel thread={thread} impressions={impressions}/> }
+  if thread.allowed.has(:end_silence) {
+    <ThreadTutorPanel thread={thread} impressions={impressions}/>
+  }
 }
 
 view WallLabel(thread: Thread) {

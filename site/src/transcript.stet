@@ -31,24 +31,18 @@ view Transcript(thread: Thread, comments: List<Comment>) {
 
   if comments.is_empty() { <p class="muted">"Nobody has said anything yet."</p> }
   <ol tabindex="-1">
-    for comment in comments if comment.is_before_reveal {
-      <CommentRow
-        thread={thread}
-        comment={comment}
-        comments={comments}
-        on.reply={begin_reply(comment)}
-      />
-    }
-    if thread.revealed_at is some(at) {
-      <li class="turning-point">"The silence ended on {locale.date_time(at)}"</li>
-    }
-    for comment in comments if not comment.is_before_reveal {
-      <CommentRow
-        thread={thread}
-        comment={comment}
-        comments={comments}
-        on.reply={begin_reply(comment)}
-      />
+    for is_before_reveal in [true, false] key is_before_reveal {
+      for comment in comments if comment.is_before_reveal == is_before_reveal {
+        <CommentRow
+          thread={thread}
+          comment={comment}
+          comments={comments}
+          on.reply={begin_reply(comment)}
+        />
+      }
+      if is_before_reveal and thread.revealed_at is some(at) {
+        <li class="turning-point">"The silence ended on {locale.date_time(at)}"</li>
+      }
     }
   </ol>
   if @may_post {

@@ -3,9 +3,9 @@ import fields
 import extra/data_table
 import ../../src/people { Person }
 import ../../src/progress { Painting, Progress }
-import ./roll_picker { is_in_class }
+import ./students { is_in_class }
 
-pub view TutorView(crit_id: Text) {
+pub view CritTutorPanel(crit_id: Text) {
   live progress = Server.progress.of_crit(crit_id)
   live everyone = Server.people.list()
 

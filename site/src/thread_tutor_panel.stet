@@ -1,12 +1,12 @@
-// Where a tutor sees who has yet to choose words, and ends the silence.
+// Where a tutor sees who has yet to choose words in a thread, and ends its silence.
 import locale
 import widgets/dialog
 import ../../src/impressions { Impression }
 import ../../src/people { Person }
 import ../../src/threads { Thread }
-import ./roll_picker { is_in_class }
+import ./students { is_in_class }
 
-pub view TutorPanel(thread: Thread, impressions: List<Impression>) {
+pub view ThreadTutorPanel(thread: Thread, impressions: List<Impression>) {
   live everyone = Server.people.list()
 
   <div class="card stack">
