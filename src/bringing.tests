@@ -75,6 +75,19 @@ test "other typing in the hanging form is kept beside what's brought" with scena
   })
 }
 
+test "there's a gap between the buttons under other typing" with scenarios, test_tabs {
+  play(() => {
+    Class { dev, id, .. } = Class()
+    tab = dev.open_tab("/crits/{id}/hang")
+    tab.type("Your statement", "First")
+    tab.visit("/open")
+    tab.type("Your statement", "Second")
+    tab.click("Hang it in Night")
+    (left, right) = (tab.bounding_box("Continue here"), tab.bounding_box("Discard"))
+    expect right.y == left.y and right.x - (left.x + left.width) >= 4.0
+  })
+}
+
 test "a link that's followed from a blank form leaves the hanging form's typing in place"
     with scenarios, test_tabs {
   play(() => {

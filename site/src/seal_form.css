@@ -2,7 +2,9 @@
 .open > footer { align-items: center; justify-content: end; grid-column: 1 / -1 }
 .open > footer > p { flex: 1 1 18rem; max-width: none }
 .open textarea { min-height: 7rem }
-.open .draft button + button { margin-left: .5rem }
+
+/* Autosave draws these, and a rule reaches another file's elements only with :global. */
+.open :global(.draft button + button) { margin-left: .5rem }
 
 @media (min-width: 56rem) {
   .open { grid-template-columns: 2fr 3fr }
