@@ -4,7 +4,7 @@ This is a web app for a written studio critique. A student opens a *thread* abou
 
 When a tutor ends the silence, the seal is revealed and the painter may reply. Everyone sees which intentions came across, which were missed and what people saw unprompted. Each painter's page adds that up across their work. A *crit* does the same for a whole class at once.
 
-NOTES.md has the rules in full.
+NOTES.md has the rules that must always hold, and the smaller ones that you would notice.
 
 ## Trying it
 You need Stet, and Node 22.15 or later. Start the server from this folder, and leave it running. It saves in data/.
